@@ -1,0 +1,86 @@
+// The state that all connections share: who is connected, and which party each is with. A change
+// runs on a draft, so one that's refused or panics leaves everything as it was.
+import shared_state { SharedState, Table, Tx, Visitor }
+import tasks
+import ./commands { Command, Name, Refused }
+import ./party { ClientId, Party }
+
+const max_outbox_size = 64 << 10  // A client that falls further behind than this is disconnected.
+const output_added = tasks.Notify.new()
+
+// What a client has yet to be sent. If `is_last` is set, its connection ends after that.
+pub data Outbox { text: Text = "", is_last: Bool = false }
+
+data Client { outbox: Outbox = Outbox {}, picnic: Name? = none }
+
+pub shared port Shared = SharedState<Park>
+
+pub type Park {
+  clients: Table<ClientId, Client> = Table(),
+  parties: Table<Name, Party> = Table(),
+  arrivals: Int = 0,
+}
+
+fn Park.visit_tables(edit self, edit visitor: Visitor) {
+  @clients.visit(edit visitor)
+  @parties.visit(edit visitor)
+}
+
+pub fn new() -> SharedState<Park> { shared_state.new(Park {}, Park.visit_tables) }
+
+// Is woken whenever something is added to the client's outbox.
+pub fn output_for(client: ClientId) -> tasks.Notify { output_added.derive(Int(client)) }
+
+pub fn Park.connect(edit self) -> ClientId {
+  @arrivals += 1
+  client = ClientId(@arrivals)
+  @clients.put(client, Client {})
+  client
+}
+
+pub fn Park.disconnect(edit self, edit tx: Tx, client: ClientId) {
+  if @clients.at_to_edit(client).picnic.take() is some(picnic) {
+    @parties.at_to_edit(picnic).leave(client)
+    @deliver(edit tx, picnic)
+    if @parties.at(picnic).is_empty() { @parties.remove(picnic) }
+  }
+
+  @clients.remove(client)
+}
+
+pub fn Park.run(edit self, edit tx: Tx, client: ClientId, command: Command) {
+  match command {
+    :join(picnic, name) => @join(edit tx, client, picnic, name)
+    :quit => {
+      @tell(edit tx, client, "Goodbye.")
+      @clients.at_to_edit(client).outbox.is_last = true
+    }
+  }
+}
+
+fn Park.join(edit self, edit tx: Tx, client: ClientId, picnic: Name, name: Name) {
+  if @clients.at(client).picnic is not none { fail Refused { why: "You're already at a picnic." } }
+  @parties.get_or_insert(picnic, Party()).join(client, name)
+  @clients.at_to_edit(client).picnic = picnic
+  @deliver(edit tx, picnic)
+}
+
+fn Park.deliver(edit self, edit tx: Tx, picnic: Name) {
+  for message in @parties.at_to_edit(picnic).take_messages() {
+    @tell(edit tx, message.to, message.text)
+  }
+}
+
+pub fn Park.tell(edit self, edit tx: Tx, client: ClientId, text: Str) {
+  edit outbox = @clients.at_to_edit(client).outbox
+  if outbox.is_last { return }
+  outbox.is_last = outbox.text.size + text.size >= max_outbox_size
+  outbox.text.add(if outbox.is_last { "You fell too far behind.\n" } else { "{text}\n" })
+  tx.wake_all(output_for(client))
+}
+
+pub fn Park.has_output(self, client: ClientId) -> Bool { @clients.at(client).outbox.text != "" }
+
+pub fn Park.take_outbox(edit self, client: ClientId) -> Outbox {
+  replace(edit @clients.at_to_edit(client).outbox, Outbox {})
+}
