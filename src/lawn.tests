@@ -1,0 +1,102 @@
+const ann = 0
+const bob = 1
+const cat = 2
+
+fn Lawn.pass(edit self, minutes: Int) {
+  for _ in 0..minutes { @tick() }
+}
+
+// Lays a thing out, waits for that to finish, and returns its id.
+fn Lawn.put(
+  edit self,
+  seat: Seat,
+  kind: Kind,
+  on: ThingId? = none,
+  using: ThingId? = none,
+) -> ThingId {
+  @lay(seat, kind, on, using)
+  @tick()
+  @things.size - 1
+}
+
+test "a thing can't be packed until what rests on it is fully away" {
+  var lawn = Lawn(2)
+  blanket = lawn.put(ann, :blanket)
+  chess = lawn.put(bob, :chess, blanket)
+  expect lawn.pack(ann, blanket) fails :blocked(_)
+
+  lawn.pack(bob, chess)
+  lawn.pass(3)
+  expect lawn.pack(ann, blanket) fails :blocked(_)
+  expect lawn.pack(ann, chess) fails :being_packed(_)
+  lawn.tick()
+  lawn.pack(ann, blanket)
+  expect lawn.things[blanket].packing == Packing { packer: ann, from: 6, until: 10 }
+}
+
+test "a thing can't be packed while another needs it, even from another blanket" {
+  var lawn = Lawn(2)
+  flask = lawn.put(ann, :flask, lawn.put(ann, :blanket))
+  cup = lawn.put(bob, :cup, lawn.put(bob, :blanket), flask)
+  expect lawn.pack(ann, flask) fails :blocked(_)
+
+  lawn.pack(ann, cup)
+  lawn.tick()
+  lawn.pack(ann, flask)
+}
+
+test "a friend's thing may be packed only by those whose way it's in" {
+  var lawn = Lawn(3)
+  blanket = lawn.put(ann, :blanket)
+  knife = lawn.put(ann, :knife, blanket)
+  plate = lawn.put(bob, :plate, blanket)
+  cake = lawn.put(cat, :cake, plate, knife)
+  kite = lawn.put(cat, :kite)
+  expect lawn.things[cake].packers == [cat, bob, ann]
+  expect lawn.pack(ann, kite) fails :not_in_your_way(_)
+  expect lawn.pack(cat, plate) fails :not_in_your_way(_)
+  lawn.pack(ann, cake)
+}
+
+test "a thing has to have the base and the need that its kind calls for" {
+  var lawn = Lawn(2)
+  blanket = lawn.put(ann, :blanket)
+  flask = lawn.put(ann, :flask, blanket)
+  expect lawn.lay(ann, :plate, none, none) fails :lacks_base(_)
+  expect lawn.lay(ann, :plate, flask, none) fails :lacks_base(_)
+  expect lawn.lay(ann, :kite, blanket, none) fails :lacks_base(_)
+  expect lawn.lay(ann, :cup, blanket, none) fails :lacks_need(_)
+
+  lawn.pack(ann, flask)
+  expect lawn.lay(bob, :cup, blanket, flask) fails :lacks_need(_)
+}
+
+test "nothing can be laid on a thing that's being packed" {
+  var lawn = Lawn(2)
+  blanket = lawn.put(ann, :blanket)
+  lawn.pack(ann, blanket)
+  expect lawn.lay(bob, :plate, blanket, none) fails :lacks_base(_)
+}
+
+test "a blanket has room for four, and a packed thing can come out again" {
+  var lawn = Lawn(2)
+  blanket = lawn.put(ann, :blanket)
+  plate = lawn.put(ann, :plate, blanket)
+  for kind in [Kind.knife, :flask, :chess] { _ = lawn.put(bob, kind, blanket) }
+  expect lawn.lay(bob, :plate, blanket, none) fails :no_room(_)
+  expect lawn.lay(ann, :plate, blanket, none) fails :already_out(_)
+
+  lawn.pack(ann, plate)
+  lawn.tick()
+  lawn.lay(ann, :plate, blanket, none)
+}
+
+test "a busy player can do nothing else" {
+  var lawn = Lawn(1)
+  kite = lawn.put(ann, :kite)
+  lawn.relax(ann, 2)
+  lawn.tick()
+  expect lawn.lay(ann, :blanket, none, none) fails :busy
+  expect lawn.pack(ann, kite) fails :busy
+  expect lawn.relax(ann, 1) fails :busy
+}
