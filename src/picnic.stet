@@ -1,0 +1,84 @@
+// One game: whose turn it is, how the clock runs on to the storm, and who scores what.
+import ./kinds { Kind }
+import ./lawn { Lawn, Seat, Thing, ThingId }
+import ./weather { Weather }
+
+pub const soaking_penalty = 5
+
+pub type Minutes = Int where 1 <= it <= weather.latest_storm
+
+pub type Move =
+  | lay(kind: Kind, rests_on: ThingId?, needs: ThingId?)
+  | pack(ThingId)
+  | relax(Minutes)
+
+pub data OutOfTurn {}
+
+pub type Picnic { pub readonly weather: Weather, pub readonly lawn: Lawn }
+
+pub fn Picnic.new(players: Size, weather: Weather) -> Picnic {
+  require players >= 1
+
+  Picnic { weather, lawn: Lawn(players) }
+}
+
+pub fn Picnic.is_raining(self) -> Bool { @lawn.now >= @weather.storm }
+
+// Who moves next, or none once it's raining. In each minute, everyone whose hands are free gets a
+// move, and the first of those moves passes around the circle.
+pub fn Picnic.turn(self) -> Seat? {
+  if @is_raining() { return none }
+
+  players = @lawn.free_at.size
+  for offset in 0..players {
+    seat = (@lawn.now + offset) % players
+    if @lawn.is_free(seat) { return seat }
+  }
+
+  none
+}
+
+// Makes a move, and runs the clock on until someone can make another or the storm breaks.
+pub fn Picnic.play(edit self, seat: Seat, move: Move) {
+  if @turn() != seat { fail OutOfTurn {} }
+
+  match move {
+    :lay(kind, rests_on, needs) => @lawn.lay(seat, kind, rests_on, needs)
+    :pack(id) => @lawn.pack(seat, id)
+    :relax(minutes) => @lawn.relax(seat, minutes)
+  }
+
+  while not @is_raining() and @lawn.free_at.all(minute => minute > @lawn.now) { @lawn.tick() }
+}
+
+pub fn Picnic.is_soaked(self, id: ThingId) -> Bool {
+  @is_raining() and not @lawn.things[id].is_away(@lawn.now)
+}
+
+fn Picnic.minutes_enjoyed(self, thing: Thing) -> Int {
+  (thing.packing?.from else @lawn.now) - thing.laid_at
+}
+
+// Whether the thing rests on a friend's, which earns each of the two an extra point a minute.
+fn Picnic.is_guest(self, thing: Thing) -> Bool {
+  thing.rests_on is some(base) and @lawn.things[base].owner != thing.owner
+}
+
+// The points that a thing has earned so far, whether or not it has been soaked.
+pub fn Picnic.earnings(self, id: ThingId) -> Int {
+  thing = @lawn.things[id]
+  joy = thing.kind.joy + if @is_guest(thing) { 1 } else { 0 }
+  guests = @lawn.things.filter(other => other.rests_on == id and @is_guest(other))
+  joy * @minutes_enjoyed(thing) + guests.sum(guest => @minutes_enjoyed(guest))
+}
+
+pub fn Picnic.score(self, seat: Seat) -> Int {
+  var total = 0
+  for id, thing in @lawn.things {
+    if thing.owner == seat {
+      total += if @is_soaked(id) { -soaking_penalty } else { @earnings(id) }
+    }
+  }
+
+  total
+}
