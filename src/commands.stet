@@ -1,4 +1,7 @@
 // Reads the lines that players type.
+import ./kinds { Kind }
+import ./picnic { Minutes }
+import ./weather
 
 const max_name_size = 20
 
@@ -6,16 +9,33 @@ const max_name_size = 20
 pub type Name = Text
   where 1 <= it.size <= max_name_size and it.bytes.all(byte => byte is 'a'..='z' | '0'..='9' | '-')
 
-pub type Command = join(picnic: Name, name: Name) | quit
+// A thing as a player names it. With no owner, the game chooses one.
+pub data Mention { owner: Owner?, kind: Kind }
+pub type Owner = me | friend(Name)
+
+// A move as a player asks for it.
+pub type Order = lay(kind: Kind, on: Mention?, using: Mention?) | pack(Mention) | relax(Minutes)
+
+// What a guest may ask of their party.
+pub type Request = start | play(Order)
+
+pub type Command = join(picnic: Name, name: Name) | ask(Request) | quit
 
 // A request that changed nothing, and what to tell the player who made it.
 pub data Refused { why: Text }
 
 pub fn parse(line: Str) -> Command {
   lowered = line.lower_ascii()
-  match lowered.words().list() {
+  words = lowered.words().list()
+  match words {
     ["join", picnic, name] => :join(parse_name(picnic), parse_name(name))
     ["join", ..] => fail Refused { why: "Type: join PICNIC NAME" }
+    ["start"] => :ask(:start)
+    ["lay", kind, ..] => :ask(:play(parse_lay(parse_kind(kind), words[2..])))
+    ["lay"] => fail Refused { why: "Type: lay THING [on FRIEND] [with FRIEND]" }
+    ["pack", ..] => :ask(:play(:pack(parse_mention(words[1..], none))))
+    ["relax"] => :ask(:play(:relax(1)))
+    ["relax", minutes] => :ask(:play(:relax(parse_minutes(minutes))))
     ["quit"] => :quit
     else => fail Refused { why: "I don't know that command." }
   }
@@ -27,7 +47,53 @@ fn parse_name(word: Str) -> Name {
   }
 }
 
-expect parse(" JOIN Hill  Ann ") == :join("hill", "ann")
-expect parse("join hill") fails Refused { .. }
-expect parse("join hill ann:") fails Refused { .. }
-expect parse("join hill {"a".repeat(21)}") fails Refused { .. }
+fn parse_kind(word: Str) -> Kind {
+  Kind.from_name(word) else fail Refused {
+    why: "A hamper holds only these: {Kind.all.map(kind => kind.name).join(", ")}.",
+  }
+}
+
+fn parse_minutes(word: Str) -> Minutes {
+  if word.to_int() is some(number) and Minutes.of(number) is some(minutes) { return minutes }
+  fail Refused { why: "You can relax for 1 to {weather.latest_storm} minutes." }
+}
+
+// Reads what follows the kind in "lay cake on bob's plate with ann's knife".
+fn parse_lay(kind: Kind, words: [Str]) -> Order {
+  split = words.find_where(word => word == "with") else words.size
+  :lay(
+    kind,
+    parse_phrase(words[..split], "on", kind.base()),
+    parse_phrase(words[split..], "with", kind.need()),
+  )
+}
+
+fn parse_phrase(words: [Str], preposition: Str, implied: Kind?) -> Mention? {
+  first = try words.first()
+  if first != preposition {
+    fail Refused { why: "Type: lay THING [on FRIEND] [with FRIEND]" }
+  }
+
+  parse_mention(words[1..], implied)
+}
+
+// Reads "plate", "my plate" or "bob's plate", or just "bob" where the kind is implied.
+fn parse_mention(words: [Str], implied: Kind?) -> Mention {
+  match words {
+    [word] if implied is some(kind) and Kind.from_name(word) is none => Mention {
+      owner: parse_owner(word),
+      kind,
+    }
+    [word] => Mention { owner: none, kind: parse_kind(word) }
+    [owner, word] => Mention { owner: parse_owner(owner), kind: parse_kind(word) }
+    else => fail Refused { why: "Name a thing like this: plate, or bob's plate." }
+  }
+}
+
+fn parse_owner(word: Str) -> Owner {
+  if word == "my" {
+    :me
+  } else {
+    :friend(parse_name(word.trim_suffix("'s").trim_suffix("’s")))
+  }
+}

@@ -51,6 +51,7 @@ pub fn Park.disconnect(edit self, edit tx: Tx, client: ClientId) {
 pub fn Park.run(edit self, edit tx: Tx, client: ClientId, command: Command) {
   match command {
     :join(picnic, name) => @join(edit tx, client, picnic, name)
+    :ask(_) => fail Refused { why: "There's no game to play yet." }
     :quit => {
       @tell(edit tx, client, "Goodbye.")
       @clients.at_to_edit(client).outbox.is_last = true

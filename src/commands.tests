@@ -1,0 +1,32 @@
+expect parse(" JOIN Hill  Ann ") == :join("hill", "ann")
+expect parse("relax") == :ask(:play(:relax(1)))
+expect parse("relax 60") == :ask(:play(:relax(60)))
+expect parse("pack cake") == :ask(:play(:pack(Mention { owner: none, kind: :cake })))
+
+test "a friend's thing can be named in full or by its owner" {
+  line = each("lay cake on bob with my knife", "lay cake on bob's plate with my knife")
+  plate = Mention { owner: :friend("bob"), kind: :plate }
+  expect parse(line) == :ask(:play(:lay(:cake, plate, Mention { owner: :me, kind: :knife })))
+}
+
+test "a line that isn't a command is refused" {
+  line = each(
+    "join hill",
+    "join hill ann:",
+    "join hill {"a".repeat(21)}",
+    "lay piano",
+    "lay cake on",
+    "lay cake under bob",
+    "lay kite on bob",
+    "pack bob's big cake",
+    "relax 0",
+    "relax 61",
+    "relax 99999999999999999999",
+  )
+  expect parse(line) fails Refused { .. }
+}
+
+test "no line makes the parser panic" (start: u8, rest: Text) {
+  starts = ["", "join ", "lay cake ", "lay cake on ", "pack ", "relax "]
+  _ = parse("{starts[Int(start) % starts.size]}{rest}") catch _ { return }
+}

@@ -1,0 +1,117 @@
+// A picnic among named friends. This turns what they type into moves, and moves into news.
+import ./commands { Mention, Name, Order, Owner, Refused }
+import ./kinds { Kind }
+import ./lawn { Refusal, Seat, ThingId }
+import ./picnic { Move, OutOfTurn, Picnic }
+import ./weather { Weather }
+
+pub type Game { pub readonly names: List<Name>, pub readonly picnic: Picnic }
+
+pub fn Game.new(names: [Name], weather: Weather) -> Game {
+  require names.size >= 1
+
+  Game { names, picnic: Picnic(names.size, weather) }
+}
+
+// Every picnic starts at two in the afternoon.
+pub fn clock(minute: Int) -> Text { "{14 + minute / 60}:{(minute % 60).zero_pad(2)}" }
+
+pub fn Game.label(self, id: ThingId) -> Text {
+  thing = @picnic.lawn.things[id]
+  "{@names[thing.owner]}'s {thing.kind.name}"
+}
+
+// Makes the player's move, and returns the news of it.
+pub fn Game.play(edit self, seat: Seat, order: Order) -> Text fails Refused {
+  if @picnic.turn() != seat { fail Refused { why: "It isn't your turn." } }
+
+  move = @resolve(seat, order)
+  began = @picnic.lawn.now
+  @picnic.play(seat, move) catch e {
+    match e {
+      Refusal(refusal) => fail Refused { why: @explain(refusal) }
+      OutOfTurn(_) => panic("the turn was checked above")
+    }
+  }
+
+  "{clock(began)}  {@names[seat]} {@narrate(seat, move)}."
+}
+
+fn Game.resolve(self, seat: Seat, order: Order) -> Move {
+  match order {
+    :lay(kind, on, using) => :lay(
+      kind,
+      @choose_support(seat, on else kind.base().map(base => Mention { owner: none, kind: base })),
+      @choose_support(seat, using
+        else kind.need().map(need => Mention { owner: none, kind: need })),
+    )
+    :pack(mention) => :pack(@find(seat, mention.owner else :me, mention.kind))
+    :relax(minutes) => :relax(minutes)
+  }
+}
+
+// Where the player names no owner, this prefers a thing with room, and then one of their own.
+fn Game.choose_support(self, seat: Seat, wanted: Mention?) -> ThingId? {
+  mention = try wanted
+  if mention.owner is some(owner) { return @find(seat, owner, mention.kind) }
+
+  grass = @picnic.lawn
+  var candidates = List<ThingId>()
+  for id, thing in grass.things {
+    if thing.kind == mention.kind and thing.packing is none { candidates.push(id) }
+  }
+
+  chosen = candidates.min_by(id => (grass.room_on(id) == 0, grass.things[id].owner != seat))
+    else fail Refused { why: "There's no {mention.kind.name} out to use." }
+  chosen
+}
+
+fn Game.find(self, seat: Seat, owner: Owner, kind: Kind) -> ThingId {
+  whose = match owner {
+    :me => seat
+    :friend(name) => @names.find(name) else fail Refused { why: "Nobody called {name} is playing." }
+  }
+
+  @picnic.lawn.find(whose, kind)
+    else fail Refused { why: "The {kind.name} is in {@names[whose]}'s hamper." }
+}
+
+fn Game.narrate(self, seat: Seat, move: Move) -> Text {
+  until = clock(@picnic.lawn.free_at[seat])
+  match move {
+    :lay(kind, rests_on, needs) => {
+      place = if rests_on is some(base) { @label(base) } else { "the grass" }
+      aid = if needs is some(needed) { ", with {@label(needed)}" } else { "" }
+      "lays the {kind.name} on {place}{aid}"
+    }
+    :pack(id) => "packs {@label(id)}, until {until}"
+    :relax(_) => "relaxes until {until}"
+  }
+}
+
+fn Game.explain(self, refusal: Refusal) -> Text {
+  grass = @picnic.lawn
+  match refusal {
+    :busy => "Your hands are full."
+    :already_out(kind) => "You've already taken out your {kind.name}."
+    :lacks_base(kind) => match kind.base() {
+      some(base) => "Lay the {kind.name} on a {base.name} that's staying out."
+      none => "Lay the {kind.name} on the grass."
+    }
+    :lacks_need(kind) => match kind.need() {
+      some(need) => "Lay the {kind.name} with a {need.name} that's staying out."
+      none => "You need nothing to go with the {kind.name}."
+    }
+    :no_room(id) => "There's no room on {@label(id)}."
+    :being_packed(id) => "Someone is already packing {@label(id)}."
+    :not_in_your_way(id) => "You can't pack {@label(id)}, which isn't in the way of your things."
+    :blocked(id) => {
+      var blockers = List<Text>()
+      for other, thing in grass.things {
+        if thing.depends_on(id) and not thing.is_away(grass.now) { blockers.push(@label(other)) }
+      }
+
+      "You can't pack {@label(id)} yet. In the way: {blockers.join(", ")}."
+    }
+  }
+}

@@ -1,0 +1,39 @@
+fn new_game() -> Game { Game(["ann", "bob"], Weather(1)) }
+
+// Makes the move for whoever's turn it is, and returns the news or the refusal.
+fn Game.enter(edit self, line: Str) -> Text {
+  :ask(:play(order)) = commands.parse(line) else panic("not a move")
+  @play(@picnic.turn() else panic("it's raining"), order) catch refused { refused.why }
+}
+
+// The turns go ann, bob, bob, ann, ann, bob and so on.
+test "a thing goes on its owner's base if that has room, and otherwise on a friend's" {
+  var game = new_game()
+  expect game.enter("lay plate") == "There's no blanket out to use."
+  expect game.enter("lay blanket") == "14:00  ann lays the blanket on the grass."
+  expect game.enter("lay knife") == "14:00  bob lays the knife on ann's blanket."
+  _ = game.enter("lay blanket")
+  _ = game.enter("lay plate")
+  expect game.enter("lay cake") == "14:02  ann lays the cake on ann's plate, with bob's knife."
+  expect game.enter("lay cake") == "There's no room on ann's plate."
+  expect game.enter("lay plate") == "14:02  bob lays the plate on bob's blanket."
+  expect game.enter("lay chess on ann") == "14:03  bob lays the chess on ann's blanket."
+  _ = game.enter("lay flask")
+  expect game.enter("lay cup") == "14:04  ann lays the cup on bob's blanket, with ann's flask."
+}
+
+test "a refusal says what's wrong, and costs no turn" {
+  var game = new_game()
+  for line in ["lay blanket", "lay plate", "lay kite", "lay chess"] { _ = game.enter(line) }
+  expect game.enter("pack blanket")
+    == "You can't pack ann's blanket yet. In the way: bob's plate, ann's chess."
+  expect game.enter("pack bob's kite")
+    == "You can't pack bob's kite, which isn't in the way of your things."
+  expect game.enter("pack cake") == "The cake is in ann's hamper."
+  expect game.enter("pack eve's cake") == "Nobody called eve is playing."
+  expect game.enter("lay cup on bob's plate with my chess")
+    == "Lay the cup on a blanket that's staying out."
+  expect game.enter("lay chess") == "You've already taken out your chess."
+  expect game.play(1, :relax(1)) fails Refused { why: "It isn't your turn." }
+  expect game.enter("pack bob's plate") == "14:02  ann packs bob's plate, until 14:03."
+}
