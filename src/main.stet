@@ -1,4 +1,4 @@
-// before-the-rain --listen HOST:PORT
+// before-the-rain --listen HOST:PORT [--seed NUMBER]
 //
 // Hosts push-your-luck picnics for friends who connect with a line-by-line client.
 
@@ -11,12 +11,13 @@ import ./talk
 
 data Options is cli.Cli {
   listen: net.Address,  // where players connect
+  seed: Int?,           // gives every picnic the same weather, for practice
 }
 
 // The exit code is 2 for a bad option, and 1 for any other failure.
 fn main() {
-  Options { listen: address } = cli.read<Options>("before-the-rain")
-  with Shared = park.new() {
+  Options { listen: address, seed } = cli.read<Options>("before-the-rain")
+  with Shared = park.new(seed) {
     has_listened = listener.serve(
       address.host,
       address.port,

@@ -2,8 +2,9 @@
 import tasks
 import server/scenarios { checkpoint, close, send_sigterm, write_bytes }
 
+// With this seed, the storm always comes at 14:28.
 fn with_server(scenario: fn()) {
-  scenarios.run(main, settings: ["--listen", "127.0.0.1:8090"], scenario)
+  scenarios.run(main, settings: ["--listen", "127.0.0.1:8090", "--seed", "2"], scenario)
 }
 
 // Returns what has arrived on the named connection, which the first call opens.
@@ -21,6 +22,11 @@ fn gather(picnic: Str, names: [Str]) {
   }
 
   for name in names { _ = receive(name) }
+}
+
+// Makes each move in order, and expects none to be refused.
+fn play(moves: [(Str, Str)]) {
+  for (name, line) in moves { expect not send(name, line).contains("Sorry.") }
 }
 
 test "friends see each other come and go, and other picnics don't" with scenarios {
@@ -64,5 +70,54 @@ test "a shutdown doesn't wait for an idle player" with scenarios {
     send_sigterm()
     expect since.exit_codes() == [0]
     expect receive("ann") == "The park is closing. Goodbye.\n"
+  })
+}
+
+test "a whole picnic, in which clearing a friend's game costs ann her blanket" with scenarios {
+  with_server(() => {
+    gather("hill", ["ann", "bob"])
+    expect send("ann", "lay blanket") == "Sorry. The picnic hasn't started. Type: start\n"
+    expect send("ann", "start") == """
+      The picnic begins, with ann, bob.
+      14:00  Barometer: 1007 hPa, Fair. Rain at about 14:27, give or take 8 minutes.
+      14:00  Your turn, ann. You have 0 points.
+
+      """
+    expect receive("bob").ends_with("14:00  It's ann's turn.\n")
+    expect send("bob", "lay kite") == "Sorry. It isn't your turn.\n"
+    expect send("bob", "start") == "Sorry. The picnic has already started.\n"
+
+    play([("ann", "lay blanket"), ("bob", "lay chess"), ("bob", "relax 60"), ("ann", "relax 20")])
+    expect send("ann", "pack blanket")
+      == "Sorry. You can't pack ann's blanket yet. In the way: bob's chess.\n"
+    play([("ann", "pack bob's chess")])
+    expect send("ann", "pack blanket") == """
+      14:25  ann packs ann's blanket, until 14:29.
+      14:28  The storm breaks!
+      Soaked:
+        ann's blanket, which loses its 46 points and 5 more
+      Scores:
+        1. bob, 105 points
+        2. ann, -5 points
+      For another picnic, type: start
+
+      """
+    expect send("bob", "start").contains("The picnic begins")
+  })
+}
+
+test "the storm comes at the same minute however the friends play" with scenarios {
+  moves = each("relax 60", "lay kite\npack kite\nrelax 60", "relax 27\nlay kite")
+  with_server(() => {
+    gather("hill", ["ann"])
+    expect send("ann", "start\n{moves}").contains("14:28  The storm breaks!")
+  })
+}
+
+test "of two starts at once, one is refused" with scenarios {
+  with_server(() => {
+    gather("hill", ["ann", "bob"])
+    replies = simulate(only: [], () => tasks.map(["ann", "bob"], name => send(name, "start")))
+    expect replies.count(reply => reply.contains("already started")) == 1
   })
 }

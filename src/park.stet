@@ -2,7 +2,7 @@
 // runs on a draft, so one that's refused or panics leaves everything as it was.
 import shared_state { SharedState, Table, Tx, Visitor }
 import tasks
-import ./commands { Command, Name, Refused }
+import ./commands { Command, Name, Refused, Request }
 import ./party { ClientId, Party }
 
 const max_outbox_size = 64 << 10  // A client that falls further behind than this is disconnected.
@@ -19,6 +19,7 @@ pub type Park {
   clients: Table<ClientId, Client> = Table(),
   parties: Table<Name, Party> = Table(),
   arrivals: Int = 0,
+  seed: Int?,  // If it's set, every picnic has the same weather.
 }
 
 fn Park.visit_tables(edit self, edit visitor: Visitor) {
@@ -26,7 +27,7 @@ fn Park.visit_tables(edit self, edit visitor: Visitor) {
   @parties.visit(edit visitor)
 }
 
-pub fn new() -> SharedState<Park> { shared_state.new(Park {}, Park.visit_tables) }
+pub fn new(seed: Int?) -> SharedState<Park> { shared_state.new(Park { seed }, Park.visit_tables) }
 
 // Is woken whenever something is added to the client's outbox.
 pub fn output_for(client: ClientId) -> tasks.Notify { output_added.derive(Int(client)) }
@@ -51,7 +52,7 @@ pub fn Park.disconnect(edit self, edit tx: Tx, client: ClientId) {
 pub fn Park.run(edit self, edit tx: Tx, client: ClientId, command: Command) {
   match command {
     :join(picnic, name) => @join(edit tx, client, picnic, name)
-    :ask(_) => fail Refused { why: "There's no game to play yet." }
+    :ask(request) => @ask(edit tx, client, request)
     :quit => {
       @tell(edit tx, client, "Goodbye.")
       @clients.at_to_edit(client).outbox.is_last = true
@@ -63,6 +64,14 @@ fn Park.join(edit self, edit tx: Tx, client: ClientId, picnic: Name, name: Name)
   if @clients.at(client).picnic is not none { fail Refused { why: "You're already at a picnic." } }
   @parties.get_or_insert(picnic, Party()).join(client, name)
   @clients.at_to_edit(client).picnic = picnic
+  @deliver(edit tx, picnic)
+}
+
+fn Park.ask(edit self, edit tx: Tx, client: ClientId, request: Request) {
+  picnic = copy @clients.at(client).picnic
+    else fail Refused { why: "You aren't at a picnic yet. Type: join PICNIC NAME" }
+  seed = @seed else Random.below(Int.max_value())
+  @parties.at_to_edit(picnic).answer(client, request, seed)
   @deliver(edit tx, picnic)
 }
 
