@@ -1,0 +1,55 @@
+// A player's least possible packing time.
+import ./lawn { Lawn, Seat, ThingId }
+import ./schedule { Backlog, Job }
+
+// Everyone else waits for an estimate, so this keeps the hardest to a few hundredths of a second.
+const max_effort = 250_000
+
+// The minutes from now until all of the player's things could be away, if everyone helped as well
+// as the rules allow. If the search runs out of effort, the answer may be too low, but never high.
+pub fn least_packing_time(lawn: Lawn, seat: Seat, allowed_effort: Int = max_effort) -> Int {
+  backlog = backlog_of(lawn, seat)
+  var deadline = lawn.now, effort = allowed_effort
+  for thing in lawn.things {
+    if thing.owner == seat and thing.packing is some(packing) {
+      deadline = max(deadline, packing.until)
+    }
+  }
+
+  while not schedule.may_finish(lawn.things, backlog, deadline, edit effort) { deadline += 1 }
+  deadline - lawn.now
+}
+
+// The player's own things and everything in their way, apart from what someone has begun to pack.
+fn backlog_of(lawn: Lawn, seat: Seat) -> Backlog {
+  var jobs = List<Job>()
+  for id, thing in lawn.things {
+    if thing.packing is none and thing.packers.has(seat) {
+      jobs.push(Job { id, ready: ready_at(lawn, id), lead: lead_of(lawn, seat, id) })
+    }
+  }
+
+  Backlog { jobs, free_at: lawn.free_at.map(minute => max(minute, lawn.now)) }
+}
+
+// When the packing that's already under way will stop holding this thing up.
+fn ready_at(lawn: Lawn, id: ThingId) -> Int {
+  var ready = lawn.now
+  for thing in lawn.things {
+    if thing.depends_on(id) and thing.packing is some(packing) { ready = max(ready, packing.until) }
+  }
+
+  ready
+}
+
+// The longest chain of the player's packing that has to wait for this thing.
+fn lead_of(lawn: Lawn, seat: Seat, id: ThingId) -> Int {
+  thing = lawn.things[id]
+  max(chain_from(lawn, seat, thing.rests_on), chain_from(lawn, seat, thing.needs))
+}
+
+fn chain_from(lawn: Lawn, seat: Seat, support: ThingId?) -> Int {
+  id = support else return 0
+  if not lawn.things[id].packers.has(seat) { return 0 }
+  lawn.things[id].kind.packing_time + lead_of(lawn, seat, id)
+}

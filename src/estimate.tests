@@ -1,0 +1,127 @@
+import random
+import sim
+import ./kinds { Kind }
+
+const ann = 0
+const bob = 1
+const cat = 2
+
+// Lays the things out a minute apart. Each is (owner, kind, what it rests on, what it needs).
+fn spread(players: Size, things: [(Seat, Kind, ThingId?, ThingId?)]) -> Lawn {
+  var grass = Lawn(players)
+  for (owner, kind, rests_on, needs) in things {
+    grass.lay(owner, kind, rests_on, needs)
+    grass.tick()
+  }
+
+  grass
+}
+
+expect least_packing_time(Lawn(2), ann) == 0
+
+test "a friend's thing counts if it's in the way, and not otherwise" {
+  grass = spread(2, [(ann, :blanket, none, none), (bob, :chess, 0, none), (bob, :kite, none, none)])
+  expect least_packing_time(grass, ann) == 4 + 4
+  expect least_packing_time(grass, bob) == 4  // Ann could pack the chess while he packs the kite.
+}
+
+test "a cake that holds up both a plate and a knife counts once" {
+  grass = spread(1, [
+    (ann, :blanket, none, none),
+    (ann, :plate, 0, none),
+    (ann, :knife, 0, none),
+    (ann, :cake, 1, 2),
+  ])
+  expect least_packing_time(grass, ann) == 3 + 1 + 1 + 4
+}
+
+test "packing that's under way counts for what's left of it" {
+  var grass = spread(2, [(ann, :blanket, none, none), (bob, :chess, 0, none)])
+  grass.pack(bob, 1)
+  grass.tick()
+  expect least_packing_time(grass, ann) == 3 + 4
+  expect least_packing_time(grass, bob) == 3
+}
+
+test "a friend who's relaxing is no help until they get up" {
+  var grass =
+    spread(3, [(ann, :blanket, none, none), (bob, :chess, 0, none), (cat, :chess, 0, none)])
+  expect least_packing_time(grass, ann) == 4 + 4
+  grass.relax(bob, 2)
+  grass.relax(cat, 30)
+  expect least_packing_time(grass, ann) == 2 + 4 + 4
+}
+
+// A lawn partway through a picnic, reached by random moves.
+fn tangle(seed: Int, players: Size, max_things: Size) -> Lawn {
+  var rng = random.new(seed), grass = Lawn(players)
+  for _ in 0..rng.between(0, 14) {
+    for seat in 0..players {
+      for _ in 0..200 {
+        if not grass.is_free(seat) { break }
+        kind = Kind.all[rng.below(Kind.all.size)]
+        ids = List.filled_by(grass.things.size, id => Size(id))
+        rests_on = if kind.base() is none { none } else { rng.choice(ids) }
+        needs = if kind.need() is none { none } else { rng.choice(ids) }
+        match rng.below(200) {
+          0 => grass.relax(seat, rng.between(1, 4)) catch _ {}
+          1 if rng.choice(ids) is some(id) => grass.pack(seat, id) catch _ {}
+          _ if ids.size < max_things => grass.lay(seat, kind, rests_on, needs) catch _ {}
+          else => {}
+        }
+      }
+    }
+
+    grass.tick()
+  }
+
+  grass
+}
+
+// The model. It plays out every way that everyone could pack or wait, a minute at a time, and
+// shares no code with the estimate.
+fn quickest_by_trying_everything(start: Lawn, owner: Seat) -> Int {
+  var lawns: List<Lawn> = [start], minutes = 0
+  while not lawns.any(grass => grass.things.all(t => t.owner != owner or t.is_away(grass.now))) {
+    for seat in 0..start.free_at.size { lawns = with_each_choice(lawns, seat) }
+    for edit grass in lawns { grass.tick() }
+    minutes += 1
+  }
+
+  minutes
+}
+
+fn with_each_choice(lawns: [Lawn], seat: Seat) -> List<Lawn> {
+  var distinct_lawns = Map<List<Int>, Lawn>()
+  for grass in lawns {
+    distinct_lawns[fingerprint(grass)] = grass
+    for id in 0..grass.things.size {
+      if grass.packing_refusal(seat, id) is not none { continue }
+      var next = copy grass
+      next.pack(seat, id)
+      distinct_lawns[fingerprint(next)] = next
+    }
+  }
+
+  distinct_lawns.values()
+}
+
+// Lawns that differ only in their past have the same fingerprint.
+fn fingerprint(grass: Lawn) -> List<Int> {
+  grass.free_at.map(minute => max(minute, grass.now))
+    + grass.things.map(thing => thing.packing.map(packing => max(packing.until, grass.now)) else -1)
+}
+
+test "the estimate is the quickest packing that the rules allow" (seed: Int) {
+  (players, max_things) = sim.one_of([(1, 7), (2, 9), (3, 8)])
+  grass = tangle(seed, players, max_things)
+  seat = Sim.below(players)
+  quickest = quickest_by_trying_everything(grass, seat)
+  expect least_packing_time(grass, seat) == quickest
+  expect least_packing_time(grass, seat, allowed_effort: Sim.below(30)) <= quickest
+}
+
+test "the last thing isn't handed to a friend who would finish it late" {
+  grass = tangle(-122949000, 3, 8)
+  expect least_packing_time(grass, ann) == 6 and quickest_by_trying_everything(grass, ann) == 6
+}
