@@ -17,7 +17,7 @@ pub type Owner = me | friend(Name)
 pub type Order = lay(kind: Kind, on: Mention?, using: Mention?) | pack(Mention) | relax(Minutes)
 
 // What a guest may ask of their party.
-pub type Request = start | play(Order)
+pub type Request = start | look | play(Order)
 
 pub type Command = join(picnic: Name, name: Name) | ask(Request) | quit
 
@@ -31,6 +31,7 @@ pub fn parse(line: Str) -> Command {
     ["join", picnic, name] => :join(parse_name(picnic), parse_name(name))
     ["join", ..] => fail Refused { why: "Type: join PICNIC NAME" }
     ["start"] => :ask(:start)
+    ["look"] => :ask(:look)
     ["lay", kind, ..] => :ask(:play(parse_lay(parse_kind(kind), words[2..])))
     ["lay"] => fail Refused { why: "Type: lay THING [on FRIEND] [with FRIEND]" }
     ["pack", ..] => :ask(:play(:pack(parse_mention(words[1..], none))))

@@ -35,7 +35,8 @@ test "friends see each other come and go, and other picnics don't" with scenario
     gather("lake", ["cat"])
     expect receive("bob").starts_with("Before the Rain.")
     expect send("bob", "join hill ann") == "Sorry. Someone at that picnic is already called ann.\n"
-    expect send("bob", "join hill bob\r") == "Welcome, bob. Here now: ann, bob.\n"
+    expect send("bob", "join hill bob\r")
+      == "Welcome, bob. Here now: ann, bob.\nWhen everyone's here, type: start\n"
     expect send("bob", "join lake bob") == "Sorry. You're already at a picnic.\n"
     close("bob")
     expect receive("ann") == "bob arrives.\nbob leaves.\n"
@@ -80,7 +81,7 @@ test "a whole picnic, in which clearing a friend's game costs ann her blanket" w
     expect send("ann", "start") == """
       The picnic begins, with ann, bob.
       14:00  Barometer: 1007 hPa, Fair. Rain at about 14:27, give or take 8 minutes.
-      14:00  Your turn, ann. You have 0 points.
+      14:00  Your turn, ann. You have 0 points. You have nothing to pack.
 
       """
     expect receive("bob").ends_with("14:00  It's ann's turn.\n")
@@ -119,5 +120,48 @@ test "of two starts at once, one is refused" with scenarios {
     gather("hill", ["ann", "bob"])
     replies = simulate(only: [], () => tasks.map(["ann", "bob"], name => send(name, "start")))
     expect replies.count(reply => reply.contains("already started")) == 1
+  })
+}
+
+test "a look shows what depends on what, and a packing time that counts a friend's things"
+    with scenarios {
+  with_server(() => {
+    gather("hill", ["ann", "bob"])
+    expect send("ann", "look") == "The picnic hasn't started. Here now: ann, bob.\n"
+    play([
+      ("ann", "start\nlay blanket"),
+      ("bob", "lay plate\nlay knife"),
+      ("ann", "lay cake\nlay kite"),
+      ("bob", "lay candles\npack candles"),
+    ])
+
+    // The candles are away at 14:05 and the cake at 14:08. Then each friend takes one of the plate
+    // and the knife, and the blanket can start at 14:09. Ann has time for the kite while she waits.
+    expect receive("ann").ends_with("Packing takes at least 10 min, to 14:13.\n")
+    expect send("ann", "look") == """
+      14:00  Barometer: 1007 hPa, Fair. Rain at about 14:27, give or take 8 minutes.
+      14:03  On the grass:
+        ann's blanket         8 points  4 min to pack, room for 2
+          bob's plate         8 points  1 min to pack
+            ann's cake       15 points  3 min to pack, needs bob's knife
+              bob's candles   4 points  bob is packing it until 14:05
+          bob's knife         4 points  1 min to pack
+        ann's kite            2 points  3 min to pack
+      Points: ann 25, bob 16. It's ann's turn.
+      In your way: bob's plate, bob's knife, bob's candles.
+      Packing takes at least 10 min, to 14:13.
+
+      """
+  })
+}
+
+test "a latecomer watches until the next picnic" with scenarios {
+  with_server(() => {
+    gather("hill", ["ann"])
+    play([("ann", "start")])
+    expect send("bob", "join hill bob").ends_with("Points: ann 0. It's ann's turn.\n")
+    expect send("bob", "lay kite") == "Sorry. You're only watching until the next picnic starts.\n"
+    play([("ann", "relax 60")])
+    expect send("bob", "start").contains("The picnic begins, with ann, bob.")
   })
 }

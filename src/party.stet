@@ -33,7 +33,8 @@ pub fn Party.join(edit self, client: ClientId, name: Name) {
 
   @tell_everyone("{name} arrives.")
   @guests.push(Guest { client, name })
-  @tell(client, "Welcome, {name}. Here now: {@guests.map(guest => guest.name).join(", ")}.")
+  @tell(client, "Welcome, {name}. {@company()}")
+  @tell(client, if @game is none { "When everyone's here, type: start" } else { @overview(client) })
 }
 
 pub fn Party.leave(edit self, client: ClientId) {
@@ -46,8 +47,16 @@ pub fn Party.leave(edit self, client: ClientId) {
 pub fn Party.answer(edit self, client: ClientId, request: Request, seed: i128) {
   match request {
     :start => @start(seed)
+    :look => @tell(client, @overview(client))
     :play(order) => @play(client, order)
   }
+}
+
+fn Party.company(self) -> Text { "Here now: {@guests.map(guest => guest.name).join(", ")}." }
+
+fn Party.overview(self, client: ClientId) -> Text {
+  current = @game else return "The picnic hasn't started. {@company()}"
+  views.overview(current, current.names.find(@name_of(client)))
 }
 
 fn Party.start(edit self, seed: i128) {

@@ -1,6 +1,8 @@
 // What players are shown of a game.
+import unicode
+import ./estimate
 import ./game { Game, clock }
-import ./lawn { Seat }
+import ./lawn { Seat, ThingId }
 import ./picnic { soaking_penalty }
 import ./weather
 
@@ -33,7 +35,69 @@ pub fn barometer(game: Game, minute: Int) -> Text {
 
 pub fn prompt(game: Game, seat: Seat) -> Text {
   points = game.picnic.score(seat).with_noun("point", "points")
-  "{clock(game.picnic.lawn.now)}  Your turn, {game.names[seat]}. You have {points}."
+  "{clock(game.picnic.lawn.now)}  Your turn, {game.names[seat]}. You have {points}. "
+    + packing_time(game, seat)
+}
+
+fn packing_time(game: Game, seat: Seat) -> Text {
+  minutes = estimate.least_packing_time(game.picnic.lawn, seat)
+  if minutes == 0 { return "You have nothing to pack." }
+  "Packing takes at least {minutes} min, to {clock(game.picnic.lawn.now + minutes)}."
+}
+
+// The whole picnic, as the player in this seat sees it. Someone who's only watching has no seat.
+pub fn overview(game: Game, viewer: Seat?) -> Text {
+  grass = game.picnic.lawn
+  var rows = List<List<Text>>()
+  add_pile(edit rows, game, none, "  ")
+  var text = "{barometer(game, grass.now)}\n{clock(grass.now)}  "
+  text += if rows.is_empty() { "The grass is bare.\n" } else { "On the grass:\n" }
+  text += unicode.format_table(rows, [:left, :right])
+
+  scores = List.filled_by(game.names.size, seat => "{game.names[seat]} {game.picnic.score(seat)}")
+  text += "Points: {scores.join(", ")}."
+  if game.picnic.turn() is some(seat) { text += " It's {game.names[seat]}'s turn." }
+  if viewer is some(seat) {
+    text += "\n{obstacles(game, seat)}{packing_time(game, seat)}"
+  }
+
+  text
+}
+
+// Adds a row for each thing that rests on `base`, with what rests on that indented below it.
+fn add_pile(edit rows: List<List<Text>>, game: Game, base: ThingId?, indent: Str) {
+  grass = game.picnic.lawn
+  for id, thing in grass.things {
+    if thing.rests_on != base or thing.is_away(grass.now) { continue }
+    points = game.picnic.earnings(id).with_noun("point", "points")
+    rows.push(["{indent}{game.label(id)}", points, remarks(game, id).join(", ")])
+    add_pile(edit rows, game, id, "{indent}  ")
+  }
+}
+
+fn remarks(game: Game, id: ThingId) -> List<Text> {
+  grass = game.picnic.lawn
+  thing = grass.things[id]
+  if thing.packing is some(packing) {
+    return ["{game.names[packing.packer]} is packing it until {clock(packing.until)}"]
+  }
+
+  var notes: List<Text> = ["{thing.kind.packing_time} min to pack"]
+  if thing.needs is some(needed) { notes.push("needs {game.label(needed)}") }
+  if grass.room_on(id) > 0 { notes.push("room for {grass.room_on(id)}") }
+  notes
+}
+
+fn obstacles(game: Game, seat: Seat) -> Text {
+  grass = game.picnic.lawn
+  var labels = List<Text>()
+  for id, thing in grass.things {
+    if thing.owner != seat and thing.packers.has(seat) and not thing.is_away(grass.now) {
+      labels.push(game.label(id))
+    }
+  }
+
+  if labels.is_empty() { "" } else { "In your way: {labels.join(", ")}.\n" }
 }
 
 pub fn results(game: Game) -> Text {
