@@ -17,9 +17,9 @@ pub type Owner = me | friend(Name)
 pub type Order = lay(kind: Kind, on: Mention?, using: Mention?) | pack(Mention) | relax(Minutes)
 
 // What a guest may ask of their party.
-pub type Request = start | look | play(Order)
+pub type Request = start | look | say(Text) | play(Order)
 
-pub type Command = join(picnic: Name, name: Name) | ask(Request) | quit
+pub type Command = join(picnic: Name, name: Name) | ask(Request) | help | hamper | leave | quit
 
 // A request that changed nothing, and what to tell the player who made it.
 pub data Refused { why: Text }
@@ -37,8 +37,13 @@ pub fn parse(line: Str) -> Command {
     ["pack", ..] => :ask(:play(:pack(parse_mention(words[1..], none))))
     ["relax"] => :ask(:play(:relax(1)))
     ["relax", minutes] => :ask(:play(:relax(parse_minutes(minutes))))
+    ["say", _, ..] => :ask(:say(parse_speech(line.trim()["say".size..].trim())))
+    ["say"] => fail Refused { why: "Type: say WORDS" }
+    ["help"] => :help
+    ["hamper"] => :hamper
+    ["leave"] => :leave
     ["quit"] => :quit
-    else => fail Refused { why: "I don't know that command." }
+    else => fail Refused { why: "I don't know that command. Type: help" }
   }
 }
 
@@ -46,6 +51,15 @@ fn parse_name(word: Str) -> Name {
   Name.of(word) else fail Refused {
     why: "A name is up to {max_name_size} letters (a to z), digits or hyphens.",
   }
+}
+
+// With a control character, such as CR, speech could pass for news or take over a terminal.
+fn parse_speech(text: Str) -> Text {
+  if text.char_list().any(char => char.is_unsafe_to_print()) {
+    fail Refused { why: "You can't say control characters." }
+  }
+
+  text
 }
 
 fn parse_kind(word: Str) -> Kind {

@@ -1,4 +1,5 @@
 expect parse(" JOIN Hill  Ann ") == :join("hill", "ann")
+expect parse(" Say  Is that RAIN? ") == :ask(:say("Is that RAIN?"))
 expect parse("relax") == :ask(:play(:relax(1)))
 expect parse("relax 60") == :ask(:play(:relax(60)))
 expect parse("pack cake") == :ask(:play(:pack(Mention { owner: none, kind: :cake })))
@@ -19,6 +20,8 @@ test "a line that isn't a command is refused" {
     "lay cake under bob",
     "lay kite on bob",
     "pack bob's big cake",
+    "say",
+    "say hi\r14:05  The storm breaks!",
     "relax 0",
     "relax 61",
     "relax 99999999999999999999",
@@ -27,6 +30,6 @@ test "a line that isn't a command is refused" {
 }
 
 test "no line makes the parser panic" (start: u8, rest: Text) {
-  starts = ["", "join ", "lay cake ", "lay cake on ", "pack ", "relax "]
+  starts = ["", "join ", "lay cake ", "lay cake on ", "pack ", "relax ", "say", " SAY "]
   _ = parse("{starts[Int(start) % starts.size]}{rest}") catch _ { return }
 }

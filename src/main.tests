@@ -165,3 +165,18 @@ test "a latecomer watches until the next picnic" with scenarios {
     expect send("bob", "start").contains("The picnic begins, with ann, bob.")
   })
 }
+
+test "talk reaches only the speaker's picnic, and a friend can move to another" with scenarios {
+  with_server(() => {
+    gather("hill", ["ann", "bob"])
+    gather("lake", ["cat"])
+    expect send("ann", "say Is that a cloud?") == "<ann> Is that a cloud?\n"
+    expect send("bob", "leave")
+      == "<ann> Is that a cloud?\nYou're at the park gate. Type: join PICNIC NAME\n"
+    expect send("bob", "say hi") == "Sorry. You aren't at a picnic yet. Type: join PICNIC NAME\n"
+    expect send("bob", "help").contains("relax [MINUTES]")
+      and send("bob", "hamper").contains("kite")
+    expect send("bob", "join lake bob").contains("Here now: cat, bob.")
+    expect receive("cat") == "bob arrives.\n"
+  })
+}

@@ -3,6 +3,7 @@
 import shared_state { SharedState, Table, Tx, Visitor }
 import tasks
 import ./commands { Command, Name, Refused, Request }
+import ./help
 import ./party { ClientId, Party }
 
 const max_outbox_size = 64 << 10  // A client that falls further behind than this is disconnected.
@@ -40,12 +41,7 @@ pub fn Park.connect(edit self) -> ClientId {
 }
 
 pub fn Park.disconnect(edit self, edit tx: Tx, client: ClientId) {
-  if @clients.at_to_edit(client).picnic.take() is some(picnic) {
-    @parties.at_to_edit(picnic).leave(client)
-    @deliver(edit tx, picnic)
-    if @parties.at(picnic).is_empty() { @parties.remove(picnic) }
-  }
-
+  @leave(edit tx, client)
   @clients.remove(client)
 }
 
@@ -53,6 +49,12 @@ pub fn Park.run(edit self, edit tx: Tx, client: ClientId, command: Command) {
   match command {
     :join(picnic, name) => @join(edit tx, client, picnic, name)
     :ask(request) => @ask(edit tx, client, request)
+    :help => @tell(edit tx, client, help.rules())
+    :hamper => @tell(edit tx, client, help.hamper())
+    :leave => {
+      @leave(edit tx, client)
+      @tell(edit tx, client, "You're at the park gate. Type: join PICNIC NAME")
+    }
     :quit => {
       @tell(edit tx, client, "Goodbye.")
       @clients.at_to_edit(client).outbox.is_last = true
@@ -65,6 +67,13 @@ fn Park.join(edit self, edit tx: Tx, client: ClientId, picnic: Name, name: Name)
   @parties.get_or_insert(picnic, Party()).join(client, name)
   @clients.at_to_edit(client).picnic = picnic
   @deliver(edit tx, picnic)
+}
+
+fn Park.leave(edit self, edit tx: Tx, client: ClientId) {
+  picnic = @clients.at_to_edit(client).picnic.take() else return
+  @parties.at_to_edit(picnic).leave(client)
+  @deliver(edit tx, picnic)
+  if @parties.at(picnic).is_empty() { @parties.remove(picnic) }
 }
 
 fn Park.ask(edit self, edit tx: Tx, client: ClientId, request: Request) {

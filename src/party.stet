@@ -48,6 +48,7 @@ pub fn Party.answer(edit self, client: ClientId, request: Request, seed: i128) {
   match request {
     :start => @start(seed)
     :look => @tell(client, @overview(client))
+    :say(words) => @tell_everyone("<{@name_of(client)}> {words}")
     :play(order) => @play(client, order)
   }
 }

@@ -8,7 +8,7 @@ import ./park { Shared }
 import ./party { ClientId }
 
 const max_line_size = 512
-const greeting = "Before the Rain. To meet your friends, type: join PICNIC NAME\n"
+const greeting = "Before the Rain. Type: join PICNIC NAME (or: help)\n"
 
 pub const options: listener.Options = listener.Options {
   // A player may wait a long time for friends. TCP keepalive drops one whose machine has gone.

@@ -1,0 +1,45 @@
+// The rules, as players are told them.
+import unicode
+import ./game { clock }
+import ./kinds { Kind }
+import ./picnic
+import ./weather
+
+pub fn rules() -> Text {
+  """
+    Everything that you lay out earns points each minute, until someone starts to pack it.
+    Nothing can be packed while another thing rests on it or needs it.
+    You may pack your own things, and any that are in their way.
+    The storm's time is already fixed, from {clock(weather.earliest_storm)} to {clock(weather.latest_storm)}. Watch the barometer.
+    A thing that isn't fully packed by then loses all that it earned, and {picnic.soaking_penalty} points more.
+    Your packing time is the best case, with everyone helping. On your own it may take longer.
+
+      join PICNIC NAME       meet the friends who chose the same picnic
+      start                  begin, with everyone who's there
+      lay THING              takes a minute, as in: lay cake on bob with ann
+      pack THING             as in: pack cake, or: pack bob's cake
+      relax [MINUTES]        let time pass
+      look, hamper           see the picnic, or what each thing is worth
+      say WORDS, leave, quit
+    """
+}
+
+pub fn hamper() -> Text {
+  var rows: List<List<Text>> = [["thing", "points/min", "min to pack", "goes on", "needs", "holds"]]
+  for kind in Kind.all {
+    rows.push([
+      kind.name,
+      "{kind.joy}",
+      "{kind.packing_time}",
+      kind.base()?.name else "grass",
+      kind.need()?.name else "",
+      if kind.room > 0 { "{kind.room}" } else { "" },
+    ])
+  }
+
+  unicode.format_table(rows, [:left, :right, :right, :left, :left, :right])
+    + "When a thing rests on a friend's, each of the two earns an extra point a minute."
+}
+
+expect rules().contains("from 14:25 to 15:00")
+expect hamper().lines().has("cake              6            3  plate    knife      1")
