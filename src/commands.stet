@@ -14,10 +14,14 @@ pub data Mention { owner: Owner?, kind: Kind }
 pub type Owner = me | friend(Name)
 
 // A move as a player asks for it.
-pub type Order = lay(kind: Kind, on: Mention?, using: Mention?) | pack(Mention) | relax(Minutes)
+pub type Order =
+  | lay(kind: Kind, on: Mention?, using: Mention?)
+  | pack(Mention)
+  | pack_next
+  | relax(Minutes)
 
 // What a guest may ask of their party.
-pub type Request = start | look | say(Text) | play(Order)
+pub type Request = start | look | wake | say(Text) | play(Order)
 
 pub type Command = join(picnic: Name, name: Name) | ask(Request) | help | hamper | leave | quit
 
@@ -31,9 +35,11 @@ pub fn parse(line: Str) -> Command {
     ["join", picnic, name] => :join(parse_name(picnic), parse_name(name))
     ["join", ..] => fail Refused { why: "Type: join PICNIC NAME" }
     ["start"] => :ask(:start)
+    ["wake"] => :ask(:wake)
     ["look"] => :ask(:look)
     ["lay", kind, ..] => :ask(:play(parse_lay(parse_kind(kind), words[2..])))
     ["lay"] => fail Refused { why: "Type: lay THING [on FRIEND] [with FRIEND]" }
+    ["pack"] => :ask(:play(:pack_next))
     ["pack", ..] => :ask(:play(:pack(parse_mention(words[1..], none))))
     ["relax"] => :ask(:play(:relax(1)))
     ["relax", minutes] => :ask(:play(:relax(parse_minutes(minutes))))

@@ -53,3 +53,9 @@ fn chain_from(lawn: Lawn, seat: Seat, support: ThingId?) -> Int {
   if not lawn.things[id].packers.has(seat) { return 0 }
   lawn.things[id].kind.packing_time + lead_of(lawn, seat, id)
 }
+
+// Of the things that the player could start to pack now, the one that holds up the most.
+pub fn most_urgent(lawn: Lawn, seat: Seat) -> ThingId? {
+  ready = backlog_of(lawn, seat).jobs.filter(job => lawn.packing_refusal(seat, job.id) is none)
+  ready.max_by(job => job.lead)?.id
+}

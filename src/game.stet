@@ -1,5 +1,6 @@
 // A picnic among named friends. This turns what they type into moves, and moves into news.
 import ./commands { Mention, Name, Order, Owner, Refused }
+import ./estimate
 import ./kinds { Kind }
 import ./lawn { Refusal, Seat, ThingId }
 import ./picnic { Move, OutOfTurn, Picnic }
@@ -46,6 +47,8 @@ fn Game.resolve(self, seat: Seat, order: Order) -> Move {
         else kind.need().map(need => Mention { owner: none, kind: need })),
     )
     :pack(mention) => :pack(@find(seat, mention.owner else :me, mention.kind))
+    :pack_next => :pack(estimate.most_urgent(@picnic.lawn, seat)
+      else fail Refused { why: "There's nothing that you can pack right now." })
     :relax(minutes) => :relax(minutes)
   }
 }

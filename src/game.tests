@@ -37,3 +37,10 @@ test "a refusal says what's wrong, and costs no turn" {
   expect game.play(1, :relax(1)) fails Refused { why: "It isn't your turn." }
   expect game.enter("pack bob's plate") == "14:02  ann packs bob's plate, until 14:03."
 }
+
+test "a bare pack takes the thing that holds up the most" {
+  var game = new_game()
+  expect game.enter("pack") == "There's nothing that you can pack right now."
+  for line in ["lay kite", "relax 60", "lay blanket", "lay plate"] { _ = game.enter(line) }
+  expect game.enter("pack") == "14:03  ann packs ann's plate, until 14:04."
+}

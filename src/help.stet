@@ -17,7 +17,7 @@ pub fn rules() -> Text {
       join PICNIC NAME       meet the friends who chose the same picnic
       start                  begin, with everyone who's there
       lay THING              takes a minute, as in: lay cake on bob with ann
-      pack THING             as in: pack cake, or: pack bob's cake
+      pack [THING]           as in: pack cake, or: pack bob's cake. On its own, it picks one
       relax [MINUTES]        let time pass
       look, hamper           see the picnic, or what each thing is worth
       say WORDS, leave, quit

@@ -1,6 +1,6 @@
 // These tests run the real main on a simulated network and clock.
 import tasks
-import server/scenarios { checkpoint, close, send_sigterm, write_bytes }
+import server/scenarios { checkpoint, close, send_sigterm, wait, write_bytes }
 
 // With this seed, the storm always comes at 14:28.
 fn with_server(scenario: fn()) {
@@ -178,5 +178,48 @@ test "talk reaches only the speaker's picnic, and a friend can move to another" 
       and send("bob", "hamper").contains("kite")
     expect send("bob", "join lake bob").contains("Here now: cat, bob.")
     expect receive("cat") == "bob arrives.\n"
+  })
+}
+
+test "a player who drops out packs up, and can come back to their place" with scenarios {
+  with_server(() => {
+    gather("hill", ["ann", "bob"])
+    play([("ann", "start\nlay blanket"), ("bob", "lay chess")])
+    _ = receive("ann")
+    close("bob")
+    expect receive("ann").starts_with("bob leaves.\n14:01  bob packs bob's chess, until 14:05.\n")
+
+    gather("hill", ["c", "d", "e", "f"])
+    expect send("g", "join hill g").ends_with("Sorry. That picnic is full.\n")
+    play([("ann", "relax 6")])
+    expect send("bob", "join hill bob").contains("Points: ann 8, bob 5.")
+    play([("ann", "relax 60"), ("bob", "lay kite")])
+  })
+}
+
+test "a silent player keeps the others waiting only once, and can wake up" with scenarios {
+  with_server(() => {
+    gather("hill", ["ann", "bob"])
+    play([("ann", "start\nlay kite")])
+    wait(115s)
+    expect receive("ann") == ""
+    wait(6s)
+    expect receive("ann").starts_with("bob dozes off")
+    expect send("ann", "relax 3").contains("14:04  Your turn, ann.")
+
+    expect send("bob", "lay kite").ends_with("Sorry. You're dozing. Type: wake\n")
+    play([("bob", "wake"), ("ann", "relax 60"), ("bob", "lay kite")])
+  })
+}
+
+test "a player who's alone is never hurried, and the last to leave ends the picnic" with scenarios {
+  with_server(() => {
+    gather("hill", ["ann"])
+    play([("ann", "start")])
+    wait(20m)
+    gather("hill", ["bob"])
+    wait(100s)
+    play([("ann", "lay kite"), ("bob", "leave"), ("ann", "leave")])
+    expect send("ann", "join hill ann").ends_with("When everyone's here, type: start\n")
   })
 }

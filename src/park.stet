@@ -84,6 +84,32 @@ fn Park.ask(edit self, edit tx: Tx, client: ClientId, request: Request) {
   @deliver(edit tx, picnic)
 }
 
+// Runs until it's canceled, ending each turn that has lasted too long.
+pub fn keep_time(turn_time: Duration) {
+  while tasks.sleep(1s) is :woke {
+    held_up = shared_state.read(
+      Shared,
+      state => state.parties.keys_where((_, each) => each.is_held_up(turn_time)),
+    )
+    for picnic in held_up {
+      tasks.isolated(
+        () => shared_state.change(
+          Shared,
+          (state, tx) => state.end_overdue_turn(edit tx, picnic, turn_time),
+        )
+      ) catch why {
+        Log.line("couldn't end a turn: {why}")
+      }
+    }
+  }
+}
+
+fn Park.end_overdue_turn(edit self, edit tx: Tx, picnic: Name, turn_time: Duration) {
+  edit overdue = @parties.get_to_edit(picnic) else return  // Everyone may have left by now.
+  overdue.end_overdue_turn(turn_time)
+  @deliver(edit tx, picnic)
+}
+
 fn Park.deliver(edit self, edit tx: Tx, picnic: Name) {
   for message in @parties.at_to_edit(picnic).take_messages() {
     @tell(edit tx, message.to, message.text)

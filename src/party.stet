@@ -1,5 +1,6 @@
 // The friends who have gathered under one picnic's name, and what each of them is told.
 import ./commands { Name, Order, Refused, Request }
+import ./estimate
 import ./game { Game, clock }
 import ./lawn { Seat }
 import ./views
@@ -10,15 +11,16 @@ pub const max_guests = 6
 pub type ClientId = distinct Int
 pub data Message { to: ClientId, text: Text }
 
-data Guest { client: ClientId, name: Name }
+data Guest { client: ClientId, name: Name, is_dozing: Bool = false }
 
 pub type Party {
   guests: List<Guest> = [],
-  game: Game? = none,  // It's dropped when the rain comes, so that another can start.
+  game: Game? = none,            // It's dropped when the rain comes, so that another can start.
+  waiting_since: MonotonicTime,  // when the current turn began to keep someone waiting
   unsent: List<Message> = [],
 }
 
-pub fn Party.new() -> Party { Party {} }
+pub fn Party.new() -> Party { Party { waiting_since: Clock.monotonic() } }
 
 pub fn Party.is_empty(self) -> Bool { @guests.is_empty() }
 
@@ -29,8 +31,13 @@ pub fn Party.join(edit self, client: ClientId, name: Name) {
     fail Refused { why: "Someone at that picnic is already called {name}." }
   }
 
-  if @guests.size >= max_guests { fail Refused { why: "That picnic is full." } }
+  // A player who has left keeps their place until the rain, and gets it back by their name.
+  var places = Set.of(@guests.map(guest => guest.name))
+  if @game is some(current) { places.extend(current.names) }
+  places.add(name)
+  if places.size > max_guests { fail Refused { why: "That picnic is full." } }
 
+  if @guests.size == 1 { @waiting_since = Clock.monotonic() }
   @tell_everyone("{name} arrives.")
   @guests.push(Guest { client, name })
   @tell(client, "Welcome, {name}. {@company()}")
@@ -41,6 +48,7 @@ pub fn Party.leave(edit self, client: ClientId) {
   name = @name_of(client)
   @guests.retain(guest => guest.client != client)
   @tell_everyone("{name} leaves.")
+  if @mover() == name and not @is_empty() { @call_next_player() }
 }
 
 // `seed` decides the weather, if the request starts a game.
@@ -48,6 +56,7 @@ pub fn Party.answer(edit self, client: ClientId, request: Request, seed: i128) {
   match request {
     :start => @start(seed)
     :look => @tell(client, @overview(client))
+    :wake => @wake(client)
     :say(words) => @tell_everyone("<{@name_of(client)}> {words}")
     :play(order) => @play(client, order)
   }
@@ -63,6 +72,7 @@ fn Party.overview(self, client: ClientId) -> Text {
 fn Party.start(edit self, seed: i128) {
   if @game is not none { fail Refused { why: "The picnic has already started." } }
 
+  for edit guest in @guests { guest.is_dozing = false }
   begun = Game(@guests.map(guest => guest.name), Weather(seed))
   @tell_everyone("The picnic begins, with {begun.names.join(", ")}.")
   @tell_everyone(views.barometer(begun, 0))
@@ -71,29 +81,46 @@ fn Party.start(edit self, seed: i128) {
 }
 
 fn Party.play(edit self, client: ClientId, order: Order) {
-  current = @game else fail Refused { why: "The picnic hasn't started. Type: start" }
-  seat = current.names.find(@name_of(client))
+  edit current = @game else fail Refused { why: "The picnic hasn't started. Type: start" }
+  guest = @guests.first_where(guest => guest.client == client) else panic("not a guest")
+  seat = current.names.find(guest.name)
     else fail Refused { why: "You're only watching until the next picnic starts." }
-  @make_move(seat, order)
+  if guest.is_dozing { fail Refused { why: "You're dozing. Type: wake" } }
+
+  began = current.picnic.lawn.now
+  news = current.play(seat, order)
+  @tell_everyone(news)
+  @report_readings(began)
   @call_next_player()
 }
 
-fn Party.make_move(edit self, seat: Seat, order: Order) {
-  edit current = @game else panic("no game")
-  began = current.picnic.lawn.now
-  var news: List<Text> = [current.play(seat, order)]
-  for minute in began + 1..=current.picnic.lawn.now {
-    is_reading_due = minute % weather.minutes_between_readings == 0
-    if is_reading_due and minute < current.picnic.weather.storm {
-      news.push(views.barometer(current, minute))
+// Tells everyone of the readings that came after this minute, and before the rain.
+fn Party.report_readings(edit self, since: Int) {
+  current = @game else panic("no game")
+  var readings = List<Text>()
+  for minute in since + 1..=current.picnic.lawn.now {
+    if minute % weather.minutes_between_readings == 0 and minute < current.picnic.weather.storm {
+      readings.push(views.barometer(current, minute))
     }
   }
 
-  @tell_everyone(news.join("\n"))
+  for reading in readings { @tell_everyone(reading) }
 }
 
-// Says whose turn it is, or ends the game if it's raining.
+// The name of the player whose turn it is.
+fn Party.mover(self) -> Name? {
+  current = try @game
+  current.names[try current.picnic.turn()]
+}
+
+fn Party.is_attentive(self, name: Name) -> Bool {
+  @guests.any(guest => guest.name == name and not guest.is_dozing)
+}
+
+// Moves for those who have left or dozed off. Then says whose turn it is, or ends the game.
 fn Party.call_next_player(edit self) {
+  while @mover() is some(name) and not @is_attentive(name) { @move_for_absentee() }
+
   current = @game else panic("no game")
   seat = current.picnic.turn() else {
     @tell_everyone("{views.results(current)}\nFor another picnic, type: start")
@@ -101,6 +128,7 @@ fn Party.call_next_player(edit self) {
     return
   }
 
+  @waiting_since = Clock.monotonic()
   name = current.names[seat]
   for guest in @guests {
     text = if guest.name == name {
@@ -111,6 +139,42 @@ fn Party.call_next_player(edit self) {
 
     @unsent.push(Message { to: guest.client, text })
   }
+}
+
+// An absent player packs up. If they can't, they wait for a minute, which isn't news.
+fn Party.move_for_absentee(edit self) {
+  edit current = @game else panic("no game")
+  seat = current.picnic.turn() else panic("it's raining")
+  began = current.picnic.lawn.now
+  can_pack = estimate.most_urgent(current.picnic.lawn, seat) is not none
+  news = current.play(seat, if can_pack { :pack_next } else { :relax(1) }) catch refused {
+    panic("a free player's move was refused: {refused.why}")
+  }
+
+  if can_pack { @tell_everyone(news) }
+  @report_readings(began)
+}
+
+// Someone who's alone keeps nobody waiting, and may think for as long as they like.
+pub fn Party.is_held_up(self, turn_time: Duration) -> Bool {
+  @game is not none and @guests.size > 1 and Clock.monotonic() - @waiting_since >= turn_time
+}
+
+pub fn Party.end_overdue_turn(edit self, turn_time: Duration) {
+  if not @is_held_up(turn_time) { return }
+
+  name = @mover() else panic("a game is dropped once it's raining")
+  edit guest = @guests.first_where(guest => guest.name == name) else panic("no mover")
+  guest.is_dozing = true
+  @tell_everyone("{name} dozes off, and will pack up in their sleep until they type: wake")
+  @call_next_player()
+}
+
+fn Party.wake(edit self, client: ClientId) {
+  edit guest = @guests.first_where(guest => guest.client == client) else panic("not a guest")
+  if not guest.is_dozing { fail Refused { why: "You're already awake." } }
+  guest.is_dozing = false
+  @tell_everyone("{@name_of(client)} wakes up.")
 }
 
 fn Party.name_of(self, client: ClientId) -> Name {
