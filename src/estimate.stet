@@ -45,6 +45,8 @@ fn ready_at(lawn: Lawn, id: ThingId) -> Int {
 // The longest chain of the player's packing that has to wait for this thing.
 fn lead_of(lawn: Lawn, seat: Seat, id: ThingId) -> Int {
   thing = lawn.things[id]
+
+  // allow(may-not-terminate): a thing depends only on earlier ones, in chains at most four long.
   max(chain_from(lawn, seat, thing.rests_on), chain_from(lawn, seat, thing.needs))
 }
 

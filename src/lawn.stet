@@ -32,6 +32,94 @@ pub type Lawn {
   pub readonly free_at: List<Int>,  // for each seat, when that player can next move
   pub readonly things: List<Thing> = [],
 }
+  claim @now >= 0
+  claim every id, thing in @things {
+    (if thing.rests_on is some(base) { base < id }) and (if thing.needs is some(need) { need < id })
+  }
+
+  // Nobody starts to pack a thing until all that rested on it or needed it is fully away.
+  claim every upper in @things {
+    every id, lower in @things {
+      if upper.rests_on == id or upper.needs == id {
+        if lower.packing is some(second) {
+          upper.packing is some(first) and first.until <= second.from
+        }
+      }
+    }
+  }
+
+  // A thing may be packed by its owner, and by those who may pack what it depends on.
+  claim every thing in @things {
+    thing.packers.has(thing.owner) and every seat in thing.packers {
+      seat < @free_at.size
+        and (seat == thing.owner
+          or may_pack(@things, seat, thing.rests_on)
+          or may_pack(@things, seat, thing.needs))
+    }
+  }
+  claim every upper in @things {
+    every id, lower in @things {
+      if upper.depends_on(id) {
+        every seat in lower.packers { upper.packers.has(seat) }
+      }
+    }
+  }
+
+  // Packing takes its full time, and keeps the packer busy throughout.
+  claim every thing in @things {
+    if thing.packing is some(packing) {
+      thing.packers.has(packing.packer)
+        and packing.until == packing.from + thing.kind.packing_time
+        and thing.laid_at <= packing.from <= @now
+        and packing.until <= @free_at[packing.packer]
+    }
+  }
+  claim every thing in @things { thing.laid_at <= @now }
+
+  // Nobody packs two things at once.
+  claim every i, one in @things {
+    every j, other in @things {
+      if i != j and one.packing is some(a) and other.packing is some(b) and a.packer == b.packer {
+        a.until <= b.from or b.until <= a.from
+      }
+    }
+  }
+
+  claim every method { follows(old self, self) }
+
+pub spec fn may_pack(things: [Thing], seat: Seat, support: ThingId?) -> Bool {
+  support is some(id) and id < things.size and things[id].packers.has(seat)
+}
+
+// What any amount of play keeps true: the past stays as it was, and new packing begins only once
+// its packer is free.
+pub spec fn follows(before: Lawn, later: Lawn) -> Bool {
+  later.now >= before.now
+    and later.free_at.size == before.free_at.size
+    and later.things.size >= before.things.size
+    and (every seat, minute in before.free_at { later.free_at[seat] >= minute })
+    and every id, thing in before.things { is_same_thing(before, thing, later.things[id]) }
+}
+
+pub spec fn is_same_thing(before: Lawn, was: Thing, later: Thing) -> Bool {
+  later.kind == was.kind
+    and later.owner == was.owner
+    and later.rests_on == was.rests_on
+    and later.needs == was.needs
+    and later.packers == was.packers
+    and if was.packing is none and later.packing is some(packing) {
+      packing.packer < before.free_at.size
+        and packing.from >= max(before.now, before.free_at[packing.packer])
+    } else {
+      later.packing == was.packing
+    }
+}
+
+// Each method keeps `follows`, so by this, any number of them in a row does too.
+pub proof fn follows_chains(first: Lawn, second: Lawn, third: Lawn) {
+  require follows(first, second), follows(second, third)
+  claim follows(first, third)
+}
 
 pub type Refusal =
   | busy
@@ -75,6 +163,9 @@ fn Lawn.supplies(self, id: ThingId?, wanted: Kind?) -> Bool {
 
 // Laying a thing out takes a minute.
 pub fn Lawn.lay(edit self, seat: Seat, kind: Kind, rests_on: ThingId?, needs: ThingId?) {
+  claim if succeeds { old @free_at[seat] <= @now and @free_at[seat] == @now + 1 }
+  claim if fails { identical(self, old self) }
+
   if not @is_free(seat) { fail Refusal.busy }
   if @find(seat, kind) is not none { fail Refusal.already_out(kind) }
   if not @supplies(rests_on, kind.base()) { fail Refusal.lacks_base(kind) }
@@ -102,6 +193,21 @@ pub fn Lawn.packing_refusal(self, seat: Seat, id: ThingId) -> Refusal? {
 }
 
 pub fn Lawn.pack(edit self, seat: Seat, id: ThingId) {
+  // It's refused only for one of these reasons.
+  claim succeeds
+    == (old @free_at[seat] <= @now
+      and old @things[id].packing is none
+      and (old @things[id]).packers.has(seat)
+      and every other in old @things {
+        if other.depends_on(id) { other.is_away(@now) }
+      })
+
+  claim if succeeds {
+    @things[id].packing is some(packing) and packing.packer == seat and packing.from == @now
+  }
+
+  claim if fails { identical(self, old self) }
+
   if @packing_refusal(seat, id) is some(refusal) { fail refusal }
 
   until = @now + @things[id].kind.packing_time
@@ -111,6 +217,7 @@ pub fn Lawn.pack(edit self, seat: Seat, id: ThingId) {
 
 pub fn Lawn.relax(edit self, seat: Seat, minutes: Int) {
   require minutes >= 1
+  claim succeeds == (old @free_at[seat] <= @now)
 
   if not @is_free(seat) { fail Refusal.busy }
   @free_at[seat] = @now + minutes

@@ -15,6 +15,14 @@ pub type Move =
 pub data OutOfTurn {}
 
 pub type Picnic { pub readonly weather: Weather, pub readonly lawn: Lawn }
+  claim @lawn.now <= @weather.storm
+
+  // No play changes the storm's hour, or any reading of the barometer.
+  claim every method { identical(@weather, old @weather) }
+  claim every method { lawn.follows(old @lawn, @lawn) }
+
+  // Until it rains, there's always someone who can move.
+  claim @lawn.now == @weather.storm or any minute in @lawn.free_at { minute <= @lawn.now }
 
 pub fn Picnic.new(players: Size, weather: Weather) -> Picnic {
   require players >= 1
@@ -27,11 +35,19 @@ pub fn Picnic.is_raining(self) -> Bool { @lawn.now >= @weather.storm }
 // Who moves next, or none once it's raining. In each minute, everyone whose hands are free gets a
 // move, and the first of those moves passes around the circle.
 pub fn Picnic.turn(self) -> Seat? {
+  claim (result is none) == (@lawn.now == @weather.storm)
+  claim if result is some(seat) {
+    seat < @lawn.free_at.size and @lawn.free_at[seat] <= @lawn.now
+  }
+
   if @is_raining() { return none }
 
-  players = @lawn.free_at.size
-  for offset in 0..players {
-    seat = (@lawn.now + offset) % players
+  first = @lawn.now % @lawn.free_at.size
+  for seat in first..@lawn.free_at.size {
+    if @lawn.is_free(seat) { return seat }
+  }
+
+  for seat in 0..first {
     if @lawn.is_free(seat) { return seat }
   }
 
@@ -40,6 +56,9 @@ pub fn Picnic.turn(self) -> Seat? {
 
 // Makes a move, and runs the clock on until someone can make another or the storm breaks.
 pub fn Picnic.play(edit self, seat: Seat, move: Move) {
+  claim if (old self).turn() != seat { fails OutOfTurn }
+  claim if fails { identical(self, old self) }
+
   if @turn() != seat { fail OutOfTurn {} }
 
   match move {
@@ -48,10 +67,18 @@ pub fn Picnic.play(edit self, seat: Seat, move: Move) {
     :relax(minutes) => @lawn.relax(seat, minutes)
   }
 
-  while not @is_raining() and @lawn.free_at.all(minute => minute > @lawn.now) { @lawn.tick() }
+  while @lawn.now < @weather.storm and @lawn.free_at.all(minute => minute > @lawn.now) {
+    @lawn.tick()
+  }
 }
 
 pub fn Picnic.is_soaked(self, id: ThingId) -> Bool {
+  claim result
+    == (@lawn.now == @weather.storm and match @lawn.things[id].packing {
+      some(packing) => packing.from + @lawn.things[id].kind.packing_time > @weather.storm
+      none => true
+    })
+
   @is_raining() and not @lawn.things[id].is_away(@lawn.now)
 }
 

@@ -33,6 +33,8 @@ fn search(
   for step in first_steps(things, backlog, deadline) {
     if effort <= 0 { return true }
     rest = after(things, backlog, step)
+
+    // allow(may-not-terminate): each level has one job fewer, and a picnic has at most 54.
     if search(things, rest, deadline, edit effort, edit dead_ends) { return true }
   }
 

@@ -71,6 +71,8 @@ fn add_pile(edit rows: List<List<Text>>, game: Game, base: ThingId?, indent: Str
     if thing.rests_on != base or thing.is_away(grass.now) { continue }
     points = game.picnic.earnings(id).with_noun("point", "points")
     rows.push(["{indent}{game.label(id)}", points, remarks(game, id).join(", ")])
+
+    // allow(may-not-terminate): a thing rests only on an earlier one, in piles at most four deep.
     add_pile(edit rows, game, id, "{indent}  ")
   }
 }
