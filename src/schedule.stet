@@ -1,5 +1,7 @@
 // Searches for a way to share out some packing so that it's all done by a deadline.
-import ./lawn { Seat, Thing, ThingId }
+part proofs/schedule
+
+import ./lawn { Packing, Seat, Thing, ThingId }
 
 // A thing that has yet to be packed. That can't begin before `ready`, and has to end at least
 // `lead` minutes before the deadline, to leave time for what's underneath.
@@ -11,9 +13,39 @@ pub data Backlog { jobs: List<Job>, free_at: List<Int> }
 // Giving the job at `at` to `packer`, who begins it at `start`.
 data Step { at: Size, packer: Seat, start: Int }
 
+// A plan says who packs each thing, and when. This is whether it clears the backlog in time.
+pub spec fn meets(things: [Thing], backlog: Backlog, deadline: Int, plan: [Packing]) -> Bool {
+  are_in_order(things, backlog.jobs, plan) and every job in backlog.jobs {
+    slot = plan[job.id]
+    things[job.id].packers.has(slot.packer)
+      and slot.packer < backlog.free_at.size
+      and slot.from >= max(job.ready, backlog.free_at[slot.packer])
+      and slot.until + job.lead <= deadline
+  }
+}
+
+// Whether each job takes its full time, waits for those in its way, and has its packer to itself.
+pub spec fn are_in_order(things: [Thing], jobs: [Job], plan: [Packing]) -> Bool {
+  (every job in jobs {
+    job.id < things.size
+      and job.id < plan.size
+      and plan[job.id].until == plan[job.id].from + things[job.id].kind.packing_time
+  })
+    and every i, one in jobs {
+      every j, other in jobs {
+        a = plan[one.id]
+        b = plan[other.id]
+        (if things[one.id].depends_on(other.id) { a.until <= b.from })
+          and (if i != j and a.packer == b.packer { a.until <= b.from or b.until <= a.from })
+      }
+    }
+}
+
 // Returns false only if the deadline can't be met. A true answer is exact too, unless it leaves
 // `effort` at 0 or below.
 pub fn may_finish(things: [Thing], backlog: Backlog, deadline: Int, edit effort: Int) -> Bool {
+  claim result or every plan: [Packing] { not meets(things, backlog, deadline, plan) }
+
   var dead_ends = Set<Backlog>()
   search(things, backlog, deadline, edit effort, edit dead_ends)
 }
@@ -26,11 +58,23 @@ fn search(
   edit effort: Int,
   edit dead_ends: Set<Backlog>,
 ) -> Bool {
+  proved require are_dead(things, dead_ends, deadline)
+  claim are_dead(things, dead_ends, deadline)
+  claim result or every plan: [Packing] { not meets(things, backlog, deadline, plan) }
+
   if backlog.jobs.is_empty() { return true }
   effort -= backlog.jobs.size
   if dead_ends.has(backlog) or is_hopeless(things, backlog, deadline) { return false }
 
-  for step in first_steps(things, backlog, deadline) {
+  steps = first_steps(things, backlog, deadline)
+  for tried, step in steps {
+    invariant are_dead(things, dead_ends, deadline)
+    invariant every plan: [Packing] {
+      if meets(things, backlog, deadline, plan) {
+        every each in steps[..tried] { not opens(backlog, plan, each) }
+      }
+    }
+
     if effort <= 0 { return true }
     rest = after(things, backlog, step)
 
@@ -44,10 +88,26 @@ fn search(
 
 // Every way to begin that isn't too late, with the earliest and most urgent first.
 fn first_steps(things: [Thing], backlog: Backlog, deadline: Int) -> List<Step> {
+  claim every plan: [Packing] {
+    if meets(things, backlog, deadline, plan) and backlog.jobs.size > 0 {
+      any step in result { opens(backlog, plan, step) }
+    }
+  }
+
   var steps = List<Step>()
   for at, job in backlog.jobs {
+    invariant every step: Step {
+      if is_possible(things, backlog, deadline, step) and step.at < at { steps.has(step) }
+    }
+
     if backlog.jobs.any(other => things[other.id].depends_on(job.id)) { continue }
-    for packer in things[job.id].packers {
+    for done, packer in things[job.id].packers {
+      invariant every step: Step {
+        is_done =
+          step.at < at or (step.at == at and things[job.id].packers[..done].has(step.packer))
+        if is_possible(things, backlog, deadline, step) and is_done { steps.has(step) }
+      }
+
       start = max(job.ready, backlog.free_at[packer])
       if start <= latest_start(things[job.id], job, deadline) {
         steps.push(Step { at, packer, start })
@@ -55,11 +115,27 @@ fn first_steps(things: [Thing], backlog: Backlog, deadline: Int) -> List<Step> {
     }
   }
 
+  prove every plan: [Packing] {
+    if meets(things, backlog, deadline, plan) and backlog.jobs.size > 0 {
+      any step in steps { opens(backlog, plan, step) }
+    }
+  } by {
+    some_step_opens(things, backlog, deadline, plan, steps)
+  }
+
   steps.sorted_by(step => (step.start, -backlog.jobs[step.at].lead))
 }
 
 // Steps are taken in the order that they start, so nobody can now begin anything earlier.
 fn after(things: [Thing], backlog: Backlog, step: Step) -> Backlog {
+  claim every plan: [Packing] {
+    every deadline: Int {
+      if meets(things, backlog, deadline, plan) and opens(backlog, plan, step) {
+        meets(things, result, deadline, plan)
+      }
+    }
+  }
+
   thing = things[backlog.jobs[step.at].id]
   end = step.start + thing.kind.packing_time
   var jobs = backlog.jobs.map(job => {
@@ -74,6 +150,10 @@ fn after(things: [Thing], backlog: Backlog, step: Step) -> Backlog {
 
 // Quick reasons to give up: one job can't end in time, or some of the players have too much to do.
 fn is_hopeless(things: [Thing], backlog: Backlog, deadline: Int) -> Bool {
+  claim if result {
+    every plan: [Packing] { not meets(things, backlog, deadline, plan) }
+  }
+
   if backlog.jobs.any(job => is_late(things[job.id], job, backlog.free_at, deadline)) {
     return true
   }
@@ -106,14 +186,34 @@ fn is_overloaded(
   crew: [Seat],
   lead: Int,
 ) -> Bool {
+  claim if result {
+    every plan: [Packing] { not meets(things, backlog, deadline, plan) }
+  }
+
   var work = 0, busy_until = copy backlog.free_at
-  for job in backlog.jobs {
+  for done, job in backlog.jobs {
+    invariant work == backlog.jobs[..done].sum(each => load(things, each, crew, lead))
+    invariant covers(things, backlog.jobs[..done], deadline, crew, lead, busy_until)
+    invariant never_earlier(backlog.free_at, busy_until)
+
     thing = things[job.id]
     if job.lead < lead or not thing.packers.all(packer => crew.has(packer)) { continue }
     work += thing.kind.packing_time
-    for packer in thing.packers {
+    spec before = busy_until
+    for at, packer in thing.packers {
+      invariant never_earlier(before, busy_until)
+      invariant every seat in thing.packers[..at] {
+        seat < busy_until.size and busy_until[seat] >= deadline - job.lead
+      }
+
       busy_until[packer] = max(busy_until[packer], deadline - job.lead)
     }
+  }
+
+  prove every plan: [Packing] {
+    if meets(things, backlog, deadline, plan) { work <= busy_until.sum() - backlog.free_at.sum() }
+  } by {
+    work_fits(things, backlog.jobs, backlog.free_at, busy_until, plan, crew, lead)
   }
 
   work > busy_until.sum() - backlog.free_at.sum()
