@@ -1,29 +1,66 @@
 // A player's least possible packing time.
-import ./lawn { Lawn, Seat, ThingId }
+part proofs/estimate
+
+import ./lawn { Lawn, Packing, Seat, ThingId, follows, may_pack }
 import ./schedule { Backlog, Job }
 
 // Everyone else waits for an estimate, so this keeps the hardest to a few hundredths of a second.
 const max_effort = 250_000
 
+// Whether some play leads from `lawn` to `later`, where all of the player's things are away.
+pub spec fn clears(lawn: Lawn, later: Lawn, seat: Seat) -> Bool {
+  follows(lawn, later) and every thing in later.things {
+    if thing.owner == seat {
+      thing.packing is some(packing) and packing.until <= later.now
+    }
+  }
+}
+
 // The minutes from now until all of the player's things could be away, if everyone helped as well
 // as the rules allow. If the search runs out of effort, the answer may be too low, but never high.
 pub fn least_packing_time(lawn: Lawn, seat: Seat, allowed_effort: Int = max_effort) -> Int {
+  // However anyone plays from here, the player's things aren't all away any sooner.
+  claim every later: Lawn {
+    if clears(lawn, later, seat) { result <= later.now - lawn.now }
+  }
+
   backlog = backlog_of(lawn, seat)
   var deadline = lawn.now, effort = allowed_effort
   for thing in lawn.things {
+    invariant every later: Lawn {
+      if clears(lawn, later, seat) { deadline <= later.now }
+    }
+
     if thing.owner == seat and thing.packing is some(packing) {
       deadline = max(deadline, packing.until)
     }
   }
 
-  while not schedule.may_finish(lawn.things, backlog, deadline, edit effort) { deadline += 1 }
+  while not schedule.may_finish(lawn.things, backlog, deadline, edit effort) {
+    invariant every later: Lawn {
+      if clears(lawn, later, seat) { deadline <= later.now }
+    }
+
+    prove every later: Lawn {
+      if clears(lawn, later, seat) { deadline < later.now }
+    } by {
+      play_is_a_plan(lawn, later, seat, backlog, deadline)
+    }
+
+    deadline += 1
+  }
+
   deadline - lawn.now
 }
 
 // The player's own things and everything in their way, apart from what someone has begun to pack.
 fn backlog_of(lawn: Lawn, seat: Seat) -> Backlog {
+  claim describes(lawn, seat, result)
+
   var jobs = List<Job>()
   for id, thing in lawn.things {
+    invariant are_rising(jobs) and every job in jobs { job.id < id and is_fair(lawn, seat, job) }
+
     if thing.packing is none and thing.packers.has(seat) {
       jobs.push(Job { id, ready: ready_at(lawn, id), lead: lead_of(lawn, seat, id) })
     }
@@ -34,8 +71,16 @@ fn backlog_of(lawn: Lawn, seat: Seat) -> Backlog {
 
 // When the packing that's already under way will stop holding this thing up.
 fn ready_at(lawn: Lawn, id: ThingId) -> Int {
+  claim every later: Lawn {
+    if follows(lawn, later) { starts_by(lawn, later, id, result) }
+  }
+
   var ready = lawn.now
   for thing in lawn.things {
+    invariant every later: Lawn {
+      if follows(lawn, later) { starts_by(lawn, later, id, ready) }
+    }
+
     if thing.depends_on(id) and thing.packing is some(packing) { ready = max(ready, packing.until) }
   }
 
@@ -44,6 +89,12 @@ fn ready_at(lawn: Lawn, id: ThingId) -> Int {
 
 // The longest chain of the player's packing that has to wait for this thing.
 fn lead_of(lawn: Lawn, seat: Seat, id: ThingId) -> Int {
+  claim every later: Lawn {
+    if clears(lawn, later, seat) and lawn.things[id].packers.has(seat) {
+      later.things[id].packing is some(packing) and packing.until + result <= later.now
+    }
+  }
+
   thing = lawn.things[id]
 
   // allow(may-not-terminate): a thing depends only on earlier ones, in chains at most four long.
@@ -51,6 +102,14 @@ fn lead_of(lawn: Lawn, seat: Seat, id: ThingId) -> Int {
 }
 
 fn chain_from(lawn: Lawn, seat: Seat, support: ThingId?) -> Int {
+  claim every later: Lawn {
+    if clears(lawn, later, seat) and support is some(id) and lawn.things[id].packers.has(seat) {
+      later.things[id].packing is some(packing) and packing.from + result <= later.now
+    }
+  }
+
+  claim if not may_pack(lawn.things, seat, support) { result == 0 }
+
   id = support else return 0
   if not lawn.things[id].packers.has(seat) { return 0 }
   lawn.things[id].kind.packing_time + lead_of(lawn, seat, id)
