@@ -223,3 +223,44 @@ test "a player who's alone is never hurried, and the last to leave ends the picn
     expect send("ann", "join hill ann").ends_with("When everyone's here, type: start\n")
   })
 }
+
+test "silence ends a connection at the gate, but not at a picnic" with scenarios {
+  with_server(() => {
+    gather("hill", ["ann"])
+    _ = receive("bob")
+    wait(11m)
+    expect receive("bob") == "You were silent for too long. Goodbye.\n"
+    expect send("ann", "say Anyone?") == "<ann> Anyone?\n"
+  })
+}
+
+test "a flood of lines is slowed, and none is lost" with scenarios {
+  with_server(() => {
+    gather("hill", ["ann", "bob"])
+    _ = write_bytes("ann", "say la\n".repeat(100), 0s)
+    wait(1s)
+    early = write_bytes("bob", "", 0s).bytes().utf8_lossy()
+    expect 40 <= early.count("<ann> la\n") < 100
+    wait(10s)
+    expect early + receive("bob") == "<ann> la\n".repeat(100)
+  })
+}
+
+test "a friend who stops reading is dropped, and delays nobody" with scenarios {
+  with_server(() => {
+    gather("hill", ["ann", "bob"])
+    words = "la".repeat(250)
+    var heard = ""
+    for _ in 0..300 { heard += send("ann", "say {words}") }
+    wait(2m)
+    heard += receive("ann")
+    expect heard.count(words) == 300 and heard.contains("bob leaves.")
+  })
+}
+
+test "an overlong line ends the connection" with scenarios {
+  with_server(() => {
+    gather("hill", ["ann"])
+    expect send("ann", "say {"a".repeat(600)}") == "That line was too long. Goodbye.\n"
+  })
+}

@@ -124,6 +124,8 @@ pub fn Park.tell(edit self, edit tx: Tx, client: ClientId, text: Str) {
   tx.wake_all(output_for(client))
 }
 
+pub fn Park.is_at_picnic(self, client: ClientId) -> Bool { @clients.at(client).picnic is not none }
+
 pub fn Park.has_output(self, client: ClientId) -> Bool { @clients.at(client).outbox.text != "" }
 
 pub fn Park.take_outbox(edit self, client: ClientId) -> Outbox {
