@@ -115,8 +115,8 @@ fn chain_from(lawn: Lawn, seat: Seat, support: ThingId?) -> Int {
   lawn.things[id].kind.packing_time + lead_of(lawn, seat, id)
 }
 
-// Of the things that the player could start to pack now, the one that holds up the most.
+// Of the things that the player could start to pack now, the one that heads the longest chain.
 pub fn most_urgent(lawn: Lawn, seat: Seat) -> ThingId? {
   ready = backlog_of(lawn, seat).jobs.filter(job => lawn.packing_refusal(seat, job.id) is none)
-  ready.max_by(job => job.lead)?.id
+  ready.max_by(job => lawn.things[job.id].kind.packing_time + job.lead)?.id
 }

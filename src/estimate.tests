@@ -125,3 +125,15 @@ test "the last thing isn't handed to a friend who would finish it late" {
   grass = tangle(-122949000, 3, 8)
   expect least_packing_time(grass, ann) == 6 and quickest_by_trying_everything(grass, ann) == 6
 }
+
+test "a cake on a plate is more urgent than a cup that needs a flask" {
+  grass = spread(1, [
+    (ann, :blanket, none, none),
+    (ann, :plate, 0, none),
+    (ann, :knife, 0, none),
+    (ann, :flask, 0, none),
+    (ann, :cup, 0, 3),
+    (ann, :cake, 1, 2),
+  ])
+  expect most_urgent(grass, ann) == 5
+}
