@@ -27,20 +27,13 @@ pub fn least_packing_time(lawn: Lawn, seat: Seat, allowed_effort: Int = max_effo
   backlog = backlog_of(lawn, seat)
   var deadline = lawn.now, effort = allowed_effort
   for thing in lawn.things {
-    invariant every later: Lawn {
-      if clears(lawn, later, seat) { deadline <= later.now }
-    }
-
     if thing.owner == seat and thing.packing is some(packing) {
       deadline = max(deadline, packing.until)
     }
   }
 
   while not schedule.may_finish(lawn.things, backlog, deadline, edit effort) {
-    invariant every later: Lawn {
-      if clears(lawn, later, seat) { deadline <= later.now }
-    }
-
+    // Real play that ended by this deadline would be a plan, and the search has ruled those out.
     prove every later: Lawn {
       if clears(lawn, later, seat) { deadline < later.now }
     } by {
@@ -77,10 +70,6 @@ fn ready_at(lawn: Lawn, id: ThingId) -> Int {
 
   var ready = lawn.now
   for thing in lawn.things {
-    invariant every later: Lawn {
-      if follows(lawn, later) { starts_by(lawn, later, id, ready) }
-    }
-
     if thing.depends_on(id) and thing.packing is some(packing) { ready = max(ready, packing.until) }
   }
 

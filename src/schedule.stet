@@ -68,7 +68,6 @@ fn search(
 
   steps = first_steps(things, backlog, deadline)
   for tried, step in steps {
-    invariant are_dead(things, dead_ends, deadline)
     invariant every plan: [Packing] {
       if meets(things, backlog, deadline, plan) {
         every each in steps[..tried] { not opens(backlog, plan, each) }
@@ -96,10 +95,6 @@ fn first_steps(things: [Thing], backlog: Backlog, deadline: Int) -> List<Step> {
 
   var steps = List<Step>()
   for at, job in backlog.jobs {
-    invariant every step: Step {
-      if is_possible(things, backlog, deadline, step) and step.at < at { steps.has(step) }
-    }
-
     if backlog.jobs.any(other => things[other.id].depends_on(job.id)) { continue }
     for done, packer in things[job.id].packers {
       invariant every step: Step {
@@ -192,9 +187,7 @@ fn is_overloaded(
 
   var work = 0, busy_until = copy backlog.free_at
   for done, job in backlog.jobs {
-    invariant work == backlog.jobs[..done].sum(each => load(things, each, crew, lead))
     invariant covers(things, backlog.jobs[..done], deadline, crew, lead, busy_until)
-    invariant never_earlier(backlog.free_at, busy_until)
 
     thing = things[job.id]
     if job.lead < lead or not thing.packers.all(packer => crew.has(packer)) { continue }

@@ -122,7 +122,6 @@ proof fn work_fits(
   if jobs.size > 0 {
     at = first_job(jobs, plan)
     slot = plan[jobs[at].id]
-    sum_without(jobs, at, job => load(things, job, crew, lead))
     if load(things, jobs[at], crew, lead) == 0 {
       work_fits(things, jobs.without(at), free_at, busy_until, plan, crew, lead)
     } else {
