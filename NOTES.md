@@ -14,3 +14,25 @@
 4. The rain soaks exactly the things that weren't fully packed when it came.
 5. Nobody moves out of turn, or does two things at once.
 6. A friend who leaves or falls silent can't hold up the picnic.
+
+## Other rules
+- A thing earns from the minute that it's laid until someone starts to pack it. It stays in the way,
+  and can be soaked, until that ends. Packing that ends in the storm's own minute is in time.
+- A thing that rests directly on a friend's earns each of the two an extra point a minute.
+- Each player has one thing of each kind. A packed thing keeps its points, and may be laid out again.
+- Nothing can be laid on, or with, a thing that's being packed.
+- If you don't say whose base or need to use, it's your own if that will do, and else the earliest
+  laid that will.
+- A move can't be taken back or cut short, even a long relax. A refused one costs no turn.
+- The first turn of each minute passes around the circle, in the order that friends joined.
+- The storm comes from 14:25 to 15:00. The barometer is read every five minutes, the same for all.
+  Part of its error lasts the whole picnic, so averaging the readings doesn't remove it.
+- Friends who tie share a place. After the rain, anyone can start another picnic with those present.
+- Someone who joins during a picnic watches until the next, and takes one of its six places.
+- A player who leaves packs up automatically. Their place is kept until the rain, for whoever joins
+  under their name. A picnic ends when its last guest leaves.
+- A player who runs out of turn time dozes off, and packs up automatically until they type `wake`.
+  Someone who's alone is never timed.
+- Commands and names ignore case. A name is 1 to 20 letters (a to z), digits or hyphens.
+- A connection is closed after a line of over 512 bytes, when it's 64 KB behind in reading, or after
+  ten silent minutes outside a picnic. After a burst of 40 lines, it's slowed to ten a second.
