@@ -126,6 +126,105 @@ test "the last thing isn't handed to a friend who would finish it late" {
   expect least_packing_time(grass, ann) == 6 and quickest_by_trying_everything(grass, ann) == 6
 }
 
+// A thing of the wanted kind to use. It's the player's own if that will do and they aren't sharing.
+fn pick_support(
+  grass: Lawn,
+  edit rng: random.Rng,
+  seat: Seat,
+  wanted: Kind?,
+  is_sharing: Bool,
+) -> ThingId? {
+  kind = try wanted
+  usable = List.filled_by(grass.things.size, id => Size(id)).filter(id => {
+    grass.things[id].kind == kind and (kind.room == 0 or grass.room_on(id) > 0)
+  })
+
+  own = usable.filter(id => grass.things[id].owner == seat)
+  rng.choice(if is_sharing or own.is_empty() { usable } else { own })
+}
+
+// A picnic as friends would really lay it, with most of each hamper out. The seed also decides how
+// readily they use each other's things, and whether they've begun to pack and to relax.
+fn full_picnic(seed: Int, players: Size) -> Lawn {
+  var rng = random.new(seed), grass = Lawn(players)
+  sharing_percent = rng.between(0, 100)
+  for _ in 0..rng.between(7, 10) {
+    for seat in 0..players {
+      var kinds = copy Kind.all[..]
+      rng.shuffle(edit kinds)
+      for kind in kinds {
+        is_sharing = rng.below(100) < sharing_percent
+        rests_on = pick_support(grass, edit rng, seat, kind.base(), is_sharing)
+        needs = pick_support(grass, edit rng, seat, kind.need(), is_sharing)
+        grass.lay(seat, kind, rests_on, needs) catch _ { continue }
+        break
+      }
+    }
+
+    grass.tick()
+  }
+
+  for _ in 0..max(rng.between(-3, 5), 0) {
+    for seat in 0..players {
+      if not grass.is_free(seat) { continue }
+      if rng.below(2) == 0 and most_urgent(grass, seat) is some(id) {
+        grass.pack(seat, id)
+      } else {
+        grass.relax(seat, rng.between(1, 8))
+      }
+    }
+
+    grass.tick()
+  }
+
+  grass
+}
+
+// Whether the friends really can clear the owner's things in that time. The search suggests the
+// moves, but the lawn has to accept each one, so a wrong suggestion can't make this true. No play
+// beats the estimate, which is proved, so an estimate that can be met is the least possible.
+fn can_be_cleared(start: Lawn, owner: Seat, minutes: Int) -> Bool {
+  var grass = copy start
+  deadline = grass.now + minutes
+  while grass.now < deadline {
+    for seat in 0..grass.free_at.size {
+      if grass.is_free(seat) { help(edit grass, seat, owner, deadline) }
+    }
+
+    grass.tick()
+  }
+
+  grass.things.all(thing => thing.owner != owner or thing.is_away(deadline))
+}
+
+// Packs something that keeps the deadline in reach, or else waits for a minute.
+fn help(edit grass: Lawn, seat: Seat, owner: Seat, deadline: Int) {
+  for job in backlog_of(grass, owner).jobs.sorted_by(job => -job.lead) {
+    var next = copy grass, effort = Int.max_value()
+    next.pack(seat, job.id) catch _ { continue }
+    if next.free_at[seat] + job.lead <= deadline
+        and schedule.may_finish(next.things, backlog_of(next, owner), deadline, edit effort) {
+      grass = next
+      return
+    }
+  }
+
+  grass.relax(seat, 1)
+}
+
+// These seeds are fixed because the search still gives up on a rare position (README.md).
+test "with most of their hampers out, friends can pack in just the time that they're told" {
+  set_time_limit(120s)
+  players = each(2..=6)
+  for seed in 0..20 {
+    grass = full_picnic(seed, players)
+    expect grass.things.size >= 5 * players
+    for seat in 0..players {
+      expect can_be_cleared(grass, seat, least_packing_time(grass, seat))
+    }
+  }
+}
+
 test "a cake on a plate is more urgent than a cup that needs a flask" {
   grass = spread(1, [
     (ann, :blanket, none, none),

@@ -10,8 +10,8 @@ pub data Job { id: ThingId, ready: Int, lead: Int }
 // `free_at` says when each player can next begin something.
 pub data Backlog { jobs: List<Job>, free_at: List<Int> }
 
-// Giving the job at `at` to `packer`, who begins it at `start`.
-data Step { at: Size, packer: Seat, start: Int }
+// Giving the job at `at` to `packer`, who works on it from `start` to `end`.
+data Step { at: Size, packer: Seat, start: Int, end: Int }
 
 // A plan says who packs each thing, and when. This is whether it clears the backlog in time.
 pub spec fn meets(things: [Thing], backlog: Backlog, deadline: Int, plan: [Packing]) -> Bool {
@@ -68,11 +68,7 @@ fn search(
 
   steps = first_steps(things, backlog, deadline)
   for tried, step in steps {
-    invariant every plan: [Packing] {
-      if meets(things, backlog, deadline, plan) {
-        every each in steps[..tried] { not opens(backlog, plan, each) }
-      }
-    }
+    invariant every each in steps[..tried] { not can_open(things, backlog, deadline, each) }
 
     if effort <= 0 { return true }
     rest = after(things, backlog, step)
@@ -85,18 +81,59 @@ fn search(
   false
 }
 
-// Every way to begin that isn't too late, with the earliest and most urgent first.
+// The ways to begin that are worth trying, with the earliest and most urgent first. Take the step
+// that could end soonest. Its packer loses nothing by taking it, unless they'd begin another job
+// before it ended. So it's enough to try what that one player could begin by then.
 fn first_steps(things: [Thing], backlog: Backlog, deadline: Int) -> List<Step> {
   claim every plan: [Packing] {
     if meets(things, backlog, deadline, plan) and backlog.jobs.size > 0 {
-      any step in result { opens(backlog, plan, step) }
+      any step in result { can_open(things, backlog, deadline, step) }
     }
+  }
+
+  claim every step in result { is_possible(things, backlog, deadline, step) }
+
+  steps = possible_steps(things, backlog, deadline)
+  prove every plan: [Packing] {
+    if meets(things, backlog, deadline, plan) and backlog.jobs.size > 0 { steps.size > 0 }
+  } by {
+    no_job_ends_sooner(things, backlog, deadline, plan, steps)
+  }
+
+  quickest = steps.min_by(step => step.end) else return []
+  prove every plan: [Packing] {
+    if meets(things, backlog, deadline, plan) {
+      any step in steps {
+        step.packer == quickest.packer
+          and step.start < quickest.end
+          and can_open(things, backlog, deadline, step)
+      }
+    }
+  } by {
+    some_step_opens(things, backlog, deadline, plan, steps, quickest)
+  }
+
+  steps
+    .filter(step => step.packer == quickest.packer and step.start < quickest.end)
+    .sorted_by(step => (step.start, -urgency(things, backlog.jobs[step.at])))
+}
+
+// How long before the deadline the job has to begin.
+fn urgency(things: [Thing], job: Job) -> Int { things[job.id].kind.packing_time + job.lead }
+
+// Every way to begin that isn't too late.
+fn possible_steps(things: [Thing], backlog: Backlog, deadline: Int) -> List<Step> {
+  claim every step: Step {
+    result.has(step) == is_possible(things, backlog, deadline, step)
   }
 
   var steps = List<Step>()
   for at, job in backlog.jobs {
+    invariant every step in steps { is_possible(things, backlog, deadline, step) }
+
     if backlog.jobs.any(other => things[other.id].depends_on(job.id)) { continue }
     for done, packer in things[job.id].packers {
+      invariant every step in steps { is_possible(things, backlog, deadline, step) }
       invariant every step: Step {
         is_done =
           step.at < at or (step.at == at and things[job.id].packers[..done].has(step.packer))
@@ -105,45 +142,39 @@ fn first_steps(things: [Thing], backlog: Backlog, deadline: Int) -> List<Step> {
 
       start = max(job.ready, backlog.free_at[packer])
       if start <= latest_start(things[job.id], job, deadline) {
-        steps.push(Step { at, packer, start })
+        steps.push(Step { at, packer, start, end: start + things[job.id].kind.packing_time })
       }
     }
   }
 
-  prove every plan: [Packing] {
-    if meets(things, backlog, deadline, plan) and backlog.jobs.size > 0 {
-      any step in steps { opens(backlog, plan, step) }
-    }
-  } by {
-    some_step_opens(things, backlog, deadline, plan, steps)
-  }
-
-  steps.sorted_by(step => (step.start, -backlog.jobs[step.at].lead))
+  steps
 }
 
-// Steps are taken in the order that they start, so nobody can now begin anything earlier.
+// What's left to do once the step has been taken.
 fn after(things: [Thing], backlog: Backlog, step: Step) -> Backlog {
   claim every plan: [Packing] {
     every deadline: Int {
-      if meets(things, backlog, deadline, plan) and opens(backlog, plan, step) {
+      if meets(things, backlog, deadline, plan)
+          and is_possible(things, backlog, deadline, step)
+          and opens(backlog, plan, step) {
         meets(things, result, deadline, plan)
       }
     }
   }
 
   thing = things[backlog.jobs[step.at].id]
-  end = step.start + thing.kind.packing_time
   var jobs = backlog.jobs.map(job => {
-    Job { ..job, ready: max(job.ready, if thing.depends_on(job.id) { end } else { step.start }) }
+    if thing.depends_on(job.id) { Job { ..job, ready: max(job.ready, step.end) } } else { job }
   })
 
   _ = jobs.remove(step.at)
-  var free_at = backlog.free_at.map(minute => max(minute, step.start))
-  free_at[step.packer] = end
+  var free_at = copy backlog.free_at
+  free_at[step.packer] = step.end
   Backlog { jobs, free_at }
 }
 
-// Quick reasons to give up: one job can't end in time, or some of the players have too much to do.
+// Quick reasons to give up: one job can't end in time, or there's too much to do, either for
+// everyone together or for one player.
 fn is_hopeless(things: [Thing], backlog: Backlog, deadline: Int) -> Bool {
   claim if result {
     every plan: [Packing] { not meets(things, backlog, deadline, plan) }
@@ -153,10 +184,11 @@ fn is_hopeless(things: [Thing], backlog: Backlog, deadline: Int) -> Bool {
     return true
   }
 
+  // The crews in between take longer to check than they save.
   var crews: List<List<Seat>> = [List.filled_by(backlog.free_at.size, seat => seat)]
   var leads = List<Int>()
   for job in backlog.jobs {
-    crews.push_unique(things[job.id].packers)
+    if things[job.id].packers.size == 1 { crews.push_unique(things[job.id].packers) }
     leads.push_unique(job.lead)
   }
 

@@ -1,14 +1,19 @@
-// Why the search never rules out a deadline that some plan meets. Both arguments take away the job
-// that the plan starts first, and go on with the rest.
+// Why the search never rules out a deadline that some plan meets.
 part of schedule
 
-// Whether `step` gives the plan's first job to the plan's packer, no later than the plan does.
+// Whether the plan has the step's packer begin with the step's job, and end it no sooner.
 spec fn opens(backlog: Backlog, plan: [Packing], step: Step) -> Bool {
-  step.at < backlog.jobs.size
-    and backlog.jobs[step.at].id < plan.size
-    and is_first(backlog.jobs, plan, step.at)
-    and step.packer == plan[backlog.jobs[step.at].id].packer
-    and step.start <= plan[backlog.jobs[step.at].id].from
+  job = backlog.jobs.get(step.at) else return false
+  slot = plan.get(job.id) else return false
+  step.packer == slot.packer and step.end <= slot.until and every other in backlog.jobs {
+    if plan.get(other.id) is some(next) and next.packer == slot.packer { slot.from <= next.from }
+  }
+}
+
+spec fn can_open(things: [Thing], backlog: Backlog, deadline: Int, step: Step) -> Bool {
+  any plan: [Packing] {
+    meets(things, backlog, deadline, plan) and opens(backlog, plan, step)
+  }
 }
 
 spec fn start_of(plan: [Packing], job: Job) -> Int { plan.get(job.id)?.from else 0 }
@@ -35,29 +40,101 @@ spec fn is_possible(things: [Thing], backlog: Backlog, deadline: Int, step: Step
     and thing.packers.has(step.packer)
     and step.packer < backlog.free_at.size
     and step.start == max(job.ready, backlog.free_at[step.packer])
-    and step.start + thing.kind.packing_time + job.lead <= deadline
+    and step.end == step.start + thing.kind.packing_time
+    and step.end + job.lead <= deadline
 }
 
-// Nothing in the backlog can be in the way of the job that a plan starts first.
-proof fn some_step_opens(
+spec fn are_all_possible(things: [Thing], backlog: Backlog, deadline: Int, steps: [Step]) -> Bool {
+  (every step in steps { is_possible(things, backlog, deadline, step) }) and every step: Step {
+    if is_possible(things, backlog, deadline, step) { steps.has(step) }
+  }
+}
+
+// If nothing is in a job's way, its packer in the plan could begin with it.
+proof fn clear_job_is_a_step(
+  things: [Thing],
+  backlog: Backlog,
+  deadline: Int,
+  plan: [Packing],
+  steps: [Step],
+  at: Size,
+) {
+  require meets(things, backlog, deadline, plan), are_all_possible(things, backlog, deadline, steps)
+  require at < backlog.jobs.size
+  require every other in backlog.jobs { not things[other.id].depends_on(backlog.jobs[at].id) }
+  claim any step in steps {
+    slot = plan[backlog.jobs[at].id]
+    step.at == at
+      and step.packer == slot.packer
+      and step.start <= slot.from
+      and step.end <= slot.until
+  }
+
+  job = backlog.jobs[at]
+  packer = plan[job.id].packer
+  start = max(job.ready, backlog.free_at[packer])
+  step = Step { at, packer, start, end: start + things[job.id].kind.packing_time }
+  prove is_possible(things, backlog, deadline, step)
+}
+
+// Nothing can be in the way of the job that a plan ends first, so some step ends at least as soon.
+proof fn no_job_ends_sooner(
   things: [Thing],
   backlog: Backlog,
   deadline: Int,
   plan: [Packing],
   steps: [Step],
 ) {
-  require meets(things, backlog, deadline, plan), backlog.jobs.size > 0
-  require every step: Step {
-    if is_possible(things, backlog, deadline, step) { steps.has(step) }
+  require meets(things, backlog, deadline, plan), are_all_possible(things, backlog, deadline, steps)
+  require backlog.jobs.size > 0
+  claim any step in steps {
+    every job in backlog.jobs { step.end <= plan[job.id].until }
   }
 
-  claim any step in steps { opens(backlog, plan, step) }
+  if backlog.jobs.find_min_by(job => plan.get(job.id)?.until else 0) is some(at) {
+    clear_job_is_a_step(things, backlog, deadline, plan, steps, at)
+  }
+}
 
-  at = first_job(backlog.jobs, plan)
-  packer = plan[backlog.jobs[at].id].packer
-  step = Step { at, packer, start: max(backlog.jobs[at].ready, backlog.free_at[packer]) }
-  prove is_possible(things, backlog, deadline, step)
-  prove opens(backlog, plan, step)
+// Either the plan has the quickest step's packer begin something before that step would end, or
+// they're idle until then, and the plan can be changed to begin with that step.
+proof fn some_step_opens(
+  things: [Thing],
+  backlog: Backlog,
+  deadline: Int,
+  plan: [Packing],
+  steps: [Step],
+  quickest: Step,
+) {
+  require meets(things, backlog, deadline, plan), are_all_possible(things, backlog, deadline, steps)
+  require steps.has(quickest), every step in steps { quickest.end <= step.end }
+  claim any step in steps {
+    step.packer == quickest.packer
+      and step.start < quickest.end
+      and can_open(things, backlog, deadline, step)
+  }
+
+  no_job_ends_sooner(things, backlog, deadline, plan, steps)
+  prove every job in backlog.jobs { quickest.end <= plan[job.id].until }
+
+  at = backlog.jobs.find_min_by(job => start_for(plan, job, quickest)) else return
+  if start_for(plan, backlog.jobs[at], quickest) < quickest.end {
+    clear_job_is_a_step(things, backlog, deadline, plan, steps, at)
+    prove any step in steps {
+      step.packer == quickest.packer and step.start < quickest.end and opens(backlog, plan, step)
+    }
+  } else {
+    slot = Packing { packer: quickest.packer, from: quickest.start, until: quickest.end }
+    moved = plan.with_item_at(backlog.jobs[quickest.at].id, slot)
+    prove are_in_order(things, backlog.jobs, moved)
+    prove meets(things, backlog, deadline, moved)
+    prove opens(backlog, moved, quickest)
+  }
+}
+
+// When the plan begins a job that it gives to this step's packer. Other jobs count as too late.
+spec fn start_for(plan: [Packing], job: Job, step: Step) -> Int {
+  if plan.get(job.id) is some(slot) and slot.packer == step.packer { slot.from } else { step.end }
 }
 
 spec fn are_dead(things: [Thing], backlogs: Set<Backlog>, deadline: Int) -> Bool {
