@@ -216,13 +216,23 @@ fn help(edit grass: Lawn, seat: Seat, owner: Seat, deadline: Int) {
 test "with most of their hampers out, friends can pack in just the time that they're told" {
   set_time_limit(120s)
   players = each(2..=6)
-  for seed in 0..20 {
+  for seed in 0..40 {
     grass = full_picnic(seed, players)
     expect grass.things.size >= 5 * players
     for seat in 0..players {
       expect can_be_cleared(grass, seat, least_packing_time(grass, seat))
     }
   }
+}
+
+// Each of these is too low at an effort of 100,000, and the last two are even at 200,000.
+test "the hardest full picnics get their least time" {
+  set_time_limit(120s)
+  (players, seed, seat, least) =
+    each((3, 328, 2, 14), (4, 471, 3, 15), (5, 192, 0, 14), (6, 279, 1, 12))
+  grass = full_picnic(seed, players)
+  expect least_packing_time(grass, seat) == least
+  expect can_be_cleared(grass, seat, least) and not can_be_cleared(grass, seat, least - 1)
 }
 
 test "a cake on a plate is more urgent than a cup that needs a flask" {

@@ -46,8 +46,27 @@ pub spec fn are_in_order(things: [Thing], jobs: [Job], plan: [Packing]) -> Bool 
 pub fn may_finish(things: [Thing], backlog: Backlog, deadline: Int, edit effort: Int) -> Bool {
   claim result or every plan: [Packing] { not meets(things, backlog, deadline, plan) }
 
+  // It's usually the urgent jobs that don't fit, and that's much quicker to find out without the
+  // others, which can be shared out in very many ways. So this adds the jobs a few at a time.
   var dead_ends = Set<Backlog>()
+  levels = Set.of(backlog.jobs.map(job => urgency(things, job))).keys().sorted()
+  for at in reverse 1..levels.size {
+    urgent = urgent_part(things, backlog, levels[at])
+    if not search(things, urgent, deadline, edit effort, edit dead_ends) { return false }
+  }
+
   search(things, backlog, deadline, edit effort, edit dead_ends)
+}
+
+// The part of the backlog that's at least this urgent.
+fn urgent_part(things: [Thing], backlog: Backlog, least: Int) -> Backlog {
+  claim every plan: [Packing] {
+    every deadline: Int {
+      if meets(things, backlog, deadline, plan) { meets(things, result, deadline, plan) }
+    }
+  }
+
+  Backlog { ..backlog, jobs: backlog.jobs.filter(job => urgency(things, job) >= least) }
 }
 
 // Many orders of steps lead to the same backlog, so `dead_ends` keeps those that have failed.
