@@ -1,8 +1,8 @@
 // A player's least possible packing time.
 part proofs/estimate
 
-import ./lawn { Lawn, Packing, Seat, ThingId, follows, may_pack }
-import ./schedule { Backlog, Job }
+import ./lawn { Lawn, Packing, Seat, Thing, ThingId, follows, may_pack }
+import ./schedule { Backlog, Job, are_rising }
 
 // Everyone else waits for an estimate, so this keeps the hardest to a few hundredths of a second.
 const max_effort = 250_000
@@ -16,6 +16,34 @@ pub spec fn clears(lawn: Lawn, later: Lawn, seat: Seat) -> Bool {
   }
 }
 
+// Whether the plan, which has a slot for each thing, gets the player's things away by the deadline.
+// It has to cover all that's in their way, with the right packers, in order and one thing at a
+// time.
+pub spec fn is_timetable(lawn: Lawn, seat: Seat, plan: [Packing], deadline: Int) -> Bool {
+  plan.size == lawn.things.size and every id, thing in lawn.things {
+    (if thing.owner == seat { (thing.packing else plan[id]).until <= deadline })
+      and if is_to_pack(thing, seat) { is_lawful_slot(lawn, seat, plan, id) }
+  }
+}
+
+spec fn is_to_pack(thing: Thing, seat: Seat) -> Bool {
+  thing.packing is none and thing.packers.has(seat)
+}
+
+spec fn is_lawful_slot(lawn: Lawn, seat: Seat, plan: [Packing], id: ThingId) -> Bool {
+  slot = plan[id]
+  lawn.things[id].packers.has(slot.packer)
+    and slot.from >= max(lawn.now, lawn.free_at[slot.packer])
+    and slot.until == slot.from + lawn.things[id].kind.packing_time
+    and every other_id, other in lawn.things {
+      other_slot = other.packing else plan[other_id]
+      (if other.rests_on == id or other.needs == id { other_slot.until <= slot.from })
+        and if other_id != id and is_to_pack(other, seat) and other_slot.packer == slot.packer {
+          other_slot.until <= slot.from or slot.until <= other_slot.from
+        }
+    }
+}
+
 // The minutes from now until all of the player's things could be away, if everyone helped as well
 // as the rules allow. If the search runs out of effort, the answer may be too low, but never high.
 pub fn least_packing_time(lawn: Lawn, seat: Seat, allowed_effort: Int = max_effort) -> Int {
@@ -24,15 +52,33 @@ pub fn least_packing_time(lawn: Lawn, seat: Seat, allowed_effort: Int = max_effo
     if clears(lawn, later, seat) { result <= later.now - lawn.now }
   }
 
+  var effort = allowed_effort
+  earliest_deadline(lawn, seat, edit effort) - lawn.now
+}
+
+fn earliest_deadline(lawn: Lawn, seat: Seat, edit effort: Int) -> Int {
+  claim every later: Lawn {
+    if clears(lawn, later, seat) { result <= later.now }
+  }
+
+  // Unless the search gave up, the friends could finish by then.
+  claim if effort > 0 {
+    any plan: [Packing] { is_timetable(lawn, seat, plan, result) }
+  }
+
   backlog = backlog_of(lawn, seat)
-  var deadline = lawn.now, effort = allowed_effort
-  for thing in lawn.things {
+  var deadline = lawn.now
+  for done, thing in lawn.things {
+    invariant own_packing_ends_by(lawn.things[..done], seat, deadline)
+
     if thing.owner == seat and thing.packing is some(packing) {
       deadline = max(deadline, packing.until)
     }
   }
 
   while not schedule.may_finish(lawn.things, backlog, deadline, edit effort) {
+    invariant own_packing_ends_by(lawn.things, seat, deadline)
+
     // Real play that ended by this deadline would be a plan, and the search has ruled those out.
     prove every later: Lawn {
       if clears(lawn, later, seat) { deadline < later.now }
@@ -43,16 +89,27 @@ pub fn least_packing_time(lawn: Lawn, seat: Seat, allowed_effort: Int = max_effo
     deadline += 1
   }
 
-  deadline - lawn.now
+  prove every plan: [Packing] {
+    if plan.size == lawn.things.size and schedule.meets(lawn.things, backlog, deadline, plan) {
+      is_timetable(lawn, seat, plan, deadline)
+    }
+  } by {
+    plan_is_a_timetable(lawn, seat, backlog, deadline, plan)
+  }
+
+  deadline
 }
 
 // The player's own things and everything in their way, apart from what someone has begun to pack.
 fn backlog_of(lawn: Lawn, seat: Seat) -> Backlog {
   claim describes(lawn, seat, result)
+  claim every id in 0..lawn.things.size { is_covered(lawn, seat, result.jobs, id) }
 
   var jobs = List<Job>()
   for id, thing in lawn.things {
-    invariant are_rising(jobs) and every job in jobs { job.id < id and is_fair(lawn, seat, job) }
+    invariant are_rising(lawn.things, jobs)
+    invariant every job in jobs { job.id < id and is_fair(lawn, seat, job) }
+    invariant every earlier in 0..id { is_covered(lawn, seat, jobs, earlier) }
 
     if thing.packing is none and thing.packers.has(seat) {
       jobs.push(Job { id, ready: ready_at(lawn, id), lead: lead_of(lawn, seat, id) })
@@ -67,6 +124,8 @@ fn ready_at(lawn: Lawn, id: ThingId) -> Int {
   claim every later: Lawn {
     if follows(lawn, later) { starts_by(lawn, later, id, result) }
   }
+
+  claim waits_for_packing(lawn, id, result)
 
   var ready = lawn.now
   for thing in lawn.things {
@@ -84,6 +143,8 @@ fn lead_of(lawn: Lawn, seat: Seat, id: ThingId) -> Int {
     }
   }
 
+  claim result >= 0
+
   thing = lawn.things[id]
 
   // allow(may-not-terminate): a thing depends only on earlier ones, in chains at most four long.
@@ -97,6 +158,7 @@ fn chain_from(lawn: Lawn, seat: Seat, support: ThingId?) -> Int {
     }
   }
 
+  claim result >= 0
   claim if not may_pack(lawn.things, seat, support) { result == 0 }
 
   id = support else return 0

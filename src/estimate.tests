@@ -225,6 +225,16 @@ test "with most of their hampers out, friends can pack in just the time that the
   }
 }
 
+test "whenever the search doesn't give up, the friends can really finish by then" (seed: Int) {
+  set_time_limit(120s)
+  players = 2 + Sim.below(5)
+  grass = full_picnic(seed, players)
+  seat = Sim.below(players)
+  var effort = max_effort
+  deadline = earliest_deadline(grass, seat, edit effort)
+  if effort > 0 { expect can_be_cleared(grass, seat, deadline - grass.now) }
+}
+
 // Each of these is too low at an effort of 100,000, and the last two are even at 200,000.
 test "the hardest full picnics get their least time" {
   set_time_limit(120s)

@@ -41,10 +41,26 @@ pub spec fn are_in_order(things: [Thing], jobs: [Job], plan: [Packing]) -> Bool 
     }
 }
 
+pub spec fn can_meet(things: [Thing], backlog: Backlog, deadline: Int) -> Bool {
+  any plan: [Packing] {
+    plan.size == things.size and meets(things, backlog, deadline, plan)
+  }
+}
+
+// Whether the jobs are for different things, in the order that those were laid.
+pub spec fn are_rising(things: [Thing], jobs: [Job]) -> Bool {
+  every j in 0..jobs.size {
+    jobs[j].id < things.size and every i in 0..j { jobs[i].id < jobs[j].id }
+  }
+}
+
 // Returns false only if the deadline can't be met. A true answer is exact too, unless it leaves
 // `effort` at 0 or below.
 pub fn may_finish(things: [Thing], backlog: Backlog, deadline: Int, edit effort: Int) -> Bool {
   claim result or every plan: [Packing] { not meets(things, backlog, deadline, plan) }
+  claim if result and effort > 0 and are_rising(things, backlog.jobs) {
+    can_meet(things, backlog, deadline)
+  }
 
   // It's usually the urgent jobs that don't fit, and that's much quicker to find out without the
   // others, which can be shared out in very many ways. So this adds the jobs a few at a time.
@@ -80,8 +96,20 @@ fn search(
   proved require are_dead(things, dead_ends, deadline)
   claim are_dead(things, dead_ends, deadline)
   claim result or every plan: [Packing] { not meets(things, backlog, deadline, plan) }
+  claim if result and effort > 0 and are_rising(things, backlog.jobs) {
+    can_meet(things, backlog, deadline)
+  }
 
-  if backlog.jobs.is_empty() { return true }
+  if backlog.jobs.is_empty() {
+    prove meets(things, backlog, deadline, things.map(_ => Packing {
+      packer: 0,
+      from: 0,
+      until: 0,
+    }))
+
+    return true
+  }
+
   effort -= backlog.jobs.size
   if dead_ends.has(backlog) or is_hopeless(things, backlog, deadline) { return false }
 
@@ -93,7 +121,19 @@ fn search(
     rest = after(things, backlog, step)
 
     // allow(may-not-terminate): each level has one job fewer, and a picnic has at most 54.
-    if search(things, rest, deadline, edit effort, edit dead_ends) { return true }
+    if search(things, rest, deadline, edit effort, edit dead_ends) {
+      prove every plan: [Packing] {
+        if are_rising(things, backlog.jobs)
+            and plan.size == things.size
+            and meets(things, rest, deadline, plan) {
+          can_meet(things, backlog, deadline)
+        }
+      } by {
+        step_extends_plan(things, backlog, deadline, step, rest, plan)
+      }
+
+      return true
+    }
   }
 
   dead_ends.add(backlog)
@@ -180,6 +220,9 @@ fn after(things: [Thing], backlog: Backlog, step: Step) -> Backlog {
       }
     }
   }
+
+  claim is_rest(things, backlog, step, result)
+  claim if are_rising(things, backlog.jobs) { are_rising(things, result.jobs) }
 
   thing = things[backlog.jobs[step.at].id]
   var jobs = backlog.jobs.map(job => {

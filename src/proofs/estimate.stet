@@ -1,4 +1,5 @@
-// Why any real play that clears a player's things is one of the plans that the search allows for.
+// Why any real play that clears a player's things is one of the plans that the search allows for,
+// and why each of those plans is a timetable that keeps the rules.
 part of estimate
 
 // Whether a thing that's still untouched in `lawn` is only ever packed from `ready` on.
@@ -19,14 +20,8 @@ spec fn is_fair(lawn: Lawn, seat: Seat, job: Job) -> Bool {
   }
 }
 
-spec fn are_rising(jobs: [Job]) -> Bool {
-  every j in 0..jobs.size {
-    every i in 0..j { jobs[i].id < jobs[j].id }
-  }
-}
-
 spec fn describes(lawn: Lawn, seat: Seat, backlog: Backlog) -> Bool {
-  are_rising(backlog.jobs)
+  are_rising(lawn.things, backlog.jobs)
     and (every job in backlog.jobs { is_fair(lawn, seat, job) })
     and backlog.free_at.size == lawn.free_at.size
     and every at, minute in lawn.free_at { backlog.free_at[at] == max(minute, lawn.now) }
@@ -42,4 +37,46 @@ proof fn play_is_a_plan(lawn: Lawn, later: Lawn, seat: Seat, backlog: Backlog, d
   prove every job in backlog.jobs { later.things[job.id].packing == plan[job.id] }
   prove schedule.are_in_order(lawn.things, backlog.jobs, plan)
   prove if later.now <= deadline { schedule.meets(lawn.things, backlog, deadline, plan) }
+}
+
+// Whether all the packing that's under way, and in this thing's way, has ended by `ready`.
+spec fn waits_for_packing(lawn: Lawn, id: ThingId, ready: Int) -> Bool {
+  every other in lawn.things {
+    if other.depends_on(id) and other.packing is some(packing) { packing.until <= ready }
+  }
+}
+
+// Whether the thing has a job, if it needs one, that asks for all that the rules do.
+spec fn is_covered(lawn: Lawn, seat: Seat, jobs: [Job], id: ThingId) -> Bool {
+  if id < lawn.things.size and is_to_pack(lawn.things[id], seat) {
+    any job in jobs {
+      job.id == id and job.lead >= 0 and waits_for_packing(lawn, id, job.ready)
+    }
+  }
+}
+
+spec fn own_packing_ends_by(things: [Thing], seat: Seat, deadline: Int) -> Bool {
+  every thing in things {
+    if thing.owner == seat and thing.packing is some(packing) { packing.until <= deadline }
+  }
+}
+
+proof fn plan_is_a_timetable(
+  lawn: Lawn,
+  seat: Seat,
+  backlog: Backlog,
+  deadline: Int,
+  plan: [Packing],
+) {
+  require describes(lawn, seat, backlog)
+  require every id in 0..lawn.things.size { is_covered(lawn, seat, backlog.jobs, id) }
+  require plan.size == lawn.things.size, schedule.meets(lawn.things, backlog, deadline, plan)
+  require own_packing_ends_by(lawn.things, seat, deadline)
+  claim is_timetable(lawn, seat, plan, deadline)
+
+  prove every id, thing in lawn.things {
+    if is_to_pack(thing, seat) {
+      plan[id].until <= deadline and is_lawful_slot(lawn, seat, plan, id)
+    }
+  }
 }

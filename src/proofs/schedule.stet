@@ -1,4 +1,5 @@
-// Why the search never rules out a deadline that some plan meets.
+// Why the search never rules out a deadline that some plan meets, and why one that it accepts with
+// effort to spare has a plan.
 part of schedule
 
 // Whether the plan has the step's packer begin with the step's job, and end it no sooner.
@@ -135,6 +136,48 @@ proof fn some_step_opens(
 // When the plan begins a job that it gives to this step's packer. Other jobs count as too late.
 spec fn start_for(plan: [Packing], job: Job, step: Step) -> Int {
   if plan.get(job.id) is some(slot) and slot.packer == step.packer { slot.from } else { step.end }
+}
+
+// Whether `rest` has all the other jobs, and has them wait for the step where they must.
+spec fn is_rest(things: [Thing], backlog: Backlog, step: Step, rest: Backlog) -> Bool {
+  step.at < backlog.jobs.size
+    and backlog.jobs[step.at].id < things.size
+    and step.packer < backlog.free_at.size
+    and rest.free_at == backlog.free_at.with_item_at(step.packer, step.end)
+    and rest.jobs.size == backlog.jobs.size - 1
+    and every at, job in backlog.jobs {
+      if at != step.at {
+        left = rest.jobs[if at < step.at { at } else { at - 1 }]
+        left.id == job.id
+          and left.lead == job.lead
+          and left.ready >= job.ready
+          and if things[backlog.jobs[step.at].id].depends_on(job.id) { left.ready >= step.end }
+      }
+    }
+}
+
+// A possible step, followed by a plan for the rest, is a plan for the whole backlog.
+proof fn step_extends_plan(
+  things: [Thing],
+  backlog: Backlog,
+  deadline: Int,
+  step: Step,
+  rest: Backlog,
+  plan: [Packing],
+) {
+  require are_rising(things, backlog.jobs), is_possible(things, backlog, deadline, step)
+  require is_rest(things, backlog, step, rest)
+  require plan.size == things.size, meets(things, rest, deadline, plan)
+  claim can_meet(things, backlog, deadline)
+
+  slot = Packing { packer: step.packer, from: step.start, until: step.end }
+  whole = plan.with_item_at(backlog.jobs[step.at].id, slot)
+  prove every at, job in backlog.jobs {
+    if at != step.at { whole[job.id] == plan[job.id] }
+  }
+
+  prove are_in_order(things, backlog.jobs, whole)
+  prove meets(things, backlog, deadline, whole)
 }
 
 spec fn are_dead(things: [Thing], backlogs: Set<Backlog>, deadline: Int) -> Bool {
