@@ -43,3 +43,19 @@ pub fn hamper() -> Text {
 
 expect rules().contains("from 14:25 to 15:00")
 expect hamper().lines().has("cake              6            3  plate    knife      1")
+
+// The claims take these numbers from the table of kinds, so they can't notice a slip in it.
+test "the hamper lists what each thing earns, takes, needs and holds" {
+  expect hamper().lines().map(line => line.words().list().join(" ")).first_items(10) == [
+    "thing points/min min to pack goes on needs holds",
+    "blanket 1 4 grass 4",
+    "plate 1 1 blanket 1",
+    "knife 1 1 blanket",
+    "cake 6 3 plate knife 1",
+    "candles 3 2 cake",
+    "flask 1 2 blanket",
+    "cup 3 1 blanket flask",
+    "chess 4 4 blanket",
+    "kite 2 3 grass",
+  ]
+}

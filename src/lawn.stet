@@ -85,7 +85,60 @@ pub type Lawn {
     }
   }
 
+  // No thing holds more than it has room for.
+  claim every id, thing in @things { things_on(@things, id, @now) <= thing.kind.room }
+
+  // A player's thing comes out again only once it's fully away, so they never have two of a kind.
+  claim every j, again in @things {
+    every i, first in @things {
+      if i < j and first.owner == again.owner and first.kind == again.kind {
+        first.packing is some(packing) and packing.until <= again.laid_at
+      }
+    }
+  }
+
+  // Each thing has the base and the need that its kind calls for.
+  claim every thing in @things {
+    is_of_kind(@things, thing.rests_on, thing.kind.base())
+      and is_of_kind(@things, thing.needs, thing.kind.need())
+  }
+
   claim every method { follows(old self, self) }
+
+// Whether any of a thing is still on the lawn, even if someone is packing it.
+pub spec fn is_out(thing: Thing, now: Int) -> Bool {
+  match thing.packing {
+    some(packing) => now < packing.until
+    none => true
+  }
+}
+
+spec fn things_on(things: [Thing], base: ThingId, now: Int) -> Int {
+  things.count(thing => thing.rests_on == base and is_out(thing, now))
+}
+
+spec fn is_of_kind(things: [Thing], support: ThingId?, wanted: Kind?) -> Bool {
+  match support {
+    some(id) => id < things.size and wanted == things[id].kind
+    none => wanted is none
+  }
+}
+
+// Whether the rules let a player lay a thing there.
+spec fn may_lay(lawn: Lawn, seat: Seat, kind: Kind, rests_on: ThingId?, needs: ThingId?) -> Bool {
+  things = lawn.things
+  seat < lawn.free_at.size
+    and lawn.free_at[seat] <= lawn.now
+    and (every thing in things {
+      if thing.owner == seat and thing.kind == kind { not is_out(thing, lawn.now) }
+    })
+    and is_of_kind(things, rests_on, kind.base())
+    and is_of_kind(things, needs, kind.need())
+    and (if needs is some(needed) { things[needed].packing is none })
+    and if rests_on is some(base) {
+      things[base].packing is none and things_on(things, base, lawn.now) < things[base].kind.room
+    }
+}
 
 pub spec fn may_pack(things: [Thing], seat: Seat, support: ThingId?) -> Bool {
   support is some(id) and id < things.size and things[id].packers.has(seat)
@@ -107,6 +160,7 @@ pub spec fn is_same_thing(before: Lawn, was: Thing, later: Thing) -> Bool {
     and later.rests_on == was.rests_on
     and later.needs == was.needs
     and later.packers == was.packers
+    and later.laid_at == was.laid_at
     and if was.packing is none and later.packing is some(packing) {
       packing.packer < before.free_at.size
         and packing.from >= max(before.now, before.free_at[packing.packer])
@@ -144,6 +198,8 @@ pub fn Lawn.find(self, owner: Seat, kind: Kind) -> ThingId? {
 
 // How many more things could rest on this one.
 pub fn Lawn.room_on(self, id: ThingId) -> Int {
+  claim result == @things[id].kind.room - things_on(@things, id, @now)
+
   @things[id].kind.room - @things.count(thing => thing.rests_on == id and not thing.is_away(@now))
 }
 
@@ -163,7 +219,16 @@ fn Lawn.supplies(self, id: ThingId?, wanted: Kind?) -> Bool {
 
 // Laying a thing out takes a minute.
 pub fn Lawn.lay(edit self, seat: Seat, kind: Kind, rests_on: ThingId?, needs: ThingId?) {
+  claim succeeds == may_lay(old self, seat, kind, rests_on, needs)
   claim if succeeds { old @free_at[seat] <= @now and @free_at[seat] == @now + 1 }
+  claim if succeeds {
+    laid = @things[old @things.size]
+    @things == old @things + [laid]
+      and (laid.owner, laid.kind, laid.rests_on, laid.needs) == (seat, kind, rests_on, needs)
+      and laid.laid_at == @now
+      and laid.packing is none
+  }
+
   claim if fails { identical(self, old self) }
 
   if not @is_free(seat) { fail Refusal.busy }
