@@ -1,23 +1,5 @@
 import random
-import ./commands
-import ./kinds { Kind }
-
-const names: List<Name> = ["ann", "bob", "cat", "dan", "eve", "fay", "gus"]
-
-fn random_line(edit rng: random.Rng) -> Text {
-  kind = Kind.all[rng.below(Kind.all.size)].name
-  friend = names[rng.below(names.size)]
-  match rng.below(20) {
-    0..=8 => "lay {kind}"
-    9..=12 => "lay {kind} on {friend}"
-    13 => "pack {friend}'s {kind}"
-    14 => "pack"
-    15 => "relax {rng.between(1, 9)}"
-    16 => "look"
-    17 => "wake"
-    else => "start"
-  }
-}
+import ./random_play { names, random_request }
 
 // Has one friend do something at random. The server drops its draft when that's refused.
 fn Party.act(edit self, edit rng: random.Rng, seed: Int) {
@@ -28,10 +10,7 @@ fn Party.act(edit self, edit rng: random.Rng, seed: Int) {
   match rng.below(150) {
     0 if @guests.size > 1 => @leave(client)
     1 => @end_overdue_turn(0s)
-    else => {
-      :ask(request) = commands.parse(random_line(edit rng)) else panic("not a request")
-      @answer(client, request, seed)
-    }
+    else => @answer(client, random_request(edit rng), seed)
   }
 }
 

@@ -82,6 +82,35 @@ pub fn Picnic.is_soaked(self, id: ThingId) -> Bool {
   @is_raining() and not @lawn.things[id].is_away(@lawn.now)
 }
 
+// A thing earns from the minute that it's laid until someone starts to pack it.
+spec fn minutes_out(thing: Thing, now: Int) -> Int {
+  match thing.packing {
+    some(packing) => packing.from - thing.laid_at
+    none => now - thing.laid_at
+  }
+}
+
+// Its own joy for each minute, and a point a minute for each friend's thing directly above or
+// below.
+spec fn earned(things: [Thing], id: Int, now: Int) -> Int {
+  thing = things.get(id) else return 0
+  base_owner = thing.rests_on.map(base => things.get(base)?.owner else thing.owner) else thing.owner
+  thing.kind.joy * minutes_out(thing, now)
+    + (if base_owner != thing.owner { minutes_out(thing, now) } else { 0 })
+    + things.sum(upper => {
+      if upper.rests_on == id and upper.owner != thing.owner { minutes_out(upper, now) } else { 0 }
+    })
+}
+
+// What a thing adds to a player's score. A soaked one loses all that it earned, and 5 points more.
+spec fn worth(picnic: Picnic, seat: Seat, id: Int) -> Int {
+  now = picnic.lawn.now
+  thing = picnic.lawn.things.get(id) else return 0
+  if thing.owner != seat { return 0 }
+  if now == picnic.weather.storm and lawn.is_out(thing, now) { return -5 }
+  earned(picnic.lawn.things, id, now)
+}
+
 fn Picnic.minutes_enjoyed(self, thing: Thing) -> Int {
   (thing.packing?.from else @lawn.now) - thing.laid_at
 }
@@ -93,6 +122,9 @@ fn Picnic.is_guest(self, thing: Thing) -> Bool {
 
 // The points that a thing has earned so far, whether or not it has been soaked.
 pub fn Picnic.earnings(self, id: ThingId) -> Int {
+  claim result == earned(@lawn.things, id, @lawn.now)
+  claim result >= 0
+
   thing = @lawn.things[id]
   joy = thing.kind.joy + if @is_guest(thing) { 1 } else { 0 }
   guests = @lawn.things.filter(other => other.rests_on == id and @is_guest(other))
@@ -100,8 +132,19 @@ pub fn Picnic.earnings(self, id: ThingId) -> Int {
 }
 
 pub fn Picnic.score(self, seat: Seat) -> Int {
+  claim result == range_list(0, @lawn.things.size).sum(id => worth(self, seat, id))
+
+  // Nobody is in debt before the rain, or after it if they packed everything in time.
+  claim if @lawn.now < @weather.storm or every thing in @lawn.things {
+    if thing.owner == seat { not lawn.is_out(thing, @lawn.now) }
+  } {
+    result >= 0
+  }
+
   var total = 0
   for id, thing in @lawn.things {
+    invariant total == range_list(0, id).sum(each => worth(self, seat, each))
+
     if thing.owner == seat {
       total += if @is_soaked(id) { -soaking_penalty } else { @earnings(id) }
     }

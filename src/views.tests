@@ -1,0 +1,116 @@
+import random
+import ./lawn { Lawn }
+import ./random_play { names, random_request }
+import ./weather { Weather }
+
+// The model of the scores. It hands out points a minute at a time, and shares no code with them.
+type Ledger { minutes: Int = 0, points: List<Int> = [] }
+
+// Pays for each minute that has passed since the last move.
+fn Ledger.catch_up(edit self, grass: Lawn) {
+  @points.grow_to(grass.things.size, 0)
+  while @minutes < grass.now {
+    for id, thing in grass.things {
+      if thing.packing is not none { continue }
+      @points[id] += thing.kind.joy
+      if thing.rests_on is some(base) and grass.things[base].owner != thing.owner {
+        @points[id] += 1
+        @points[base] += 1
+      }
+    }
+
+    @minutes += 1
+  }
+}
+
+fn Ledger.total(self, grass: Lawn, seat: Seat, soaked: [ThingId]) -> Int {
+  var total = 0
+  for id, thing in grass.things {
+    if thing.owner == seat {
+      total += if soaked.has(id) { -5 } else { @points[id] }
+    }
+  }
+
+  total
+}
+
+fn points_text(points: Int) -> Text { points.with_noun("point", "points") }
+
+// What everyone should be told when the storm breaks.
+fn Ledger.results(self, grass: Lawn, storm: Int) -> List<Text> {
+  soaked = List
+    .filled_by(grass.things.size, id => Size(id))
+    .filter(id => (grass.things[id].packing?.until else storm + 1) > storm)
+  var lines: List<Text> = ["{clock(storm)}  The storm breaks!"]
+  lines.push(if soaked.is_empty() { "Nothing got soaked." } else { "Soaked:" })
+  for id in soaked {
+    thing = grass.things[id]
+    lost = points_text(@points[id])
+    lines.push("  {names[thing.owner]}'s {thing.kind.name}, which loses its {lost} and 5 more")
+  }
+
+  lines.push("Scores:")
+  totals = List.filled_by(grass.free_at.size, seat => @total(grass, seat, soaked))
+  var place = 1
+  for total in reverse Set.of(totals).keys().sorted() {
+    for seat, each in totals {
+      if each == total { lines.push("  {place}. {names[seat]}, {points_text(total)}") }
+    }
+
+    place += totals.count(each => each == total)
+  }
+
+  lines
+}
+
+test "the points, packing times and soaked things that players are told are the true ones" (
+  seed: Int,
+) {
+  var rng = random.new(seed)
+  players = rng.between(1, 6)
+  packs_from = rng.between(0, 50)
+  var game = Game(names[..players], Weather(seed)), ledger = Ledger {}
+  while game.picnic.turn() is some(seat) {
+    grass = game.picnic.lawn
+    told = prompt(game, seat)
+    expect told.contains("You have {points_text(ledger.total(grass, seat, []))}.")
+    minutes = estimate.least_packing_time(grass, seat)
+    expect told.ends_with(
+      if minutes == 0 {
+        "You have nothing to pack."
+      } else {
+        "Packing takes at least {minutes} min, to {clock(grass.now + minutes)}."
+      }
+    )
+
+    totals = List.filled_by(players, at => "{names[at]} {ledger.total(grass, at, [])}")
+    expect overview(game, none).contains("Points: {totals.join(", ")}.")
+
+    if grass.now < packs_from {
+      move_at_random(edit game, edit rng, seat)
+    } else {
+      _ = game.play(seat, :pack_next) catch _ { game.play(seat, :relax(1)) }
+    }
+
+    ledger.catch_up(game.picnic.lawn)
+  }
+
+  expect results(game) == ledger.results(game.picnic.lawn, Weather(seed).storm).join("\n")
+}
+
+fn move_at_random(edit game: Game, edit rng: random.Rng, seat: Seat) {
+  loop {
+    :play(order) = random_request(edit rng) else continue
+    _ = game.play(seat, order) catch _ { continue }
+    return
+  }
+}
+
+test "friends who tie share a place, and the next place is skipped" {
+  var game = Game(names[..3], Weather(2))
+  for seat in 0..2 { _ = game.play(seat, :lay(:kite, none, none)) }
+  _ = game.play(2, :relax(60))
+  for seat in [1, 0] { _ = game.play(seat, :pack_next) }
+  while game.picnic.turn() is some(seat) { _ = game.play(seat, :relax(60)) }
+  expect results(game).ends_with("  1. ann, 2 points\n  1. bob, 2 points\n  3. cat, 0 points")
+}
