@@ -2,11 +2,14 @@
 import ./commands { Mention, Name, Order, Owner, Refused }
 import ./estimate
 import ./kinds { Kind }
-import ./lawn { Refusal, Seat, ThingId }
+import ./lawn { Lawn, Refusal, Seat, ThingId }
 import ./picnic { Move, OutOfTurn, Picnic }
 import ./weather { Weather }
 
 pub type Game { pub readonly names: List<Name>, pub readonly picnic: Picnic }
+
+// The part of a game that's in plain sight. Code that's given only this can't give the storm away.
+pub data Scene { names: [Name], lawn: read Lawn }
 
 pub fn Game.new(names: [Name], weather: Weather) -> Game {
   require names.size >= 1
@@ -17,8 +20,10 @@ pub fn Game.new(names: [Name], weather: Weather) -> Game {
 // Every picnic starts at two in the afternoon.
 pub fn clock(minute: Int) -> Text { "{14 + minute / 60}:{(minute % 60).zero_pad(2)}" }
 
-pub fn Game.label(self, id: ThingId) -> Text {
-  thing = @picnic.lawn.things[id]
+pub fn Game.scene(self) -> Scene { Scene { names: @names, lawn: @picnic.lawn } }
+
+pub fn Scene.label(self, id: ThingId) -> Text {
+  thing = @lawn.things[id]
   "{@names[thing.owner]}'s {thing.kind.name}"
 }
 
@@ -26,19 +31,19 @@ pub fn Game.label(self, id: ThingId) -> Text {
 pub fn Game.play(edit self, seat: Seat, order: Order) -> Text fails Refused {
   if @picnic.turn() != seat { fail Refused { why: "It isn't your turn." } }
 
-  move = @resolve(seat, order)
+  move = @scene().resolve(seat, order)
   began = @picnic.lawn.now
   @picnic.play(seat, move) catch e {
     match e {
-      Refusal(refusal) => fail Refused { why: @explain(refusal) }
+      Refusal(refusal) => fail Refused { why: @scene().explain(refusal) }
       OutOfTurn(_) => panic("the turn was checked above")
     }
   }
 
-  "{clock(began)}  {@names[seat]} {@narrate(seat, move)}."
+  "{clock(began)}  {@names[seat]} {@scene().narrate(seat, move)}."
 }
 
-fn Game.resolve(self, seat: Seat, order: Order) -> Move {
+fn Scene.resolve(self, seat: Seat, order: Order) -> Move {
   match order {
     :lay(kind, on, using) => :lay(
       kind,
@@ -47,40 +52,39 @@ fn Game.resolve(self, seat: Seat, order: Order) -> Move {
         else kind.need().map(need => Mention { owner: none, kind: need })),
     )
     :pack(mention) => :pack(@find(seat, mention.owner else :me, mention.kind))
-    :pack_next => :pack(estimate.most_urgent(@picnic.lawn, seat)
+    :pack_next => :pack(estimate.most_urgent(@lawn, seat)
       else fail Refused { why: "There's nothing that you can pack right now." })
     :relax(minutes) => :relax(minutes)
   }
 }
 
 // Where the player names no owner, this prefers a thing with room, and then one of their own.
-fn Game.choose_support(self, seat: Seat, wanted: Mention?) -> ThingId? {
+fn Scene.choose_support(self, seat: Seat, wanted: Mention?) -> ThingId? {
   mention = try wanted
   if mention.owner is some(owner) { return @find(seat, owner, mention.kind) }
 
-  grass = @picnic.lawn
   var candidates = List<ThingId>()
-  for id, thing in grass.things {
+  for id, thing in @lawn.things {
     if thing.kind == mention.kind and thing.packing is none { candidates.push(id) }
   }
 
-  chosen = candidates.min_by(id => (grass.room_on(id) == 0, grass.things[id].owner != seat))
+  chosen = candidates.min_by(id => (@lawn.room_on(id) == 0, @lawn.things[id].owner != seat))
     else fail Refused { why: "There's no {mention.kind.name} out to use." }
   chosen
 }
 
-fn Game.find(self, seat: Seat, owner: Owner, kind: Kind) -> ThingId {
+fn Scene.find(self, seat: Seat, owner: Owner, kind: Kind) -> ThingId {
   whose = match owner {
     :me => seat
     :friend(name) => @names.find(name) else fail Refused { why: "Nobody called {name} is playing." }
   }
 
-  @picnic.lawn.find(whose, kind)
+  @lawn.find(whose, kind)
     else fail Refused { why: "The {kind.name} is in {@names[whose]}'s hamper." }
 }
 
-fn Game.narrate(self, seat: Seat, move: Move) -> Text {
-  until = clock(@picnic.lawn.free_at[seat])
+fn Scene.narrate(self, seat: Seat, move: Move) -> Text {
+  until = clock(@lawn.free_at[seat])
   match move {
     :lay(kind, rests_on, needs) => {
       place = if rests_on is some(base) { @label(base) } else { "the grass" }
@@ -92,8 +96,7 @@ fn Game.narrate(self, seat: Seat, move: Move) -> Text {
   }
 }
 
-fn Game.explain(self, refusal: Refusal) -> Text {
-  grass = @picnic.lawn
+fn Scene.explain(self, refusal: Refusal) -> Text {
   match refusal {
     :busy => "Your hands are full."
     :already_out(kind) => "You've already taken out your {kind.name}."
@@ -110,8 +113,8 @@ fn Game.explain(self, refusal: Refusal) -> Text {
     :not_in_your_way(id) => "You can't pack {@label(id)}, which isn't in the way of your things."
     :blocked(id) => {
       var blockers = List<Text>()
-      for other, thing in grass.things {
-        if thing.depends_on(id) and not thing.is_away(grass.now) { blockers.push(@label(other)) }
+      for other, thing in @lawn.things {
+        if thing.depends_on(id) and not thing.is_away(@lawn.now) { blockers.push(@label(other)) }
       }
 
       "You can't pack {@label(id)} yet. In the way: {blockers.join(", ")}."

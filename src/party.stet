@@ -98,8 +98,10 @@ fn Party.play(edit self, client: ClientId, order: Order) {
 fn Party.report_readings(edit self, since: Int) {
   current = @game else panic("no game")
   var readings = List<Text>()
-  for minute in since + 1..=current.picnic.lawn.now {
-    if minute % weather.minutes_between_readings == 0 and minute < current.picnic.weather.storm {
+  now = current.picnic.lawn.now
+  last_dry_minute = if current.picnic.is_raining() { now - 1 } else { now }
+  for minute in since + 1..=last_dry_minute {
+    if minute % weather.minutes_between_readings == 0 {
       readings.push(views.barometer(current, minute))
     }
   }

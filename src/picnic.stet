@@ -14,7 +14,8 @@ pub type Move =
 
 pub data OutOfTurn {}
 
-pub type Picnic { pub readonly weather: Weather, pub readonly lawn: Lawn }
+// The weather is private, so that other modules learn of it only by the barometer and the rain.
+pub type Picnic { weather: Weather, pub readonly lawn: Lawn }
   claim @lawn.now <= @weather.storm
 
   // No play changes the storm's hour, or any reading of the barometer.
@@ -31,6 +32,14 @@ pub fn Picnic.new(players: Size, weather: Weather) -> Picnic {
 }
 
 pub fn Picnic.is_raining(self) -> Bool { @lawn.now >= @weather.storm }
+
+// When the barometer said at this minute that the rain would come. Nobody may read ahead.
+pub fn Picnic.forecast(self, minute: Int) -> Int {
+  require 0 <= minute <= @lawn.now
+  claim (result - @weather.storm).abs() <= 8
+
+  @weather.forecast(minute)
+}
 
 // Who moves next, or none once it's raining. In each minute, everyone whose hands are free gets a
 // move, and the first of those moves passes around the circle.
@@ -111,24 +120,24 @@ spec fn worth(picnic: Picnic, seat: Seat, id: Int) -> Int {
   earned(picnic.lawn.things, id, now)
 }
 
-fn Picnic.minutes_enjoyed(self, thing: Thing) -> Int {
-  (thing.packing?.from else @lawn.now) - thing.laid_at
+fn minutes_enjoyed(grass: Lawn, thing: Thing) -> Int {
+  (thing.packing?.from else grass.now) - thing.laid_at
 }
 
 // Whether the thing rests on a friend's, which earns each of the two an extra point a minute.
-fn Picnic.is_guest(self, thing: Thing) -> Bool {
-  thing.rests_on is some(base) and @lawn.things[base].owner != thing.owner
+fn is_guest(grass: Lawn, thing: Thing) -> Bool {
+  thing.rests_on is some(base) and grass.things[base].owner != thing.owner
 }
 
 // The points that a thing has earned so far, whether or not it has been soaked.
-pub fn Picnic.earnings(self, id: ThingId) -> Int {
-  claim result == earned(@lawn.things, id, @lawn.now)
+pub fn earnings(grass: Lawn, id: ThingId) -> Int {
+  claim result == earned(grass.things, id, grass.now)
   claim result >= 0
 
-  thing = @lawn.things[id]
-  joy = thing.kind.joy + if @is_guest(thing) { 1 } else { 0 }
-  guests = @lawn.things.filter(other => other.rests_on == id and @is_guest(other))
-  joy * @minutes_enjoyed(thing) + guests.sum(guest => @minutes_enjoyed(guest))
+  thing = grass.things[id]
+  joy = thing.kind.joy + if is_guest(grass, thing) { 1 } else { 0 }
+  guests = grass.things.filter(other => other.rests_on == id and is_guest(grass, other))
+  joy * minutes_enjoyed(grass, thing) + guests.sum(guest => minutes_enjoyed(grass, guest))
 }
 
 pub fn Picnic.score(self, seat: Seat) -> Int {
@@ -146,7 +155,7 @@ pub fn Picnic.score(self, seat: Seat) -> Int {
     invariant total == range_list(0, id).sum(each => worth(self, seat, each))
 
     if thing.owner == seat {
-      total += if @is_soaked(id) { -soaking_penalty } else { @earnings(id) }
+      total += if @is_soaked(id) { -soaking_penalty } else { earnings(@lawn, id) }
     }
   }
 

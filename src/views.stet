@@ -1,9 +1,9 @@
 // What players are shown of a game.
 import unicode
 import ./estimate
-import ./game { Game, clock }
+import ./game { Game, Scene, clock }
 import ./lawn { Seat, ThingId }
-import ./picnic { soaking_penalty }
+import ./picnic { earnings, soaking_penalty }
 import ./weather
 
 // The needle falls by a hectopascal each minute, and stands here when it expects the rain.
@@ -22,7 +22,7 @@ fn dial(pressure: Int) -> Str {
 // The reading that was current at this minute.
 pub fn barometer(game: Game, minute: Int) -> Text {
   read_at = minute - minute % weather.minutes_between_readings
-  forecast = game.picnic.weather.forecast(read_at)
+  forecast = game.picnic.forecast(read_at)
   pressure = storm_pressure + forecast - read_at
   outlook = if forecast > read_at {
     "Rain at about {clock(forecast)}, give or take {weather.max_error} minutes."
@@ -36,20 +36,20 @@ pub fn barometer(game: Game, minute: Int) -> Text {
 pub fn prompt(game: Game, seat: Seat) -> Text {
   points = game.picnic.score(seat).with_noun("point", "points")
   "{clock(game.picnic.lawn.now)}  Your turn, {game.names[seat]}. You have {points}. "
-    + packing_time(game, seat)
+    + packing_time(game.scene(), seat)
 }
 
-fn packing_time(game: Game, seat: Seat) -> Text {
-  minutes = estimate.least_packing_time(game.picnic.lawn, seat)
+fn packing_time(scene: Scene, seat: Seat) -> Text {
+  minutes = estimate.least_packing_time(scene.lawn, seat)
   if minutes == 0 { return "You have nothing to pack." }
-  "Packing takes at least {minutes} min, to {clock(game.picnic.lawn.now + minutes)}."
+  "Packing takes at least {minutes} min, to {clock(scene.lawn.now + minutes)}."
 }
 
 // The whole picnic, as the player in this seat sees it. Someone who's only watching has no seat.
 pub fn overview(game: Game, viewer: Seat?) -> Text {
   grass = game.picnic.lawn
   var rows = List<List<Text>>()
-  add_pile(edit rows, game, none, "  ")
+  add_pile(edit rows, game.scene(), none, "  ")
   var text = "{barometer(game, grass.now)}\n{clock(grass.now)}  "
   text += if rows.is_empty() { "The grass is bare.\n" } else { "On the grass:\n" }
   text += unicode.format_table(rows, [:left, :right])
@@ -58,44 +58,44 @@ pub fn overview(game: Game, viewer: Seat?) -> Text {
   text += "Points: {scores.join(", ")}."
   if game.picnic.turn() is some(seat) { text += " It's {game.names[seat]}'s turn." }
   if viewer is some(seat) {
-    text += "\n{obstacles(game, seat)}{packing_time(game, seat)}"
+    text += "\n{obstacles(game.scene(), seat)}{packing_time(game.scene(), seat)}"
   }
 
   text
 }
 
 // Adds a row for each thing that rests on `base`, with what rests on that indented below it.
-fn add_pile(edit rows: List<List<Text>>, game: Game, base: ThingId?, indent: Str) {
-  grass = game.picnic.lawn
+fn add_pile(edit rows: List<List<Text>>, scene: Scene, base: ThingId?, indent: Str) {
+  grass = scene.lawn
   for id, thing in grass.things {
     if thing.rests_on != base or thing.is_away(grass.now) { continue }
-    points = game.picnic.earnings(id).with_noun("point", "points")
-    rows.push(["{indent}{game.label(id)}", points, remarks(game, id).join(", ")])
+    points = earnings(grass, id).with_noun("point", "points")
+    rows.push(["{indent}{scene.label(id)}", points, remarks(scene, id).join(", ")])
 
     // allow(may-not-terminate): a thing rests only on an earlier one, in piles at most four deep.
-    add_pile(edit rows, game, id, "{indent}  ")
+    add_pile(edit rows, scene, id, "{indent}  ")
   }
 }
 
-fn remarks(game: Game, id: ThingId) -> List<Text> {
-  grass = game.picnic.lawn
+fn remarks(scene: Scene, id: ThingId) -> List<Text> {
+  grass = scene.lawn
   thing = grass.things[id]
   if thing.packing is some(packing) {
-    return ["{game.names[packing.packer]} is packing it until {clock(packing.until)}"]
+    return ["{scene.names[packing.packer]} is packing it until {clock(packing.until)}"]
   }
 
   var notes: List<Text> = ["{thing.kind.packing_time} min to pack"]
-  if thing.needs is some(needed) { notes.push("needs {game.label(needed)}") }
+  if thing.needs is some(needed) { notes.push("needs {scene.label(needed)}") }
   if grass.room_on(id) > 0 { notes.push("room for {grass.room_on(id)}") }
   notes
 }
 
-fn obstacles(game: Game, seat: Seat) -> Text {
-  grass = game.picnic.lawn
+fn obstacles(scene: Scene, seat: Seat) -> Text {
+  grass = scene.lawn
   var labels = List<Text>()
   for id, thing in grass.things {
     if thing.owner != seat and thing.packers.has(seat) and not thing.is_away(grass.now) {
-      labels.push(game.label(id))
+      labels.push(scene.label(id))
     }
   }
 
@@ -106,8 +106,8 @@ pub fn results(game: Game) -> Text {
   var soaked = List<Text>()
   for id in 0..game.picnic.lawn.things.size {
     if not game.picnic.is_soaked(id) { continue }
-    lost = game.picnic.earnings(id).with_noun("point", "points")
-    soaked.push("  {game.label(id)}, which loses its {lost} and {soaking_penalty} more")
+    lost = earnings(game.picnic.lawn, id).with_noun("point", "points")
+    soaked.push("  {game.scene().label(id)}, which loses its {lost} and {soaking_penalty} more")
   }
 
   var lines: List<Text> = ["{clock(game.picnic.lawn.now)}  The storm breaks!"]
