@@ -7,6 +7,7 @@ import net
 import tasks
 import server/listener
 import ./park { Shared }
+import ./secrecy  // Nothing calls it, but a release proves only what it imports.
 import ./talk
 
 type TurnTime = Duration where it >= 1s

@@ -1,6 +1,6 @@
 // One game: whose turn it is, how the clock runs on to the storm, and who scores what.
 import ./kinds { Kind }
-import ./lawn { Lawn, Seat, Thing, ThingId }
+import ./lawn { Lawn, Refusal, Seat, Thing, ThingId }
 import ./weather { Weather }
 
 pub const soaking_penalty = 5
@@ -24,6 +24,17 @@ pub type Picnic { weather: Weather, pub readonly lawn: Lawn }
 
   // Until it rains, there's always someone who can move.
   claim @lawn.now == @weather.storm or any minute in @lawn.free_at { minute <= @lawn.now }
+
+// Whether two picnics are both dry, with the same lawn and the same readings so far. Their storms
+// and their later readings may differ.
+pub spec fn differ_only_in_the_future(one: Picnic, other: Picnic) -> Bool {
+  now = one.lawn.now
+  identical(one.lawn, other.lawn)
+    and now < min(one.weather.storm, other.weather.storm)
+    and every minute in 0..=now {
+      one.weather.forecast(minute) == other.weather.forecast(minute)
+    }
+}
 
 pub fn Picnic.new(players: Size, weather: Weather) -> Picnic {
   require players >= 1
@@ -49,15 +60,17 @@ pub fn Picnic.turn(self) -> Seat? {
     seat < @lawn.free_at.size and @lawn.free_at[seat] <= @lawn.now
   }
 
-  if @is_raining() { return none }
+  if @is_raining() { none } else { first_free_seat(@lawn) }
+}
 
-  first = @lawn.now % @lawn.free_at.size
-  for seat in first..@lawn.free_at.size {
-    if @lawn.is_free(seat) { return seat }
+fn first_free_seat(grass: Lawn) -> Seat? {
+  first = grass.now % grass.free_at.size
+  for seat in first..grass.free_at.size {
+    if grass.is_free(seat) { return seat }
   }
 
   for seat in 0..first {
-    if @lawn.is_free(seat) { return seat }
+    if grass.is_free(seat) { return seat }
   }
 
   none
@@ -68,17 +81,44 @@ pub fn Picnic.play(edit self, seat: Seat, move: Move) {
   claim if (old self).turn() != seat { fails OutOfTurn }
   claim if fails { identical(self, old self) }
 
-  if @turn() != seat { fail OutOfTurn {} }
-
-  match move {
-    :lay(kind, rests_on, needs) => @lawn.lay(seat, kind, rests_on, needs)
-    :pack(id) => @lawn.pack(seat, id)
-    :relax(minutes) => @lawn.relax(seat, minutes)
+  // What a move does, or why it's refused, depends only on the lawn.
+  claim if (old self).turn() == seat {
+    match outcome(old @lawn, seat, move) {
+      :made(next) =>
+        succeeds and identical(@lawn.things, next.things) and identical(@lawn.free_at, next.free_at)
+      :refused(refusal) => fails Refusal(why) and why == refusal
+    }
   }
 
+  // The clock stops at the first minute in which anyone is free, and never skips a turn.
+  claim @lawn.now == old @lawn.now or every minute in @lawn.free_at { minute >= @lawn.now }
+
+  if @turn() != seat { fail OutOfTurn {} }
+
+  make_move(edit @lawn, seat, move)
   while @lawn.now < @weather.storm and @lawn.free_at.all(minute => minute > @lawn.now) {
     @lawn.tick()
   }
+}
+
+fn make_move(edit grass: Lawn, seat: Seat, move: Move) {
+  claim lawn.follows(old grass, grass) and grass.now == old grass.now
+  claim if fails { identical(grass, old grass) }
+
+  match move {
+    :lay(kind, rests_on, needs) => grass.lay(seat, kind, rests_on, needs)
+    :pack(id) => grass.pack(seat, id)
+    :relax(minutes) => grass.relax(seat, minutes)
+  }
+}
+
+type Outcome = made(Lawn) | refused(Refusal)
+
+// This is for claims, which can't call a function that edits.
+fn outcome(grass: Lawn, seat: Seat, move: Move) -> Outcome {
+  var next = copy grass
+  make_move(edit next, seat, move) catch refusal { return :refused(refusal) }
+  :made(next)
 }
 
 pub fn Picnic.is_soaked(self, id: ThingId) -> Bool {
@@ -120,6 +160,10 @@ spec fn worth(picnic: Picnic, seat: Seat, id: Int) -> Int {
   earned(picnic.lawn.things, id, now)
 }
 
+spec fn score_of(picnic: Picnic, seat: Seat) -> Int {
+  range_list(0, picnic.lawn.things.size).sum(id => worth(picnic, seat, id))
+}
+
 fn minutes_enjoyed(grass: Lawn, thing: Thing) -> Int {
   (thing.packing?.from else grass.now) - thing.laid_at
 }
@@ -141,7 +185,7 @@ pub fn earnings(grass: Lawn, id: ThingId) -> Int {
 }
 
 pub fn Picnic.score(self, seat: Seat) -> Int {
-  claim result == range_list(0, @lawn.things.size).sum(id => worth(self, seat, id))
+  claim result == score_of(self, seat)
 
   // Nobody is in debt before the rain, or after it if they packed everything in time.
   claim if @lawn.now < @weather.storm or every thing in @lawn.things {
@@ -160,4 +204,12 @@ pub fn Picnic.score(self, seat: Seat) -> Int {
   }
 
   total
+}
+
+// Everyone's score, by seat.
+pub fn Picnic.scores(self) -> List<Int> {
+  claim result.size == @lawn.free_at.size
+  claim every seat, points in result { points == score_of(self, seat) }
+
+  List.filled_by(@lawn.free_at.size, seat => @score(seat))
 }

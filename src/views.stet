@@ -47,18 +47,22 @@ fn packing_time(scene: Scene, seat: Seat) -> Text {
 
 // The whole picnic, as the player in this seat sees it. Someone who's only watching has no seat.
 pub fn overview(game: Game, viewer: Seat?) -> Text {
-  grass = game.picnic.lawn
+  reading = barometer(game, game.picnic.lawn.now)
+  describe(game.scene(), reading, game.picnic.scores(), game.picnic.turn(), viewer)
+}
+
+fn describe(scene: Scene, reading: Str, scores: [Int], turn: Seat?, viewer: Seat?) -> Text {
   var rows = List<List<Text>>()
-  add_pile(edit rows, game.scene(), none, "  ")
-  var text = "{barometer(game, grass.now)}\n{clock(grass.now)}  "
+  add_pile(edit rows, scene, none, "  ")
+  var text = "{reading}\n{clock(scene.lawn.now)}  "
   text += if rows.is_empty() { "The grass is bare.\n" } else { "On the grass:\n" }
   text += unicode.format_table(rows, [:left, :right])
 
-  scores = List.filled_by(game.names.size, seat => "{game.names[seat]} {game.picnic.score(seat)}")
-  text += "Points: {scores.join(", ")}."
-  if game.picnic.turn() is some(seat) { text += " It's {game.names[seat]}'s turn." }
+  standings = List.filled_by(scores.size, seat => "{scene.names[seat]} {scores[seat]}")
+  text += "Points: {standings.join(", ")}."
+  if turn is some(seat) { text += " It's {scene.names[seat]}'s turn." }
   if viewer is some(seat) {
-    text += "\n{obstacles(game.scene(), seat)}{packing_time(game.scene(), seat)}"
+    text += "\n{obstacles(scene, seat)}{packing_time(scene, seat)}"
   }
 
   text
@@ -117,7 +121,7 @@ pub fn results(game: Game) -> Text {
 
 // Friends who tie share a place.
 fn ranking(game: Game) -> List<Text> {
-  scores = List.filled_by(game.names.size, seat => game.picnic.score(seat))
+  scores = game.picnic.scores()
   List.filled_by(scores.size, seat => seat).sorted_by(seat => -scores[seat]).map(seat => {
     place = 1 + scores.count(score => score > scores[seat])
     "  {place}. {game.names[seat]}, {scores[seat].with_noun("point", "points")}"
