@@ -1,11 +1,14 @@
 // These tests run the real main on a simulated network and clock.
 import tasks
 import server/scenarios { checkpoint, close, send_sigterm, wait, write_bytes }
+import ./weather { Weather }
+
+fn with_seed(seed: Int, scenario: fn()) {
+  scenarios.run(main, settings: ["--listen", "127.0.0.1:8090", "--seed", "{seed}"], scenario)
+}
 
 // With this seed, the storm always comes at 14:28.
-fn with_server(scenario: fn()) {
-  scenarios.run(main, settings: ["--listen", "127.0.0.1:8090", "--seed", "2"], scenario)
-}
+fn with_server(scenario: fn()) { with_seed(2, scenario) }
 
 // Returns what has arrived on the named connection, which the first call opens.
 fn receive(connection: Str) -> Text { write_bytes(connection, "", 200ms).bytes().utf8_lossy() }
@@ -113,6 +116,57 @@ test "the storm comes at the same minute however the friends play" with scenario
     gather("hill", ["ann"])
     expect send("ann", "start\n{moves}").contains("14:28  The storm breaks!")
   })
+}
+
+// Two seeds whose readings agree up to 14:25. The first has its storm at 14:29, and the second
+// later.
+fn twin_seeds() -> (Int, Int) {
+  var early = Map<List<Int>, Int>(), late = Map<List<Int>, Int>(), seed = 0
+  loop {
+    drawn = Weather(seed)
+    readings = List.filled_by(6, i => drawn.forecast(5 * i))
+    if drawn.storm == 29 { early[readings] = seed }
+    if drawn.storm > 31 { late[readings] = seed }
+    if early.get(readings) is some(one) and late.get(readings) is some(other) {
+      return (one, other)
+    }
+
+    seed += 1
+  }
+}
+
+// All that two players and a watcher are sent up to 14:28. They try everything in the last minutes.
+fn transcript(seed: Int) -> Text {
+  var heard = ""
+  with_seed(seed, () => {
+    gather("hill", ["ann", "bob"])
+    heard += send("ann", "start\nlay blanket")
+    heard += send("bob", "lay chess\nrelax 23")
+    heard += send("ann", "relax 23")
+    heard += send("cat", "join hill cat")
+    for minute in 24..=28 {
+      for name in ["ann", "bob", "cat"] {
+        heard += send(name, "look\nhelp\nhamper\nsay Rain?\nwake\nstart\npack ann's blanket")
+      }
+
+      if minute == 28 { break }
+      for name in if minute % 2 == 0 { ["ann", "bob"] } else { ["bob", "ann"] } {
+        heard += send(name, "relax")
+      }
+    }
+
+    heard += send("cat", "leave") + send("ann", "quit") + receive("bob")
+  })
+
+  heard
+}
+
+test "a minute before the storm, the server has said just what it would if that were far off"
+    with scenarios {
+  (early, late) = twin_seeds()
+  heard = transcript(early)
+  expect heard.contains("14:28  On the grass:")
+  expect heard == transcript(late)
 }
 
 test "of two starts at once, one is refused" with scenarios {

@@ -5,6 +5,7 @@ import tasks
 import ./commands { Command, Name, Refused, Request }
 import ./help
 import ./party { ClientId, Party }
+import ./weather { Weather }
 
 const max_outbox_size = 64 << 10  // A client that falls further behind than this is disconnected.
 const output_added = tasks.Notify.new()
@@ -80,7 +81,7 @@ fn Park.ask(edit self, edit tx: Tx, client: ClientId, request: Request) {
   picnic = copy @clients.at(client).picnic
     else fail Refused { why: "You aren't at a picnic yet. Type: join PICNIC NAME" }
   seed = @seed else Random.below(Int.max_value())
-  @parties.at_to_edit(picnic).answer(client, request, seed)
+  @parties.at_to_edit(picnic).answer(client, request, Weather(seed))
   @deliver(edit tx, picnic)
 }
 

@@ -51,10 +51,10 @@ pub fn Party.leave(edit self, client: ClientId) {
   if @mover() == name and not @is_empty() { @call_next_player() }
 }
 
-// `seed` decides the weather, if the request starts a game.
-pub fn Party.answer(edit self, client: ClientId, request: Request, seed: i128) {
+// `next_weather` is used only if the request starts a game.
+pub fn Party.answer(edit self, client: ClientId, request: Request, next_weather: Weather) {
   match request {
-    :start => @start(seed)
+    :start => @start(next_weather)
     :look => @tell(client, @overview(client))
     :wake => @wake(client)
     :say(words) => @tell_everyone("<{@name_of(client)}> {words}")
@@ -69,11 +69,11 @@ fn Party.overview(self, client: ClientId) -> Text {
   views.overview(current, current.names.find(@name_of(client)))
 }
 
-fn Party.start(edit self, seed: i128) {
+fn Party.start(edit self, next_weather: Weather) {
   if @game is not none { fail Refused { why: "The picnic has already started." } }
 
   for edit guest in @guests { guest.is_dozing = false }
-  begun = Game(@guests.map(guest => guest.name), Weather(seed))
+  begun = Game(@guests.map(guest => guest.name), next_weather)
   @tell_everyone("The picnic begins, with {begun.names.join(", ")}.")
   @tell_everyone(views.barometer(begun, 0))
   @game = begun

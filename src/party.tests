@@ -1,16 +1,23 @@
 import random
 import ./random_play { names, random_request }
 
-// Has one friend do something at random. The server drops its draft when that's refused.
-fn Party.act(edit self, edit rng: random.Rng, seed: Int) {
-  at = rng.below(names.size)
+// Has one friend do something at random. It's often the one whose turn it is, so that games end.
+fn Party.act(edit self, edit rng: random.Rng, next_weather: Weather) {
+  anyone = rng.below(names.size)
+  at = if rng.below(2) == 0 {
+    anyone
+  } else {
+    @mover().map(name => names.find(name) else anyone) else anyone
+  }
+
   client = ClientId(at)
   if not @guests.any(guest => guest.client == client) { return @join(client, names[at]) }
 
   match rng.below(150) {
     0 if @guests.size > 1 => @leave(client)
     1 => @end_overdue_turn(0s)
-    else => @answer(client, random_request(edit rng), seed)
+    2 => @answer(client, :say("Is that a cloud?"), next_weather)
+    else => @answer(client, random_request(edit rng), next_weather)
   }
 }
 
@@ -21,7 +28,7 @@ test "whatever friends do, someone who's present can move, and the storm keeps i
   storm = "{clock(Weather(seed).storm)}  The storm breaks!"
   for _ in 0..1500 {
     var draft = copy party
-    draft.act(edit rng, seed) catch _ { continue }
+    draft.act(edit rng, Weather(seed)) catch _ { continue }
     for message in draft.take_messages() {
       expect draft.guests.any(guest => guest.client == message.to)
       if message.text.contains("The storm breaks!") { expect message.text.starts_with(storm) }
@@ -32,5 +39,45 @@ test "whatever friends do, someone who's present can move, and the storm keeps i
     if party.game is not none {
       expect party.mover() is some(name) and party.is_attentive(name)
     }
+  }
+}
+
+// Two weathers whose storms differ, though their readings agree until the earlier one breaks.
+fn twin_weathers(edit rng: random.Rng) -> (Weather, Weather) {
+  early = rng.between(25, 59)
+  late = rng.between(early + 1, min(early + 16, 60))
+  var first = List<Int>(), second = List<Int>()
+  for minute in 0..=60 by 5 {
+    is_shared = minute < early
+    forecast = rng.between(if is_shared { late - 8 } else { early - 8 }, early + 8)
+    first.push(forecast)
+    second.push(if is_shared { forecast } else { rng.between(late - 8, late + 8) })
+  }
+
+  (Weather.of(early, first), Weather.of(late, second))
+}
+
+// Takes a random step, and returns all that anyone is sent, which may be a refusal.
+fn Party.step(edit self, edit rng: random.Rng, next_weather: Weather) -> List<Text> {
+  var draft = copy self
+  draft.act(edit rng, next_weather) catch refused { return [refused.why] }
+  sent = draft.take_messages().map(message => "to {Int(message.to)}: {message.text}")
+  self = draft
+  sent
+}
+
+test "until the rain, nothing that anyone is sent depends on the storm's hour" (seed: Int) {
+  var rng = random.new(seed)
+  (early, late) = twin_weathers(edit rng)
+  var one = Party(), other = Party(), other_rng = copy rng
+  loop {
+    sent = one.step(edit rng, early)
+    other_sent = other.step(edit other_rng, late)
+    if sent.find_where(text => text.contains("The storm breaks!")) is some(at) {
+      expect sent[..at] == other_sent.first_items(at)
+      return
+    }
+
+    expect sent == other_sent
   }
 }

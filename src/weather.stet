@@ -11,7 +11,7 @@ const max_bias = 4
 const max_jitter = 4
 pub const max_error = max_bias + max_jitter
 
-const reading_count = latest_storm / minutes_between_readings + 1
+pub const reading_count = latest_storm / minutes_between_readings + 1
 
 pub type Weather { pub readonly storm: Int, forecasts: List<Int> }
   claim earliest_storm <= @storm <= latest_storm
@@ -26,6 +26,14 @@ pub fn Weather.new(seed: i128) -> Weather {
   for _ in 0..reading_count {
     forecasts.push(storm + bias + rng.between(-max_jitter, max_jitter))
   }
+
+  Weather.of(storm, forecasts)
+}
+
+// Weather that's been chosen, with a forecast for each reading.
+pub fn Weather.of(storm: Int, forecasts: [Int]) -> Weather {
+  require earliest_storm <= storm <= latest_storm, forecasts.size == reading_count
+  require forecasts.all(forecast => (forecast - storm).abs() <= max_error)
 
   Weather { storm, forecasts }
 }
