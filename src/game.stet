@@ -3,10 +3,11 @@ import ./commands { Mention, Name, Order, Owner, Refused }
 import ./estimate
 import ./kinds { Kind }
 import ./lawn { Lawn, Refusal, Seat, ThingId }
-import ./picnic { Move, OutOfTurn, Picnic }
+import ./picnic { Move, OutOfTurn, Picnic, has_same_weather }
 import ./weather { Weather }
 
 pub type Game { pub readonly names: List<Name>, pub readonly picnic: Picnic }
+  claim every method { has_same_weather(old @picnic, @picnic) }
 
 // The part of a game that's in plain sight. Code that's given only this can't give the storm away.
 pub data Scene { names: [Name], lawn: read Lawn }

@@ -118,6 +118,43 @@ test "the storm comes at the same minute however the friends play" with scenario
   })
 }
 
+// The barometer's line, which is the first that a look shows.
+fn reading_seen_by(name: Str) -> Text {
+  _ = receive(name)
+  Text(send(name, "look").lines()[0])
+}
+
+test "with no --seed, nothing that anyone does draws the weather again" with scenarios {
+  scenarios.run(main, settings: ["--listen", "127.0.0.1:8090"], () => {
+    gather("hill", ["ann", "bob", "cat"])
+    play([("ann", "start")])
+    reading = reading_seen_by("ann")
+    expect reading.starts_with("14:00  Barometer:")
+
+    for (name, line) in [
+      ("ann", "lay blanket"),
+      ("bob", "start"),
+      ("bob", "lay cake"),
+      ("dan", "join hill dan"),
+      ("dan", "say Hello"),
+      ("eve", "join lake eve\nstart"),
+      ("bob", "leave"),
+      ("bob", "join hill bob"),
+    ] {
+      _ = send(name, line)
+      expect reading_seen_by("ann") == reading
+    }
+
+    wait(121s)
+    expect receive("ann").starts_with("cat dozes off")
+    expect reading_seen_by("ann") == reading
+    play([("cat", "wake")])
+    expect reading_seen_by("ann") == reading
+    close("cat")
+    expect reading_seen_by("dan") == reading
+  })
+}
+
 // Two seeds whose readings agree up to 14:25. The first has its storm at 14:29, and the second
 // later.
 fn twin_seeds() -> (Int, Int) {
@@ -263,6 +300,19 @@ test "a silent player keeps the others waiting only once, and can wake up" with 
 
     expect send("bob", "lay kite").ends_with("Sorry. You're dozing. Type: wake\n")
     play([("bob", "wake"), ("ann", "relax 60"), ("bob", "lay kite")])
+  })
+}
+
+test "looking, talking and refused moves buy the player whose turn it is no more time"
+    with scenarios {
+  with_server(() => {
+    gather("hill", ["ann", "bob"])
+    play([("ann", "start\nlay kite")])
+    wait(100s)
+    _ = send("bob", "look\nsay One moment\nlay cake\nwake\nstart")
+    gather("hill", ["cat"])
+    wait(21s)
+    expect receive("ann").contains("bob dozes off")
   })
 }
 

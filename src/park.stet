@@ -4,7 +4,7 @@ import shared_state { SharedState, Table, Tx, Visitor }
 import tasks
 import ./commands { Command, Name, Refused, Request }
 import ./help
-import ./party { ClientId, Party }
+import ./party { ClientId, Party, keeps_weather }
 import ./weather { Weather }
 
 const max_outbox_size = 64 << 10  // A client that falls further behind than this is disconnected.
@@ -23,6 +23,14 @@ pub type Park {
   arrivals: Int = 0,
   seed: Int?,  // If it's set, every picnic has the same weather.
 }
+  // No command, disconnection or timeout changes the weather of any game that's on.
+  claim every method except [visit_tables] {
+    every name: Name {
+      if (old @parties).get(name) is some(was) and @parties.get(name) is some(current) {
+        keeps_weather(was, current)
+      }
+    }
+  }
 
 fn Park.visit_tables(edit self, edit visitor: Visitor) {
   @clients.visit(edit visitor)

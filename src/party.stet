@@ -3,6 +3,7 @@ import ./commands { Name, Order, Refused, Request }
 import ./estimate
 import ./game { Game, clock }
 import ./lawn { Seat }
+import ./picnic { has_same_weather }
 import ./views
 import ./weather { Weather }
 
@@ -18,6 +19,18 @@ pub type Party {
   game: Game? = none,            // It's dropped when the rain comes, so that another can start.
   waiting_since: MonotonicTime,  // when the current turn began to keep someone waiting
   unsent: List<Message> = [],
+}
+  // Nothing that a guest does draws the weather again, and only a start begins a game.
+  claim every method { keeps_weather(old self, self) }
+  claim every method except [answer, start] {
+    if old @game is none { @game is none }
+  }
+
+// Whether a game that was on, and still is, has the weather that it had.
+pub spec fn keeps_weather(before: Party, later: Party) -> Bool {
+  if before.game is some(was) and later.game is some(current) {
+    has_same_weather(was.picnic, current.picnic)
+  }
 }
 
 pub fn Party.new() -> Party { Party { waiting_since: Clock.monotonic() } }

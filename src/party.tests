@@ -21,18 +21,46 @@ fn Party.act(edit self, edit rng: random.Rng, next_weather: Weather) {
   }
 }
 
+// Whether a message that begins with the storm or a reading has the one that this weather has.
+fn agrees_with(expected: Weather, text: Str) -> Bool {
+  if text.contains("The storm breaks!") { return text.starts_with(clock(expected.storm)) }
+  if not text.contains("Barometer:") { return true }
+
+  minute = text[3..5].to_int() else return false
+  forecast = expected.forecast(minute)
+  outlook = if forecast > minute {
+    "at about {clock(forecast)},"
+  } else {
+    "by {clock(forecast + 8)}."
+  }
+
+  minute % 5 == 0 and minute < expected.storm and text.lines()[0].contains(outlook)
+}
+
 test "whatever friends do, someone who's present can move, and the storm keeps its hour" (
   seed: Int,
 ) {
   var party = Party(), rng = random.new(seed)
-  storm = "{clock(Weather(seed).storm)}  The storm breaks!"
+  var drawn: Weather? = none  // the weather of the game that's on
   for _ in 0..1500 {
+    // As in the server, each request comes with fresh weather, and only a start may use it.
+    fresh = Weather(rng.below(1 << 40))
     var draft = copy party
-    draft.act(edit rng, Weather(seed)) catch _ { continue }
-    for message in draft.take_messages() {
-      expect draft.guests.any(guest => guest.client == message.to)
-      if message.text.contains("The storm breaks!") { expect message.text.starts_with(storm) }
+    draft.act(edit rng, fresh) catch _ { continue }
+    messages = draft.take_messages()
+    if messages.any(message => message.text.starts_with("The picnic begins")) {
+      expect drawn is none
+      drawn = fresh
     }
+
+    for message in messages {
+      expect draft.guests.any(guest => guest.client == message.to)
+      if drawn is some(expected) { expect agrees_with(expected, message.text) }
+    }
+
+    // A game ends when the storm breaks, and in no other way.
+    if messages.any(message => message.text.contains("The storm breaks!")) { drawn = none }
+    expect (draft.game is none) == (drawn is none)
 
     party = draft
     expect party.guests.size <= max_guests

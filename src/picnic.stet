@@ -25,6 +25,11 @@ pub type Picnic { weather: Weather, pub readonly lawn: Lawn }
   // Until it rains, there's always someone who can move.
   claim @lawn.now == @weather.storm or any minute in @lawn.free_at { minute <= @lawn.now }
 
+// Whether two picnics have the same storm and the same readings.
+pub spec fn has_same_weather(before: Picnic, later: Picnic) -> Bool {
+  identical(later.weather, before.weather)
+}
+
 // Whether two picnics are both dry, with the same lawn and the same readings so far. Their storms
 // and their later readings may differ.
 pub spec fn differ_only_in_the_future(one: Picnic, other: Picnic) -> Bool {
