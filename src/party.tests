@@ -109,3 +109,17 @@ test "until the rain, nothing that anyone is sent depends on the storm's hour" (
     expect sent == other_sent
   }
 }
+
+test "each reading is announced once, and none from the storm's own minute on" {
+  (storm, last_reading) = each((29, 25), (30, 25), (31, 30), (60, 55))
+  weather = Weather.of(storm, List.filled(13, storm))
+  var party = Party()
+  party.join(ClientId(0), "ann")
+  party.answer(ClientId(0), :start, weather)
+  minutes = each(1, 7, 60)
+  while party.game is not none { party.answer(ClientId(0), :play(:relax(minutes)), weather) }
+
+  readings = party.take_messages().filter(message => message.text.contains("Barometer:"))
+  expect readings.map(message => Text(message.text.first_bytes(5)))
+    == List.filled_by(last_reading / 5 + 1, i => clock(5 * i))
+}

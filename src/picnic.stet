@@ -65,7 +65,21 @@ pub fn Picnic.turn(self) -> Seat? {
     seat < @lawn.free_at.size and @lawn.free_at[seat] <= @lawn.now
   }
 
+  // No free player is passed over.
+  claim if result is some(seat) {
+    every other, minute in @lawn.free_at {
+      if minute <= @lawn.now { place_in_line(@lawn, seat) <= place_in_line(@lawn, other) }
+    }
+  }
+
   if @is_raining() { none } else { first_free_seat(@lawn) }
+}
+
+// How many players come before this one in the current minute, if everyone is free.
+spec fn place_in_line(grass: Lawn, seat: Seat) -> Int {
+  players = grass.free_at.size
+  first = grass.now % max(players, 1)
+  if seat >= first { seat - first } else { seat + players - first }
 }
 
 fn first_free_seat(grass: Lawn) -> Seat? {

@@ -62,3 +62,15 @@ test "looking again gives no fresh reading" (seed: Int) {
   weather = Weather(seed)
   for now in 10..15 { expect weather.forecast(now) == weather.forecast(10) }
 }
+
+test "part of the error lasts the whole picnic, so averaging the readings doesn't remove it" {
+  var far_out = 0
+  for seed in 0..1000 {
+    weather = Weather(seed)
+    errors = weather.forecasts.map(forecast => forecast - weather.storm)
+    if errors.sum().abs() >= 3 * errors.size { far_out += 1 }
+  }
+
+  // With independent errors of the same size, only about 30 averages would be 3 minutes out.
+  expect far_out >= 250
+}
