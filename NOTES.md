@@ -4,22 +4,30 @@
 - **Whose hands does the "least possible packing time" count on?** Friends pack at the same time, so
   a figure that assumed no help could exceed the time really required. It therefore assumes that
   everyone helps as well as the rules allow.
+- **May the packing time be a minute low, if finding it would keep everyone waiting?** The spec asks
+  for the least possible time, and forbids only too high a one. So the search gives up after a few
+  hundredths of a second, and the player is told "at least" the time that it had reached.
 - **May I pack a friend's thing?** The spec doesn't say. Here you may if it's in the way of one of
   yours, and otherwise not, so that nobody can hold your blanket hostage or clear away your cake.
 
 ## Rules that always hold
 1. Nothing is packed while another thing rests on it or needs it.
 2. My packing estimate never exceeds the time I really need, counting friends' things in the way.
+   Unless the search gives up, it's exactly that time if everyone helps.
 3. The storm's hour never changes, whatever anyone does.
 4. The rain soaks exactly the things that weren't fully packed when it came.
 5. Nobody moves out of turn, or does two things at once.
 6. A friend who leaves or falls silent can't hold up the picnic.
+7. Until the rain, nothing that a player is sent depends on the storm's hour, except through the
+   barometer's readings so far.
+8. No thing holds more than it has room for, and no player has two things of a kind out.
+9. A score is what the player's dry things earned, less 5 for each that's soaked.
 
 ## Other rules
 - A thing earns from the minute that it's laid until someone starts to pack it. It stays in the way,
   and can be soaked, until that ends. Packing that ends in the storm's own minute is in time.
 - A thing that rests directly on a friend's earns each of the two an extra point a minute.
-- Each player has one thing of each kind. A packed thing keeps its points, and may be laid out again.
+- A packed thing keeps its points, and may be laid out again.
 - Nothing can be laid on, or with, a thing that's being packed.
 - If you don't say whose base or need to use, it's your own if that will do, and else the earliest
   laid that will.
@@ -32,7 +40,7 @@
 - A player who leaves packs up automatically. Their place is kept until the rain, for whoever joins
   under their name. A picnic ends when its last guest leaves.
 - A player who runs out of turn time dozes off, and packs up automatically until they type `wake`.
-  Someone who's alone is never timed.
+  Looking, talking and refused moves buy no more time. Someone who's alone is never timed.
 - Commands and names ignore case. A name is 1 to 20 letters (a to z), digits or hyphens.
 - A connection is closed after a line of over 512 bytes, when it's 64 KB behind in reading, or after
   ten silent minutes outside a picnic. After a burst of 40 lines, it's slowed to ten a second.

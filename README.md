@@ -46,21 +46,47 @@ turn. Here ann is alone, with `--seed 2`, and `>` marks what she types after `st
 Your packing time is the best case, in which everyone helps. Without help it can take longer.
 
 ## What's proved
+**Laying and packing** (src/lawn.stet)
 - Nobody starts to pack a thing until all that rested on it or needed it is fully away. A player
   whose hands are free is never refused a thing that's clear, that nobody has begun to pack, and
   that's theirs or in their way.
-- However everyone plays from here, your things can't all be away sooner than your packing time.
-- No move changes the storm's hour or the barometer's forecasts, the clock never passes the storm,
-  and no forecast is out by more than 8 minutes.
-- A thing counts as soaked exactly when the storm has come and its packing hadn't ended by then.
-- A move is refused out of turn or with busy hands, and until it rains, it's always someone's turn.
+- No thing holds more than it has room for, each has the base and the need that its kind calls for,
+  and no player has two of a kind out. A thing that's being packed still counts. A free player may
+  lay whatever keeps to those rules, unless its base or its need is being packed.
 
-Those are proved of the game's rules, in src/lawn.stet, picnic.stet, weather.stet and estimate.stet.
+**The packing time** (src/estimate.stet and schedule.stet)
+- However everyone plays from here, your things can't all be away sooner than your packing time.
+- Unless the search gives up, there's a timetable for the friends that meets that time, and keeps
+  the rules of packing. So the time is then the least possible.
+
+**Turns and scores** (src/picnic.stet)
+- A move is refused out of turn or with busy hands, and until it rains, it's always someone's turn.
+  The turn goes to the first free player around the circle, starting one seat further each minute.
+- A thing counts as soaked exactly when the storm has come and its packing hadn't ended by then.
+- Your score is what your dry things earned, with the extra points for sharing, less 5 for each
+  soaked thing. It's never below 0 unless something of yours is soaked.
+
+**The storm** (src/weather.stet, picnic.stet, party.stet, park.stet and secrecy.stet)
+- While a picnic is on, no command, disconnection or timeout changes its storm's hour or its
+  forecasts. That covers each change that the server makes to its state. The clock never passes the
+  storm, and no forecast is out by more than 8 minutes.
+- Take two picnics that are still dry, with the same names, the same lawn and the same readings so
+  far. Whatever their storms, they give the same text for a look, a prompt, a reading, and the news
+  or refusal of a move. That proof doesn't cover which messages go to whom, the other replies, or
+  how long a reply takes.
+
+The proofs say nothing of a call that panics. Reading a forecast before its minute is one such call,
+which is checked at run time.
 
 ## What's only tested
-- That the packing time is the least possible, and not lower still. It's compared with trying every
-  move, on small picnics. In a very tangled one the search stops early and the time may be too
-  low, as it was for about 1 in 200 randomly tangled positions.
-- Scores, the order of turns, reading commands, and the text that players are sent.
+- That the search seldom gives up, and that real moves can meet its time. On small picnics
+  it's compared with trying every move. On 200 full ones, of two to six players, and on four of the
+  hardest, the friends have to pack in just the time that they were told. In a wider measurement,
+  27 of 20,000 times on full picnics were too low, each by one minute. All had four or more players.
+- That nothing else sent before the rain depends on the storm's hour. Random parties, and one scene
+  on the whole server, are run twice with different storms and the same readings.
+- That a picnic ends only when its storm breaks or its last guest leaves.
+- The numbers in the hamper, reading commands, choosing whose base to use, and the text that players
+  are sent. The points and the soaked list in that text are compared with a minute-by-minute ledger.
 - The server: joining, leaving, dozing off, players who act at once, slow and flooding clients, and
   50 full picnics at a time.
