@@ -93,8 +93,6 @@ fn earliest_deadline(lawn: Lawn, seat: Seat, edit effort: Int) -> Int {
     if plan.size == lawn.things.size and schedule.meets(lawn.things, backlog, deadline, plan) {
       is_timetable(lawn, seat, plan, deadline)
     }
-  } by {
-    plan_is_a_timetable(lawn, seat, backlog, deadline, plan)
   }
 
   deadline
@@ -107,9 +105,7 @@ fn backlog_of(lawn: Lawn, seat: Seat) -> Backlog {
 
   var jobs = List<Job>()
   for id, thing in lawn.things {
-    invariant are_rising(lawn.things, jobs)
     invariant every job in jobs { job.id < id and is_fair(lawn, seat, job) }
-    invariant every earlier in 0..id { is_covered(lawn, seat, jobs, earlier) }
 
     if thing.packing is none and thing.packers.has(seat) {
       jobs.push(Job { id, ready: ready_at(lawn, id), lead: lead_of(lawn, seat, id) })

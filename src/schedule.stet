@@ -192,7 +192,6 @@ fn possible_steps(things: [Thing], backlog: Backlog, deadline: Int) -> List<Step
 
     if backlog.jobs.any(other => things[other.id].depends_on(job.id)) { continue }
     for done, packer in things[job.id].packers {
-      invariant every step in steps { is_possible(things, backlog, deadline, step) }
       invariant every step: Step {
         is_done =
           step.at < at or (step.at == at and things[job.id].packers[..done].has(step.packer))

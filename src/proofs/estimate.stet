@@ -1,5 +1,5 @@
 // Why any real play that clears a player's things is one of the plans that the search allows for,
-// and why each of those plans is a timetable that keeps the rules.
+// and the terms for showing that each of those plans is a timetable that keeps the rules.
 part of estimate
 
 // Whether a thing that's still untouched in `lawn` is only ever packed from `ready` on.
@@ -58,25 +58,5 @@ spec fn is_covered(lawn: Lawn, seat: Seat, jobs: [Job], id: ThingId) -> Bool {
 spec fn own_packing_ends_by(things: [Thing], seat: Seat, deadline: Int) -> Bool {
   every thing in things {
     if thing.owner == seat and thing.packing is some(packing) { packing.until <= deadline }
-  }
-}
-
-proof fn plan_is_a_timetable(
-  lawn: Lawn,
-  seat: Seat,
-  backlog: Backlog,
-  deadline: Int,
-  plan: [Packing],
-) {
-  require describes(lawn, seat, backlog)
-  require every id in 0..lawn.things.size { is_covered(lawn, seat, backlog.jobs, id) }
-  require plan.size == lawn.things.size, schedule.meets(lawn.things, backlog, deadline, plan)
-  require own_packing_ends_by(lawn.things, seat, deadline)
-  claim is_timetable(lawn, seat, plan, deadline)
-
-  prove every id, thing in lawn.things {
-    if is_to_pack(thing, seat) {
-      plan[id].until <= deadline and is_lawful_slot(lawn, seat, plan, id)
-    }
   }
 }

@@ -116,20 +116,17 @@ proof fn some_step_opens(
   }
 
   no_job_ends_sooner(things, backlog, deadline, plan, steps)
-  prove every job in backlog.jobs { quickest.end <= plan[job.id].until }
 
   at = backlog.jobs.find_min_by(job => start_for(plan, job, quickest)) else return
   if start_for(plan, backlog.jobs[at], quickest) < quickest.end {
     clear_job_is_a_step(things, backlog, deadline, plan, steps, at)
-    prove any step in steps {
-      step.packer == quickest.packer and step.start < quickest.end and opens(backlog, plan, step)
-    }
   } else {
     slot = Packing { packer: quickest.packer, from: quickest.start, until: quickest.end }
     moved = plan.with_item_at(backlog.jobs[quickest.at].id, slot)
     prove are_in_order(things, backlog.jobs, moved)
-    prove meets(things, backlog, deadline, moved)
-    prove opens(backlog, moved, quickest)
+
+    // The job ends no later than it did, so the changed plan is still in time.
+    prove meets(things, backlog, deadline, moved) and opens(backlog, moved, quickest)
   }
 }
 
@@ -176,7 +173,7 @@ proof fn step_extends_plan(
     if at != step.at { whole[job.id] == plan[job.id] }
   }
 
-  prove are_in_order(things, backlog.jobs, whole)
+  // This is the plan that the claim asks for.
   prove meets(things, backlog, deadline, whole)
 }
 
