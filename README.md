@@ -82,7 +82,8 @@ which is checked at run time.
 - That the search seldom gives up, and that real moves can meet its time. On small picnics
   it's compared with trying every move. On 200 full ones, of two to six players, and on four of the
   hardest, the friends have to pack in just the time that they were told. In a wider measurement,
-  27 of 20,000 times on full picnics were too low, each by one minute. All had four or more players.
+  against a search with 400 times the effort, 27 of 20,000 times on full picnics were too low, each
+  by one minute. All had four or more players.
 - That nothing else sent before the rain depends on the storm's hour. Random parties, and one scene
   on the whole server, are run twice with different storms and the same readings.
 - That a picnic ends only when its storm breaks or its last guest leaves.
