@@ -44,3 +44,23 @@ test "a bare pack takes the thing that holds up the most" {
   for line in ["lay kite", "relax 60", "lay blanket", "lay plate"] { _ = game.enter(line) }
   expect game.enter("pack") == "14:03  ann packs ann's plate, until 14:04."
 }
+
+test "while three friends relax, dan is told all the time that he needs" {
+  var game = Game(["ann", "bob", "cat", "dan", "eve", "fay"], Weather(1))
+  moves = """
+    lay kite, lay blanket, lay knife on bob, lay knife on bob, lay flask on bob, lay plate on bob,
+    lay kite, lay kite, lay kite, lay cake on fay with cat, lay kite, lay candles on eve,
+    lay blanket, lay plate on cat, lay cup on cat with eve, lay chess on cat, lay flask on cat,
+    lay cake on dan with cat, lay blanket, lay plate on dan, lay flask on dan, lay blanket,
+    lay plate on ann, lay candles on bob, lay chess on ann, lay blanket, lay plate on fay,
+    lay chess on fay, lay cake on bob with dan, lay candles on cat, lay cake on ann with cat,
+    lay chess on ann, lay cup on fay with fay, lay plate on ann, lay flask on dan,
+    lay knife on fay, lay knife on dan, lay candles on fay, relax 1, lay cake on cat with dan,
+    lay kite, lay candles on dan, relax 4, relax 1, relax 1, lay blanket, relax 4,
+    lay cake on eve with eve, lay cup on eve with dan, lay chess on eve, relax 14,
+    lay cup on eve with fay, lay cup on eve with eve
+    """
+  for line in moves.split(',') { expect game.enter(line).starts_with("14:0") }
+
+  expect estimate.least_packing_time(game.picnic.lawn, 3) == 15
+}
