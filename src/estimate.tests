@@ -235,6 +235,28 @@ test "whenever the search doesn't give up, the friends can really finish by then
   if effort > 0 { expect can_be_cleared(grass, seat, deadline - grass.now) }
 }
 
+// A full picnic in which about half of the friends have just lain back, some for a long time.
+fn lazy_picnic(seed: Int, players: Size) -> Lawn {
+  var rng = random.new(-seed), grass = full_picnic(seed, players)
+  for seat in 0..players {
+    if grass.is_free(seat) and rng.below(2) == 0 { grass.relax(seat, rng.between(1, 15)) }
+  }
+
+  grass
+}
+
+// With no limit on its effort, the search is proved to find the least time.
+test "whoever is relaxing, and for however long, the time is the least possible" {
+  set_time_limit(120s)
+  players = each(2..=6)
+  for seed in 0..200 {
+    grass = lazy_picnic(seed, players)
+    for seat in 0..players {
+      expect least_packing_time(grass, seat) == least_packing_time(grass, seat, Int.max_value())
+    }
+  }
+}
+
 // Each of these is too low at an effort of 100,000, and the last two are even at 200,000.
 test "the hardest full picnics get their least time" {
   set_time_limit(120s)
