@@ -4,9 +4,10 @@
 - **Whose hands does the "least possible packing time" count on?** Friends pack at the same time, so
   a figure that assumed no help could exceed the time really required. It therefore assumes that
   everyone helps as well as the rules allow.
-- **May the packing time be a minute low, if finding it would keep everyone waiting?** The spec asks
-  for the least possible time, and forbids only too high a one. So the search gives up after a few
-  hundredths of a second, and the player is told "at least" the time that it had reached.
+- **May the packing time be too low, if finding it would keep everyone waiting?** The spec asks for
+  the least possible time, and forbids only too high a one. So the search gives up after a few
+  hundredths of a second, and the player is told "at least" the time that it had reached, in the
+  same words as ever. README.md says how often. An exact time could stop every picnic for seconds.
 - **May I pack a friend's thing?** The spec doesn't say. Here you may if it's in the way of one of
   yours, and otherwise not, so that nobody can hold your blanket hostage or clear away your cake.
 

@@ -80,10 +80,12 @@ which is checked at run time.
 
 ## What's only tested
 - That the search seldom gives up, and that real moves can meet its time. On small picnics
-  it's compared with trying every move. On 200 full ones, of two to six players, and on four of the
-  hardest, the friends have to pack in just the time that they were told. In a wider measurement,
-  against a search with 400 times the effort, 27 of 20,000 times on full picnics were too low, each
-  by one minute. All had four or more players.
+  it's compared with trying every move. On 200 full ones, of two to six players, and on eight hard
+  ones, the friends have to pack in just the time that they were told. On 1,000 in which friends
+  relax, it's compared with a search that never gives up.
+- How far too low the time is when the search does give up. In 1.7 million times on full picnics of
+  four to six players, about 1 in 4,700 was lower than a search with 80 times the effort found,
+  each by one minute.
 - That nothing else sent before the rain depends on the storm's hour. Random parties, and one scene
   on the whole server, are run twice with different storms and the same readings.
 - That a picnic ends only when its storm breaks or its last guest leaves.

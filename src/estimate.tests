@@ -257,12 +257,21 @@ test "whoever is relaxing, and for however long, the time is the least possible"
   }
 }
 
-// Each of these is too low at an effort of 100,000, and the last two are even at 200,000.
-test "the hardest full picnics get their least time" {
+test "four hard full picnics get their least time" {
   set_time_limit(120s)
   (players, seed, seat, least) =
     each((3, 328, 2, 14), (4, 471, 3, 15), (5, 192, 0, 14), (6, 279, 1, 12))
   grass = full_picnic(seed, players)
+  expect least_packing_time(grass, seat) == least
+  expect can_be_cleared(grass, seat, least) and not can_be_cleared(grass, seat, least - 1)
+}
+
+// Each of these is too low at an effort of 100,000, and the last two are even at 200,000.
+test "the hardest picnics get their least time" {
+  set_time_limit(120s)
+  (players, seed, seat, least) =
+    each((3, 3066, 0, 22), (5, 911, 3, 12), (4, 1615, 1, 16), (6, 2536, 3, 11))
+  grass = lazy_picnic(seed, players)
   expect least_packing_time(grass, seat) == least
   expect can_be_cleared(grass, seat, least) and not can_be_cleared(grass, seat, least - 1)
 }

@@ -199,7 +199,7 @@ fn possible_steps(things: [Thing], backlog: Backlog, deadline: Int) -> List<Step
       }
 
       start = max(job.ready, backlog.free_at[packer])
-      if start <= latest_start(things[job.id], job, deadline) {
+      if can_begin(things[job.id], job, start, deadline) {
         steps.push(Step { at, packer, start, end: start + things[job.id].kind.packing_time })
       }
     }
@@ -224,18 +224,30 @@ fn after(things: [Thing], backlog: Backlog, step: Step) -> Backlog {
   claim if are_rising(things, backlog.jobs) { are_rising(things, result.jobs) }
 
   thing = things[backlog.jobs[step.at].id]
+  var free_at = copy backlog.free_at
+  free_at[step.packer] = step.end
+
+  // A job also waits for a packer. Saying so makes more backlogs match a known dead end.
   var jobs = backlog.jobs.map(job => {
-    if thing.depends_on(job.id) { Job { ..job, ready: max(job.ready, step.end) } } else { job }
+    clear_at = if thing.depends_on(job.id) { max(job.ready, step.end) } else { job.ready }
+    Job { ..job, ready: max(clear_at, first_free(things[job.id], free_at)) }
   })
 
   _ = jobs.remove(step.at)
-  var free_at = copy backlog.free_at
-  free_at[step.packer] = step.end
   Backlog { jobs, free_at }
 }
 
+// The first minute at which anyone who may pack the thing is free.
+fn first_free(thing: Thing, free_at: [Int]) -> Int {
+  claim every packer in thing.packers { result <= free_at[packer] }
+
+  var first = free_at[thing.owner]
+  for packer in thing.packers { first = min(first, free_at[packer]) }
+  first
+}
+
 // Quick reasons to give up: one job can't end in time, or there's too much to do, either for
-// everyone together or for one player.
+// everyone together or for the crew that could do some one job.
 fn is_hopeless(things: [Thing], backlog: Backlog, deadline: Int) -> Bool {
   claim if result {
     every plan: [Packing] { not meets(things, backlog, deadline, plan) }
@@ -245,61 +257,78 @@ fn is_hopeless(things: [Thing], backlog: Backlog, deadline: Int) -> Bool {
     return true
   }
 
-  // The crews in between take longer to check than they save.
+  // Other crews take longer to check than they save.
   var crews: List<List<Seat>> = [List.filled_by(backlog.free_at.size, seat => seat)]
-  var leads = List<Int>()
   for job in backlog.jobs {
-    if things[job.id].packers.size == 1 { crews.push_unique(things[job.id].packers) }
-    leads.push_unique(job.lead)
+    thing = things[job.id]
+    able = thing.packers.filter(packer => can_begin(thing, job, backlog.free_at[packer], deadline))
+    crews.push_unique(able.sorted())
   }
 
-  crews.any(crew => leads.any(lead => is_overloaded(things, backlog, deadline, crew, lead)))
+  crews.any(crew => {
+    theirs = part_left_to(things, backlog, deadline, crew)
+    var leads = List<Int>()
+    for job in theirs.jobs { leads.push_unique(job.lead) }
+    leads.any(lead => is_overloaded(things, theirs, deadline, lead))
+  })
 }
 
-fn latest_start(thing: Thing, job: Job, deadline: Int) -> Int {
-  deadline - job.lead - thing.kind.packing_time
+// Whether the job would end in time if it began at this minute.
+fn can_begin(thing: Thing, job: Job, minute: Int, deadline: Int) -> Bool {
+  minute + thing.kind.packing_time + job.lead <= deadline
 }
 
 fn is_late(thing: Thing, job: Job, free_at: [Int], deadline: Int) -> Bool {
-  latest = latest_start(thing, job, deadline)
-  job.ready > latest or thing.packers.all(packer => free_at[packer] > latest)
+  not thing.packers.any(packer => can_begin(thing, job, max(job.ready, free_at[packer]), deadline))
 }
 
-// Whether the jobs that only this crew may do, and that are due `lead` minutes early, add up to
-// more time than the crew has for them.
-fn is_overloaded(
-  things: [Thing],
-  backlog: Backlog,
-  deadline: Int,
-  crew: [Seat],
-  lead: Int,
-) -> Bool {
+// The part of the backlog that nobody outside the crew could do in time.
+fn part_left_to(things: [Thing], backlog: Backlog, deadline: Int, crew: [Seat]) -> Backlog {
+  claim every plan: [Packing] {
+    if meets(things, backlog, deadline, plan) { meets(things, result, deadline, plan) }
+  }
+
+  jobs = backlog.jobs.filter(job => {
+    thing = things[job.id]
+    thing.packers.all(
+      packer => crew.has(packer) or not can_begin(thing, job, backlog.free_at[packer], deadline)
+    )
+  })
+
+  Backlog { ..backlog, jobs }
+}
+
+// Whether the jobs that are due `lead` minutes early add up to more time than their packers have
+// for them. A packer who'd be too late for a job has no time for it.
+fn is_overloaded(things: [Thing], backlog: Backlog, deadline: Int, lead: Int) -> Bool {
   claim if result {
     every plan: [Packing] { not meets(things, backlog, deadline, plan) }
   }
 
   var work = 0, busy_until = copy backlog.free_at
   for done, job in backlog.jobs {
-    invariant covers(things, backlog.jobs[..done], deadline, crew, lead, busy_until)
+    invariant covers(things, backlog.jobs[..done], backlog.free_at, deadline, lead, busy_until)
 
+    if job.lead < lead { continue }
     thing = things[job.id]
-    if job.lead < lead or not thing.packers.all(packer => crew.has(packer)) { continue }
     work += thing.kind.packing_time
     spec before = busy_until
     for at, packer in thing.packers {
       invariant never_earlier(before, busy_until)
       invariant every seat in thing.packers[..at] {
-        seat < busy_until.size and busy_until[seat] >= deadline - job.lead
+        stays_for(thing, job, seat, backlog.free_at, deadline, busy_until)
       }
 
-      busy_until[packer] = max(busy_until[packer], deadline - job.lead)
+      if can_begin(thing, job, backlog.free_at[packer], deadline) {
+        busy_until[packer] = max(busy_until[packer], deadline - job.lead)
+      }
     }
   }
 
   prove every plan: [Packing] {
     if meets(things, backlog, deadline, plan) { work <= busy_until.sum() - backlog.free_at.sum() }
   } by {
-    work_fits(things, backlog.jobs, backlog.free_at, busy_until, plan, crew, lead)
+    work_fits(things, backlog.jobs, backlog.free_at, busy_until, plan, lead)
   }
 
   work > busy_until.sum() - backlog.free_at.sum()

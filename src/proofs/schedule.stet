@@ -183,30 +183,43 @@ spec fn are_dead(things: [Thing], backlogs: Set<Backlog>, deadline: Int) -> Bool
   }
 }
 
-// The minutes that a job adds to the work that's counted against a crew.
-spec fn load(things: [Thing], job: Job, crew: [Seat], lead: Int) -> Int {
+// The minutes that a job adds to the work that's due `lead` minutes early.
+spec fn load(things: [Thing], job: Job, lead: Int) -> Int {
   thing = things.get(job.id) else return 0
-  is_theirs = job.lead >= lead and every packer in thing.packers { crew.has(packer) }
-  if is_theirs { thing.kind.packing_time } else { 0 }
+  if job.lead >= lead { thing.kind.packing_time } else { 0 }
 }
 
 spec fn never_earlier(before: [Int], later: [Int]) -> Bool {
   later.size == before.size and every seat, minute in before { minute <= later[seat] }
 }
 
+// Whether a packer who's free in time for the job stops no sooner than it's due.
+spec fn stays_for(
+  thing: Thing,
+  job: Job,
+  seat: Seat,
+  free_at: [Int],
+  deadline: Int,
+  busy_until: [Int],
+) -> Bool {
+  if seat < free_at.size and free_at[seat] + thing.kind.packing_time + job.lead <= deadline {
+    seat < busy_until.size and busy_until[seat] >= deadline - job.lead
+  }
+}
+
 // Whether each job that's counted is due by the time that its possible packers stop.
 spec fn covers(
   things: [Thing],
   jobs: [Job],
+  free_at: [Int],
   deadline: Int,
-  crew: [Seat],
   lead: Int,
   busy_until: [Int],
 ) -> Bool {
   every job in jobs {
-    if load(things, job, crew, lead) != 0 {
+    if load(things, job, lead) != 0 {
       every seat in things[job.id].packers {
-        seat < busy_until.size and busy_until[seat] >= deadline - job.lead
+        stays_for(things[job.id], job, seat, free_at, deadline, busy_until)
       }
     }
   }
@@ -219,13 +232,12 @@ proof fn work_fits(
   free_at: [Int],
   busy_until: [Int],
   plan: [Packing],
-  crew: [Seat],
   lead: Int,
 ) {
   require are_in_order(things, jobs, plan)
   require never_earlier(free_at, busy_until)
   require every job in jobs {
-    if load(things, job, crew, lead) != 0 {
+    if load(things, job, lead) != 0 {
       slot = plan[job.id]
       slot.packer < free_at.size
         and free_at[slot.packer] <= slot.from
@@ -233,17 +245,17 @@ proof fn work_fits(
     }
   }
 
-  claim jobs.sum(job => load(things, job, crew, lead)) <= busy_until.sum() - free_at.sum()
+  claim jobs.sum(job => load(things, job, lead)) <= busy_until.sum() - free_at.sum()
   decreases jobs.size
 
   if jobs.size > 0 {
     at = first_job(jobs, plan)
     slot = plan[jobs[at].id]
-    if load(things, jobs[at], crew, lead) == 0 {
-      work_fits(things, jobs.without(at), free_at, busy_until, plan, crew, lead)
+    if load(things, jobs[at], lead) == 0 {
+      work_fits(things, jobs.without(at), free_at, busy_until, plan, lead)
     } else {
       later = free_at.with_item_at(slot.packer, slot.until)
-      work_fits(things, jobs.without(at), later, busy_until, plan, crew, lead)
+      work_fits(things, jobs.without(at), later, busy_until, plan, lead)
     }
   }
 }
