@@ -52,8 +52,20 @@ pub fn least_packing_time(lawn: Lawn, seat: Seat, allowed_effort: Int = max_effo
     if clears(lawn, later, seat) { result <= later.now - lawn.now }
   }
 
+  // Unless the search gives up, the friends could finish in that time.
+  claim if not gives_up(lawn, seat, allowed_effort) {
+    any plan: [Packing] { is_timetable(lawn, seat, plan, lawn.now + result) }
+  }
+
   var effort = allowed_effort
   earliest_deadline(lawn, seat, edit effort) - lawn.now
+}
+
+// This is for claims, which can't call a function that edits.
+fn gives_up(lawn: Lawn, seat: Seat, allowed_effort: Int) -> Bool {
+  var effort = allowed_effort
+  _ = earliest_deadline(lawn, seat, edit effort)
+  effort <= 0
 }
 
 fn earliest_deadline(lawn: Lawn, seat: Seat, edit effort: Int) -> Int {
