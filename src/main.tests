@@ -338,6 +338,17 @@ test "silence ends a connection at the gate, but not at a picnic" with scenarios
   })
 }
 
+test "a half-typed line ends a connection at the gate, but not at a picnic" with scenarios {
+  with_server(() => {
+    gather("hill", ["ann"])
+    play([("ann", "start")])
+    for name in ["ann", "bob"] { _ = write_bytes(name, "lay bl", 200ms) }
+    wait(11m)
+    expect write_bytes("bob", "", 200ms).is_closed()
+    expect send("ann", "anket").starts_with("14:00  ann lays the blanket")
+  })
+}
+
 test "a flood of lines is slowed, and none is lost" with scenarios {
   with_server(() => {
     gather("hill", ["ann", "bob"])
