@@ -19,7 +19,6 @@ const line_pace = rate_limit.BucketLimit { n: 10, per: 1s, burst: 40 }
 
 pub const options: listener.Options = listener.Options {
   idle_timeout: gate_timeout,
-  read_timeout: gate_timeout,
   shutdown_timeout: 4s,
   files_per_connection: 0,
   memory_per_connection: 128 << 10,
