@@ -1,3 +1,5 @@
+import ./help
+
 expect parse(" JOIN Hill  Ann ") == :join("hill", "ann")
 expect parse(" Say  Is that RAIN? ") == :ask(:say("Is that RAIN?"))
 expect parse("relax") == :ask(:play(:relax(1)))
@@ -8,6 +10,17 @@ test "a friend's thing can be named in full or by its owner" {
   line = each("lay cake on bob with my knife", "lay cake on bob's plate with my knife")
   plate = Mention { owner: :friend("bob"), kind: :plate }
   expect parse(line) == :ask(:play(:lay(:cake, plate, Mention { owner: :me, kind: :knife })))
+}
+
+// The names are every word that the game teaches its players.
+test "whatever name a friend may join under, a move can use it for their things" {
+  for name in Set.of("my on with {help.rules()} {help.hamper()}".lower_ascii().words().list()) {
+    :join(_, joined) = (parse("join hill {name}") catch _ { continue }) else panic("not a join")
+    plate = Mention { owner: :friend(joined), kind: :plate }
+    knife = Mention { owner: :friend(joined), kind: :knife }
+    expect parse("lay cake on {name} with {name}") == :ask(:play(:lay(:cake, plate, knife)))
+    expect parse("pack {name}'s plate") == :ask(:play(:pack(plate)))
+  }
 }
 
 test "a line that isn't a command is refused" {
