@@ -42,6 +42,7 @@
   under their name. A picnic ends when its last guest leaves.
 - A player who runs out of turn time dozes off, and packs up automatically until they type `wake`.
   Looking, talking and refused moves buy no more time. Someone who's alone is never timed.
-- Commands and names ignore case. A name is 1 to 20 letters (a to z), digits or hyphens.
+- Commands and names ignore case. A name is 1 to 20 letters (a to z), digits or hyphens. A player
+  can't be called `my`, `with` or a thing in the hamper, since a move would misread that.
 - A connection is closed after a line of over 512 bytes, when it's 64 KB behind in reading, or after
   ten silent minutes outside a picnic. After a burst of 40 lines, it's slowed to ten a second.

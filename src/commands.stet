@@ -32,7 +32,7 @@ pub fn parse(line: Str) -> Command {
   lowered = line.lower_ascii()
   words = lowered.words().list()
   match words {
-    ["join", picnic, name] => :join(parse_name(picnic), parse_name(name))
+    ["join", picnic, name] => :join(parse_name(picnic), parse_guest_name(name))
     ["join", ..] => fail Refused { why: "Type: join PICNIC NAME" }
     ["start"] => :ask(:start)
     ["wake"] => :ask(:wake)
@@ -57,6 +57,15 @@ fn parse_name(word: Str) -> Name {
   Name.of(word) else fail Refused {
     why: "A name is up to {max_name_size} letters (a to z), digits or hyphens.",
   }
+}
+
+// In "lay cake on NAME", these words already mean something else.
+fn parse_guest_name(word: Str) -> Name {
+  if word is "my" | "with" or Kind.from_name(word) is not none {
+    fail Refused { why: "The game uses the word \"{word}\", so please choose another name." }
+  }
+
+  parse_name(word)
 }
 
 // With a control character, such as CR, speech could pass for news or take over a terminal.

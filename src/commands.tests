@@ -12,6 +12,12 @@ test "a friend's thing can be named in full or by its owner" {
   expect parse(line) == :ask(:play(:lay(:cake, plate, Mention { owner: :me, kind: :knife })))
 }
 
+test "a friend can't take a name that a move would misread, though a picnic can" {
+  word = each("my", "with", "cake")
+  expect parse("join hill {word}") fails Refused { .. }
+  expect parse("join {word} myra") == :join(word, "myra")
+}
+
 // The names are every word that the game teaches its players.
 test "whatever name a friend may join under, a move can use it for their things" {
   for name in Set.of("my on with {help.rules()} {help.hamper()}".lower_ascii().words().list()) {

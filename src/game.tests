@@ -64,10 +64,3 @@ test "while three friends relax, dan is told all the time that he needs" {
 
   expect estimate.least_packing_time(game.picnic.lawn, 3) == 15
 }
-
-test "if a friend can be called My, a thing can be laid on hers" {
-  _ = commands.parse("join hill My") catch _ { return }
-  var game = Game(["ann", "my"], Weather(1))
-  for line in ["lay blanket", "lay blanket", "relax"] { _ = game.enter(line) }
-  expect game.enter("lay chess on My") == "14:01  ann lays the chess on my's blanket."
-}
