@@ -48,6 +48,12 @@ test "a line that isn't a command is refused" {
   expect parse(line) fails Refused { .. }
 }
 
+test "a kite that's laid on a friend is refused because it goes on the grass" {
+  expect parse("lay kite on ann") fails Refused {
+    why: "The kite goes on the grass. Type: lay kite",
+  }
+}
+
 test "no line makes the parser panic" (start: u8, rest: Text) {
   starts = ["", "join ", "lay cake ", "lay cake on ", "pack ", "relax ", "say", " SAY "]
   _ = parse("{starts[Int(start) % starts.size]}{rest}") catch _ { return }
