@@ -54,6 +54,22 @@ test "a kite that's laid on a friend is refused because it goes on the grass" {
   }
 }
 
+test "naming a base or a need that a thing doesn't take is refused with a line that works" {
+  kind = each(Kind.all)
+  (preposition, taken) = each(("on", kind.base()), ("with", kind.need()))
+  line = "lay {kind.name} {preposition} {each("ann", "ann's plate", "grass", "the grass")}"
+  if taken is not none { return }
+
+  why = {
+    _ = parse(line)
+    ""
+  } catch refused {
+    refused.why
+  }
+
+  expect why.ends_with("Type: lay {kind.name}")
+}
+
 test "no line makes the parser panic" (start: u8, rest: Text) {
   starts = ["", "join ", "lay cake ", "lay cake on ", "pack ", "relax ", "say", " SAY "]
   _ = parse("{starts[Int(start) % starts.size]}{rest}") catch _ { return }
