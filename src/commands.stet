@@ -90,6 +90,14 @@ fn parse_minutes(word: Str) -> Minutes {
 
 // Reads what follows the kind in "lay cake on bob's plate with ann's knife".
 fn parse_lay(kind: Kind, words: [Str]) -> Order {
+  if kind.base() is none and words.first() == "on" {
+    fail Refused { why: "The {kind.name} goes on the grass. Type: lay {kind.name}" }
+  }
+
+  if kind.need() is none and words.has("with") {
+    fail Refused { why: "You need nothing to go with the {kind.name}. Type: lay {kind.name}" }
+  }
+
   split = words.find_where(word => word == "with") else words.size
   :lay(
     kind,
