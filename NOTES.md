@@ -10,6 +10,12 @@
   same words as ever. README.md says how often. An exact time could stop every picnic for seconds.
 - **May I pack a friend's thing?** The spec doesn't say. Here you may if it's in the way of one of
   yours, and otherwise not, so that nobody can hold your blanket hostage or clear away your cake.
+- **Should a picnic be closed to strangers?** The spec speaks only of friends, so there are no
+  passwords. Anyone who knows a picnic's name can start it, or take the place of a player who has
+  dropped out. Players who keep looking at a very tangled picnic also slow the others on the server.
+- **Should a picnic pause when no player is awake and present?** Here it plays on to the rain at
+  once, if anyone is still connected. A watcher counts as company, so their arrival puts a lone
+  player on the clock, and one missed turn then ends that player's game.
 
 ## Rules that always hold
 1. Nothing is packed while another thing rests on it or needs it.

@@ -47,12 +47,12 @@ Your packing time is the best case, in which everyone helps. Without help it can
 
 ## What's proved
 **Laying and packing** (src/lawn.stet)
-- Nobody starts to pack a thing until all that rested on it or needed it is fully away. A player
-  whose hands are free is never refused a thing that's clear, that nobody has begun to pack, and
-  that's theirs or in their way.
+- Nobody starts to pack a thing until all that rested on it or needed it is fully away. On their
+  turn, a player is never refused a thing that's clear, that nobody has begun to pack, and that's
+  theirs or in their way.
 - No thing holds more than it has room for, each has the base and the need that its kind calls for,
-  and no player has two of a kind out. A thing that's being packed still counts. A free player may
-  lay whatever keeps to those rules, unless its base or its need is being packed.
+  and no player has two of a kind out. A thing that's being packed still counts. On their turn, a
+  player may lay whatever keeps to those rules, unless its base or its need is being packed.
 
 **The packing time** (src/estimate.stet and schedule.stet)
 - However everyone plays from here, your things can't all be away sooner than your packing time.
@@ -75,8 +75,9 @@ Your packing time is the best case, in which everyone helps. Without help it can
   or refusal of a move. That proof doesn't cover which messages go to whom, the other replies, or
   how long a reply takes.
 
-The proofs say nothing of a call that panics. Reading a forecast before its minute is one such call,
-which is checked at run time.
+The rules of play are proved of moves once they've been read, and of numbers before they're put into
+words. The proofs say nothing of a call that panics. Reading a forecast before its minute is one
+such call, which is checked at run time.
 
 ## What's only tested
 - That the search seldom gives up, and that real moves can meet its time. On small picnics
