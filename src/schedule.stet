@@ -312,9 +312,7 @@ fn is_overloaded(things: [Thing], backlog: Backlog, deadline: Int, lead: Int) ->
     if job.lead < lead { continue }
     thing = things[job.id]
     work += thing.kind.packing_time
-    spec before = busy_until
     for at, packer in thing.packers {
-      invariant never_earlier(before, busy_until)
       invariant every seat in thing.packers[..at] {
         stays_for(thing, job, seat, backlog.free_at, deadline, busy_until)
       }

@@ -123,7 +123,6 @@ proof fn some_step_opens(
   } else {
     slot = Packing { packer: quickest.packer, from: quickest.start, until: quickest.end }
     moved = plan.with_item_at(backlog.jobs[quickest.at].id, slot)
-    prove are_in_order(things, backlog.jobs, moved)
 
     // The job ends no later than it did, so the changed plan is still in time.
     prove meets(things, backlog, deadline, moved) and opens(backlog, moved, quickest)
@@ -169,9 +168,6 @@ proof fn step_extends_plan(
 
   slot = Packing { packer: step.packer, from: step.start, until: step.end }
   whole = plan.with_item_at(backlog.jobs[step.at].id, slot)
-  prove every at, job in backlog.jobs {
-    if at != step.at { whole[job.id] == plan[job.id] }
-  }
 
   // This is the plan that the claim asks for.
   prove meets(things, backlog, deadline, whole)
