@@ -1,18 +1,6 @@
 # Notes
 
 ## Open questions
-- **Whose hands does the "least possible packing time" count on?** Friends pack at the same time, so
-  a figure that assumed no help could exceed the time really required. It therefore assumes that
-  everyone helps as well as the rules allow.
-- **May the packing time be too low, if finding it would keep everyone waiting?** The spec asks for
-  the least possible time, and forbids only too high a one. So the search gives up after a few
-  hundredths of a second, and the player is told "at least" the time that it had reached, in the
-  same words as ever. README.md says how often. An exact time could stop every picnic for seconds.
-- **May I pack a friend's thing?** The spec doesn't say. Here you may if it's in the way of one of
-  yours, and otherwise not, so that nobody can hold your blanket hostage or clear away your cake.
-- **Should a picnic be closed to strangers?** The spec speaks only of friends, so there are no
-  passwords. Anyone who knows a picnic's name can start it, or take the place of a player who has
-  dropped out. Players who keep looking at a very tangled picnic also slow the others on the server.
 - **Should a picnic pause when no player is awake and present?** Here it plays on to the rain at
   once, if anyone is still connected. A watcher counts as company, so their arrival puts a lone
   player on the clock, and one missed turn then ends that player's game.
@@ -31,6 +19,12 @@
 9. A score is what the player's dry things earned, less 5 for each that's soaked.
 
 ## Other rules
+- The least packing time assumes that everyone helps as well as the rules allow.
+- The search for that time gives up after a few hundredths of a second. So on rare occasions the
+  time is too low, but never too high, and it's told in the same words as ever.
+- You may pack a friend's thing only if it's in the way of one of yours.
+- There are no passwords, and a place is claimed by its name. Anyone who knows a picnic's name can
+  join it, start it, or take the place of a player who has left.
 - A thing earns from the minute that it's laid until someone starts to pack it. It stays in the way,
   and can be soaked, until that ends. Packing that ends in the storm's own minute is in time.
 - A thing that rests directly on a friend's earns each of the two an extra point a minute.

@@ -12,8 +12,10 @@ points more.
     tmp/main --listen 127.0.0.1:9000
 
 `--turn-time 30s` changes how long a player may keep the others waiting, which is two minutes by
-default. `--seed 2` gives every picnic the same weather. Nothing is saved, and there are no
-passwords: anyone who knows a picnic's name can join it.
+default. `--seed 2` gives every picnic the same weather. Nothing is saved.
+
+The server is meant for people who trust each other. There are no passwords: anyone who knows a
+picnic's name can join it, and can take the place of a player who has left by using their name.
 
 ## Playing
 Connect with any line-by-line client, such as `nc 127.0.0.1 9000`. Friends join the same picnic, and
