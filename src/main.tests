@@ -328,6 +328,53 @@ test "a player who's alone is never hurried, and the last to leave ends the picn
   })
 }
 
+// ann plays alone until 14:02, and then wes comes to watch.
+fn watch_ann_think() {
+  gather("hill", ["ann"])
+  play([("ann", "start\nlay blanket\nlay chess")])
+  gather("hill", ["wes"])
+  expect receive("ann") == "wes arrives.\n"
+}
+
+// ann and bob play until 14:01, and then fall silent until both have dozed off.
+fn take_a_break() {
+  gather("hill", ["ann", "bob"])
+  play([("ann", "start\nlay blanket"), ("bob", "lay chess on ann")])
+  _ = receive("ann")
+  wait(242s)
+}
+
+// ann plays alone until 14:01. Then wes comes to watch, and her connection drops.
+fn watch_ann_drop_out() {
+  gather("hill", ["ann"])
+  play([("ann", "start\nlay blanket")])
+  gather("hill", ["wes"])
+  close("ann")
+}
+
+test "a lone player who dozes off while she's watched finds her picnic as it was" with scenarios {
+  with_server(() => {
+    watch_ann_think()
+    wait(121s)
+    expect send("ann", "wake\nlook").contains("14:02  On the grass:")
+  })
+}
+
+test "friends who both take a break find their picnic as it was" with scenarios {
+  with_server(() => {
+    take_a_break()
+    expect send("bob", "look").contains("14:01  On the grass:")
+  })
+}
+
+test "a lone player who drops out while she's watched can come back to her place" with scenarios {
+  with_server(() => {
+    watch_ann_drop_out()
+    wait(5m)
+    expect send("ann", "join hill ann").contains("14:01  On the grass:")
+  })
+}
+
 test "silence ends a connection at the gate, but not at a picnic" with scenarios {
   with_server(() => {
     gather("hill", ["ann"])
