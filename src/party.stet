@@ -26,11 +26,24 @@ pub type Party {
     if old @game is none { @game is none }
   }
 
+  // Whatever leaves a game with no player present and awake leaves that game just as it was.
+  claim every pub method { waits_for_players(old self, self) }
+
 // Whether a game that was on, and still is, has the weather that it had.
 pub spec fn keeps_weather(before: Party, later: Party) -> Bool {
   if before.game is some(was) and later.game is some(current) {
     has_same_weather(was.picnic, current.picnic)
   }
+}
+
+spec fn waits_for_players(before: Party, later: Party) -> Bool {
+  if before.game is some(was) and is_unattended(was, later.guests) {
+    identical(later.game, before.game)
+  }
+}
+
+spec fn is_unattended(current: Game, guests: [Guest]) -> Bool {
+  every guest in guests { guest.is_dozing or not current.names.has(guest.name) }
 }
 
 pub fn Party.new() -> Party { Party { waiting_since: Clock.monotonic() } }
