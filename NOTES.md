@@ -1,9 +1,7 @@
 # Notes
 
 ## Open questions
-- **Should a picnic pause when no player is awake and present?** Here it plays on to the rain at
-  once, if anyone is still connected. A watcher counts as company, so their arrival puts a lone
-  player on the clock, and one missed turn then ends that player's game.
+None.
 
 ## Rules that always hold
 1. Nothing is packed while another thing rests on it or needs it.
@@ -17,6 +15,9 @@
    barometer's readings so far.
 8. No thing holds more than it has room for, and no player has two things of a kind out.
 9. A score is what the player's dry things earned, less 5 for each that's soaked.
+10. A picnic is paused whenever none of its players is both present and awake. A pause changes
+    nothing in the game: the clock, the things, the scores, the readings and the storm's hour are as
+    they were when it began.
 
 ## Other rules
 - The least packing time assumes that everyone helps as well as the rules allow.
@@ -42,6 +43,8 @@
   under their name. A picnic ends when its last guest leaves.
 - A player who runs out of turn time dozes off, and packs up automatically until they type `wake`.
   Looking, talking and refused moves buy no more time. Someone who's alone is never timed.
+- A pause begins before any move is made for the player who has just dozed off or left. When it
+  ends, moves are made for anyone absent or dozing, and the next player has a whole turn time.
 - Commands and names ignore case. A name is 1 to 20 letters (a to z), digits or hyphens. A player
   can't be called `my`, `with` or a thing in the hamper, since a move would misread that.
 - A connection is closed after a line of over 512 bytes, when it's 64 KB behind in reading, or after

@@ -328,6 +328,14 @@ test "a player who's alone is never hurried, and the last to leave ends the picn
   })
 }
 
+fn dozes_off(name: Str) -> Text {
+  "{name} dozes off, and will pack up in their sleep until they type: wake\n"
+}
+
+fn pauses_at(time: Str) -> Text {
+  "{time}  The picnic is paused until a player wakes or comes back.\n"
+}
+
 // ann plays alone until 14:02, and then wes comes to watch.
 fn watch_ann_think() {
   gather("hill", ["ann"])
@@ -341,7 +349,16 @@ fn take_a_break() {
   gather("hill", ["ann", "bob"])
   play([("ann", "start\nlay blanket"), ("bob", "lay chess on ann")])
   _ = receive("ann")
-  wait(242s)
+  wait(121s)
+  for name in ["ann", "bob"] {
+    expect receive(name)
+      .starts_with(dozes_off("bob") + "14:01  bob packs bob's chess, until 14:05.\n")
+  }
+
+  wait(121s)
+  for name in ["ann", "bob"] {
+    expect receive(name) == dozes_off("ann") + pauses_at("14:01")
+  }
 }
 
 // ann plays alone until 14:01. Then wes comes to watch, and her connection drops.
@@ -350,20 +367,47 @@ fn watch_ann_drop_out() {
   play([("ann", "start\nlay blanket")])
   gather("hill", ["wes"])
   close("ann")
+  expect receive("wes") == "ann leaves.\n" + pauses_at("14:01")
 }
 
 test "a lone player who dozes off while she's watched finds her picnic as it was" with scenarios {
   with_server(() => {
     watch_ann_think()
     wait(121s)
-    expect send("ann", "wake\nlook").contains("14:02  On the grass:")
+    for name in ["ann", "wes"] {
+      expect receive(name) == dozes_off("ann") + pauses_at("14:02")
+    }
+
+    expect send("ann", "wake") == """
+      ann wakes up.
+      14:02  The picnic goes on.
+      14:02  Your turn, ann. You have 6 points. Packing takes at least 8 min, to 14:10.
+
+      """
+    expect receive("wes") == "ann wakes up.\n14:02  The picnic goes on.\n14:02  It's ann's turn.\n"
+    expect send("ann", "look").contains("14:02  On the grass:")
+
+    // She has a whole turn time again.
+    wait(118s)
+    expect receive("ann") == ""
+    wait(3s)
+    expect receive("ann") == dozes_off("ann") + pauses_at("14:02")
   })
 }
 
 test "friends who both take a break find their picnic as it was" with scenarios {
   with_server(() => {
     take_a_break()
+    wait(1h)
+    for name in ["ann", "bob"] { expect receive(name) == "" }
     expect send("bob", "look").contains("14:01  On the grass:")
+    expect send("bob", "wake") == """
+      bob wakes up.
+      14:01  The picnic goes on.
+      14:05  Barometer: 1007 hPa, Fair. Rain at about 14:32, give or take 8 minutes.
+      14:05  Your turn, bob. You have 5 points. You have nothing to pack.
+
+      """
   })
 }
 
@@ -371,7 +415,52 @@ test "a lone player who drops out while she's watched can come back to her place
   with_server(() => {
     watch_ann_drop_out()
     wait(5m)
-    expect send("ann", "join hill ann").contains("14:01  On the grass:")
+    reply = send("ann", "join hill ann")
+    expect reply.contains("Welcome, ann.") and reply.contains("14:01  On the grass:")
+    expect reply.ends_with("""
+      14:01  The picnic goes on.
+      14:01  Your turn, ann. You have 1 point. Packing takes at least 4 min, to 14:05.
+
+      """)
+  })
+}
+
+test "there's no pause while a player is awake, or once everyone has left" with scenarios {
+  with_server(() => {
+    gather("hill", ["ann", "bob"])
+    play([("ann", "start\nlay blanket"), ("bob", "leave")])
+    expect receive("ann") == """
+      bob leaves.
+      14:01  Your turn, ann. You have 1 point. Packing takes at least 4 min, to 14:05.
+
+      """
+    play([("ann", "leave")])
+    expect send("ann", "join hill ann").ends_with("When everyone's here, type: start\n")
+  })
+}
+
+test "a paused picnic ends when its last guest leaves" with scenarios {
+  with_server(() => {
+    watch_ann_drop_out()
+    play([("wes", "leave")])
+    expect send("ann", "join hill ann").ends_with("When everyone's here, type: start\n")
+  })
+}
+
+test "in a pause, guests may talk, come and go, but not move or start" with scenarios {
+  with_server(() => {
+    take_a_break()
+    gather("hill", ["wes"])
+    expect send("wes", "say Hello?\nlay kite\nstart\nwake") == """
+      <wes> Hello?
+      Sorry. You're only watching until the next picnic starts.
+      Sorry. The picnic has already started.
+      Sorry. You're already awake.
+
+      """
+    expect send("ann", "pack") == "wes arrives.\n<wes> Hello?\nSorry. You're dozing. Type: wake\n"
+    play([("ann", "leave"), ("wes", "leave")])
+    expect receive("bob") == "wes arrives.\n<wes> Hello?\nann leaves.\nwes leaves.\n"
   })
 }
 

@@ -63,18 +63,21 @@ pub fn Party.join(edit self, client: ClientId, name: Name) {
   places.add(name)
   if places.size > max_guests { fail Refused { why: "That picnic is full." } }
 
+  was_paused = @is_paused()
   if @guests.size == 1 { @waiting_since = Clock.monotonic() }
   @tell_everyone("{name} arrives.")
   @guests.push(Guest { client, name })
   @tell(client, "Welcome, {name}. {@company()}")
   @tell(client, if @game is none { "When everyone's here, type: start" } else { @overview(client) })
+  if was_paused and not @is_paused() { @resume() }
 }
 
 pub fn Party.leave(edit self, client: ClientId) {
   name = @name_of(client)
+  was_paused = @is_paused()
   @guests.retain(guest => guest.client != client)
   @tell_everyone("{name} leaves.")
-  if @mover() == name and not @is_empty() { @call_next_player() }
+  if not was_paused { @pause_or_play_without(name) }
 }
 
 // `next_weather` is used only if the request starts a game.
@@ -145,6 +148,25 @@ fn Party.is_attentive(self, name: Name) -> Bool {
   @guests.any(guest => guest.name == name and not guest.is_dozing)
 }
 
+fn Party.is_paused(self) -> Bool {
+  current = @game else return false
+  not @guests.any(guest => not guest.is_dozing and current.names.has(guest.name))
+}
+
+// This guest has just left or dozed off.
+fn Party.pause_or_play_without(edit self, name: Name) {
+  if @is_paused() {
+    @announce("The picnic is paused until a player wakes or comes back.")
+  } else if @mover() == name {
+    @call_next_player()
+  }
+}
+
+fn Party.resume(edit self) {
+  @announce("The picnic goes on.")
+  @call_next_player()
+}
+
 // Moves for those who have left or dozed off. Then says whose turn it is, or ends the game.
 fn Party.call_next_player(edit self) {
   while @mover() is some(name) and not @is_attentive(name) { @move_for_absentee() }
@@ -185,7 +207,10 @@ fn Party.move_for_absentee(edit self) {
 
 // Someone who's alone keeps nobody waiting, and may think for as long as they like.
 pub fn Party.is_held_up(self, turn_time: Duration) -> Bool {
-  @game is not none and @guests.size > 1 and Clock.monotonic() - @waiting_since >= turn_time
+  @game is not none
+    and not @is_paused()
+    and @guests.size > 1
+    and Clock.monotonic() - @waiting_since >= turn_time
 }
 
 pub fn Party.end_overdue_turn(edit self, turn_time: Duration) {
@@ -195,19 +220,27 @@ pub fn Party.end_overdue_turn(edit self, turn_time: Duration) {
   edit guest = @guests.first_where(guest => guest.name == name) else panic("no mover")
   guest.is_dozing = true
   @tell_everyone("{name} dozes off, and will pack up in their sleep until they type: wake")
-  @call_next_player()
+  @pause_or_play_without(name)
 }
 
 fn Party.wake(edit self, client: ClientId) {
+  was_paused = @is_paused()
   edit guest = @guests.first_where(guest => guest.client == client) else panic("not a guest")
   if not guest.is_dozing { fail Refused { why: "You're already awake." } }
   guest.is_dozing = false
   @tell_everyone("{@name_of(client)} wakes up.")
+  if was_paused and not @is_paused() { @resume() }
 }
 
 fn Party.name_of(self, client: ClientId) -> Name {
   guest = @guests.first_where(guest => guest.client == client) else panic("not a guest")
   guest.name
+}
+
+// Tells everyone, with the picnic's time.
+fn Party.announce(edit self, news: Str) {
+  current = @game else panic("no game")
+  @tell_everyone("{clock(current.picnic.lawn.now)}  {news}")
 }
 
 fn Party.tell(edit self, client: ClientId, text: Str) { @unsent.push(Message { to: client, text }) }
