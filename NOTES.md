@@ -45,6 +45,8 @@ None.
   Looking, talking and refused moves buy no more time. Someone who's alone is never timed.
 - A pause begins before any move is made for the player who has just dozed off or left. When it
   ends, moves are made for anyone absent or dozing, and the next player has a whole turn time.
+- During a pause, a look says so in place of whose turn it is. So does the look that greets a player
+  whose return ends the pause.
 - Commands and names ignore case. A name is 1 to 20 letters (a to z), digits or hyphens. A player
   can't be called `my`, `with` or a thing in the hamper, since a move would misread that.
 - A connection is closed after a line of over 512 bytes, when it's 64 KB behind in reading, or after

@@ -414,6 +414,7 @@ test "friends who both take a break find their picnic as it was" with scenarios 
 test "a lone player who drops out while she's watched can come back to her place" with scenarios {
   with_server(() => {
     watch_ann_drop_out()
+    expect send("wes", "look").ends_with("Points: ann 1. The picnic is paused.\n")
     wait(5m)
     reply = send("ann", "join hill ann")
     expect reply.contains("Welcome, ann.") and reply.contains("14:01  On the grass:")
@@ -422,6 +423,19 @@ test "a lone player who drops out while she's watched can come back to her place
       14:01  Your turn, ann. You have 1 point. Packing takes at least 4 min, to 14:05.
 
       """)
+  })
+}
+
+test "a look says that the picnic is paused, until everyone is told that it goes on"
+    with scenarios {
+  with_server(() => {
+    take_a_break()
+    paused = "Points: ann 2, bob 5. The picnic is paused.\n"
+    expect send("wes", "join hill wes").ends_with(paused)
+    expect send("bob", "look").ends_with("{paused}Packing takes at least 4 min, to 14:05.\n")
+    expect send("bob", "leave\njoin hill bob")
+      .contains("{paused}Packing takes at least 4 min, to 14:05.\n14:01  The picnic goes on.\n")
+    expect send("wes", "look").ends_with("Points: ann 6, bob 5. It's bob's turn.\n")
   })
 }
 

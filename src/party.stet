@@ -65,10 +65,11 @@ pub fn Party.join(edit self, client: ClientId, name: Name) {
 
   was_paused = @is_paused()
   if @guests.size == 1 { @waiting_since = Clock.monotonic() }
+  first_look = if @game is none { "When everyone's here, type: start" } else { @overview(name) }
   @tell_everyone("{name} arrives.")
   @guests.push(Guest { client, name })
   @tell(client, "Welcome, {name}. {@company()}")
-  @tell(client, if @game is none { "When everyone's here, type: start" } else { @overview(client) })
+  @tell(client, first_look)
   if was_paused and not @is_paused() { @resume() }
 }
 
@@ -84,7 +85,7 @@ pub fn Party.leave(edit self, client: ClientId) {
 pub fn Party.answer(edit self, client: ClientId, request: Request, next_weather: Weather) {
   match request {
     :start => @start(next_weather)
-    :look => @tell(client, @overview(client))
+    :look => @tell(client, @overview(@name_of(client)))
     :wake => @wake(client)
     :say(words) => @tell_everyone("<{@name_of(client)}> {words}")
     :play(order) => @play(client, order)
@@ -93,9 +94,9 @@ pub fn Party.answer(edit self, client: ClientId, request: Request, next_weather:
 
 fn Party.company(self) -> Text { "Here now: {@guests.map(guest => guest.name).join(", ")}." }
 
-fn Party.overview(self, client: ClientId) -> Text {
+fn Party.overview(self, name: Name) -> Text {
   current = @game else return "The picnic hasn't started. {@company()}"
-  views.overview(current, current.names.find(@name_of(client)))
+  views.overview(current, current.names.find(name), is_paused: @is_paused())
 }
 
 fn Party.start(edit self, next_weather: Weather) {

@@ -25,12 +25,12 @@ pub fn prompts_agree(one: Game, other: Game, seat: Seat) -> Bool fails nothing {
   one.picnic.turn() == other.picnic.turn() and views.prompt(one, seat) == views.prompt(other, seat)
 }
 
-pub fn looks_agree(one: Game, other: Game, viewer: Seat?) -> Bool fails nothing {
+pub fn looks_agree(one: Game, other: Game, viewer: Seat?, is_paused: Bool) -> Bool fails nothing {
   proved require are_twins(one, other)
   claim result
 
   one.picnic.scores() == other.picnic.scores()
-    and views.overview(one, viewer) == views.overview(other, viewer)
+    and views.overview(one, viewer, is_paused) == views.overview(other, viewer, is_paused)
 }
 
 // A move gets the same news or the same refusal, and leaves the same lawn unless the rain comes.

@@ -46,12 +46,19 @@ fn packing_time(scene: Scene, seat: Seat) -> Text {
 }
 
 // The whole picnic, as the player in this seat sees it. Someone who's only watching has no seat.
-pub fn overview(game: Game, viewer: Seat?) -> Text {
+pub fn overview(game: Game, viewer: Seat?, is_paused: Bool) -> Text {
   reading = barometer(game, game.picnic.lawn.now)
-  describe(game.scene(), reading, game.picnic.scores(), game.picnic.turn(), viewer)
+  describe(game.scene(), reading, game.picnic.scores(), game.picnic.turn(), viewer, is_paused)
 }
 
-fn describe(scene: Scene, reading: Str, scores: [Int], turn: Seat?, viewer: Seat?) -> Text {
+fn describe(
+  scene: Scene,
+  reading: Str,
+  scores: [Int],
+  turn: Seat?,
+  viewer: Seat?,
+  is_paused: Bool,
+) -> Text {
   var rows = List<List<Text>>()
   add_pile(edit rows, scene, none, "  ")
   var text = "{reading}\n{clock(scene.lawn.now)}  "
@@ -60,7 +67,12 @@ fn describe(scene: Scene, reading: Str, scores: [Int], turn: Seat?, viewer: Seat
 
   standings = List.filled_by(scores.size, seat => "{scene.names[seat]} {scores[seat]}")
   text += "Points: {standings.join(", ")}."
-  if turn is some(seat) { text += " It's {scene.names[seat]}'s turn." }
+  if is_paused {
+    text += " The picnic is paused."
+  } else if turn is some(seat) {
+    text += " It's {scene.names[seat]}'s turn."
+  }
+
   if viewer is some(seat) {
     text += "\n{obstacles(scene, seat)}{packing_time(scene, seat)}"
   }

@@ -84,7 +84,7 @@ test "the points, packing times and soaked things that players are told are the 
     )
 
     totals = List.filled_by(players, at => "{names[at]} {ledger.total(grass, at, [])}")
-    expect overview(game, none).contains("Points: {totals.join(", ")}.")
+    expect overview(game, none, is_paused: false).contains("Points: {totals.join(", ")}.")
 
     if grass.now < packs_from {
       move_at_random(edit game, edit rng, seat)
