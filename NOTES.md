@@ -1,7 +1,9 @@
 # Notes
 
 ## Open questions
-None.
+- **May a player who keeps waking, and never moves, keep a watcher waiting?** Here they may. Each
+  `wake` or return ends the pause, which gives them a whole turn time and starts the watcher's count
+  afresh. They haven't fallen silent or stayed away, so rule 6 is taken not to cover them.
 
 ## Rules that always hold
 1. Nothing is packed while another thing rests on it or needs it.
@@ -10,7 +12,8 @@ None.
 3. The storm's hour never changes, whatever anyone does.
 4. The rain soaks exactly the things that weren't fully packed when it came.
 5. Nobody moves out of turn, or does two things at once.
-6. A friend who leaves or falls silent can't hold up the picnic.
+6. A friend who leaves or falls silent can't hold up a player who's awake for more than one turn
+   time, or a watcher for ever.
 7. Until the rain, nothing that a player is sent depends on the storm's hour, except through the
    barometer's readings so far.
 8. No thing holds more than it has room for, and no player has two things of a kind out.
@@ -45,6 +48,9 @@ None.
   Looking, talking and refused moves buy no more time. Someone who's alone is never timed.
 - A pause begins before any move is made for the player who has just dozed off or left. When it
   ends, moves are made for anyone absent or dozing, and the next player has a whole turn time.
+- A pause with no watcher has no limit. Once a picnic has been both paused and watched for five turn
+  times without a break, it plays out to the rain. Only the end of the pause, or the last watcher's
+  leaving, starts that count afresh.
 - During a pause, a look says so in place of whose turn it is. So does the look that greets a player
   whose return ends the pause.
 - Commands and names ignore case. A name is 1 to 20 letters (a to z), digits or hyphens. A player

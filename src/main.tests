@@ -439,6 +439,67 @@ test "a look says that the picnic is paused, until everyone is told that it goes
   })
 }
 
+test "a pause that's watched for ten minutes plays out to the rain" with scenarios {
+  with_server(() => {
+    watch_ann_think()
+    wait(121s + 9m)
+    expect send("wes", "look").contains("14:02  On the grass:")
+    wait(57s)
+    expect receive("ann") == dozes_off("ann") + pauses_at("14:02")
+    wait(3s)
+    told = receive("ann")
+    expect told.starts_with(
+      "14:02  The picnic goes on.\n14:02  ann packs ann's chess, until 14:06.\n"
+    )
+    expect told.contains("14:28  The storm breaks!") and told.contains("1. ann, 10 points")
+    expect receive("wes") == told
+    expect send("wes", "start").contains("The picnic begins, with ann, wes.")
+  })
+}
+
+test "the ten minutes start afresh once the last watcher has left" with scenarios {
+  with_server(() => {
+    take_a_break()
+    wait(1h)
+    gather("hill", ["wes"])
+    wait(9m)
+    play([("wes", "leave\njoin hill wes")])
+    wait(9m + 58s)
+    expect receive("wes") == ""
+    wait(3s)
+    told = receive("wes")
+    expect told.starts_with("14:01  The picnic goes on.\n")
+    expect told.contains("14:28  The storm breaks!")
+    expect told.contains("1. ann, 6 points\n  2. bob, 5 points\n")
+  })
+}
+
+test "a second watcher, talk and a dozing player's leaving don't change the ten minutes"
+    with scenarios {
+  with_server(() => {
+    take_a_break()
+    gather("hill", ["wes"])
+    wait(9m)
+    play([("val", "join hill val\nsay Hello?\nlook"), ("wes", "leave"), ("ann", "leave")])
+    wait(57s)
+    expect receive("val") == "wes leaves.\nann leaves.\n"
+    wait(4s)
+    expect receive("val").contains("14:28  The storm breaks!")
+  })
+}
+
+test "when players come back at once, the picnic goes on once" with scenarios {
+  with_server(() => {
+    take_a_break()
+    play([("ann", "leave")])
+    gather("hill", ["wes"])
+    lines = [("ann", "join hill ann"), ("bob", "wake"), ("val", "join hill val")]
+    _ = simulate(only: [], () => tasks.map(lines, ((name, line)) => send(name, line)))
+    told = receive("wes")
+    expect told.count("14:01  The picnic goes on.") == 1 and told.count("'s turn.") == 1
+  })
+}
+
 test "there's no pause while a player is awake, or once everyone has left" with scenarios {
   with_server(() => {
     gather("hill", ["ann", "bob"])

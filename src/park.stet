@@ -93,7 +93,7 @@ fn Park.ask(edit self, edit tx: Tx, client: ClientId, request: Request) {
   @deliver(edit tx, picnic)
 }
 
-// Runs until it's canceled, ending each turn that has lasted too long.
+// Runs until it's canceled, ending each turn or pause that has lasted too long.
 pub fn keep_time(turn_time: Duration) {
   while tasks.sleep(1s) is :woke {
     held_up = shared_state.read(
@@ -104,18 +104,18 @@ pub fn keep_time(turn_time: Duration) {
       tasks.isolated(
         () => shared_state.change(
           Shared,
-          (state, tx) => state.end_overdue_turn(edit tx, picnic, turn_time),
+          (state, tx) => state.end_overdue_wait(edit tx, picnic, turn_time),
         )
       ) catch why {
-        Log.line("couldn't end a turn: {why}")
+        Log.line("couldn't end a turn or a pause: {why}")
       }
     }
   }
 }
 
-fn Park.end_overdue_turn(edit self, edit tx: Tx, picnic: Name, turn_time: Duration) {
+fn Park.end_overdue_wait(edit self, edit tx: Tx, picnic: Name, turn_time: Duration) {
   edit overdue = @parties.get_to_edit(picnic) else return  // Everyone may have left by now.
-  overdue.end_overdue_turn(turn_time)
+  overdue.end_overdue_wait(turn_time)
   @deliver(edit tx, picnic)
 }
 

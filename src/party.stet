@@ -8,6 +8,7 @@ import ./views
 import ./weather { Weather }
 
 pub const max_guests = 6
+pub const watched_pause_turns = 5  // A pause may keep watchers waiting for this many turn times.
 
 pub type ClientId = distinct Int
 pub data Message { to: ClientId, text: Text }
@@ -17,7 +18,7 @@ data Guest { client: ClientId, name: Name, is_dozing: Bool = false }
 pub type Party {
   guests: List<Guest> = [],
   game: Game? = none,            // It's dropped when the rain comes, so that another can start.
-  waiting_since: MonotonicTime,  // when the current turn began to keep someone waiting
+  waiting_since: MonotonicTime,  // when the current turn or pause began to keep someone waiting
   unsent: List<Message> = [],
 }
   // Nothing that a guest does draws the weather again, and only a start begins a game.
@@ -27,7 +28,7 @@ pub type Party {
   }
 
   // Whatever leaves a game with no player present and awake leaves that game just as it was.
-  claim every pub method { waits_for_players(old self, self) }
+  claim every pub method except [end_overdue_wait] { waits_for_players(old self, self) }
 
 // Whether a game that was on, and still is, has the weather that it had.
 pub spec fn keeps_weather(before: Party, later: Party) -> Bool {
@@ -44,6 +45,21 @@ spec fn waits_for_players(before: Party, later: Party) -> Bool {
 
 spec fn is_unattended(current: Game, guests: [Guest]) -> Bool {
   every guest in guests { guest.is_dozing or not current.names.has(guest.name) }
+}
+
+// Whether the time that was read is five turn times into a watched pause.
+spec fn is_pause_overdue(party: Party, turn_time: Duration) -> Bool {
+  party.game is some(current)
+    and is_unattended(current, party.guests)
+    and (any guest in party.guests { not current.names.has(guest.name) })
+    and any Clock.monotonic() returned now { now - party.waiting_since >= turn_time * 5 }
+}
+
+spec fn has_same_people(before: Party, later: Party) -> Bool {
+  identical(later.guests, before.guests)
+    and if before.game is some(was) {
+      later.game is some(current) and identical(current.names, was.names)
+    }
 }
 
 pub fn Party.new() -> Party { Party { waiting_since: Clock.monotonic() } }
@@ -64,7 +80,7 @@ pub fn Party.join(edit self, client: ClientId, name: Name) {
   if places.size > max_guests { fail Refused { why: "That picnic is full." } }
 
   was_paused = @is_paused()
-  if @guests.size == 1 { @waiting_since = Clock.monotonic() }
+  if not @is_anyone_waiting() { @waiting_since = Clock.monotonic() }
   first_look = if @game is none { "When everyone's here, type: start" } else { @overview(name) }
   @tell_everyone("{name} arrives.")
   @guests.push(Guest { client, name })
@@ -157,6 +173,7 @@ fn Party.is_paused(self) -> Bool {
 // This guest has just left or dozed off.
 fn Party.pause_or_play_without(edit self, name: Name) {
   if @is_paused() {
+    @waiting_since = Clock.monotonic()
     @announce("The picnic is paused until a player wakes or comes back.")
   } else if @mover() == name {
     @call_next_player()
@@ -170,7 +187,11 @@ fn Party.resume(edit self) {
 
 // Moves for those who have left or dozed off. Then says whose turn it is, or ends the game.
 fn Party.call_next_player(edit self) {
-  while @mover() is some(name) and not @is_attentive(name) { @move_for_absentee() }
+  while @mover() is some(name) and not @is_attentive(name) {
+    invariant has_same_people(old self, self)
+
+    @move_for_absentee()
+  }
 
   current = @game else panic("no game")
   seat = current.picnic.turn() else {
@@ -194,6 +215,8 @@ fn Party.call_next_player(edit self) {
 
 // An absent player packs up. If they can't, they wait for a minute, which isn't news.
 fn Party.move_for_absentee(edit self) {
+  claim has_same_people(old self, self)
+
   edit current = @game else panic("no game")
   seat = current.picnic.turn() else panic("it's raining")
   began = current.picnic.lawn.now
@@ -206,16 +229,31 @@ fn Party.move_for_absentee(edit self) {
   @report_readings(began)
 }
 
-// Someone who's alone keeps nobody waiting, and may think for as long as they like.
-pub fn Party.is_held_up(self, turn_time: Duration) -> Bool {
-  @game is not none
-    and not @is_paused()
-    and @guests.size > 1
-    and Clock.monotonic() - @waiting_since >= turn_time
+// A player who's alone keeps nobody waiting, and nor does a pause with no watcher.
+fn Party.is_anyone_waiting(self) -> Bool {
+  current = @game else return false
+  if @is_paused() {
+    @guests.any(guest => not current.names.has(guest.name))
+  } else {
+    @guests.size > 1
+  }
 }
 
-pub fn Party.end_overdue_turn(edit self, turn_time: Duration) {
+pub fn Party.is_held_up(self, turn_time: Duration) -> Bool {
+  limit = if @is_paused() { turn_time * watched_pause_turns } else { turn_time }
+  Clock.monotonic() - @waiting_since >= limit and @is_anyone_waiting()
+}
+
+pub fn Party.end_overdue_wait(edit self, turn_time: Duration) {
+  // Only a watcher's long wait lets a game go on without its players, and then the game ends.
+  claim if is_pause_overdue(old self, turn_time) {
+    @game is none
+  } else {
+    waits_for_players(old self, self)
+  }
+
   if not @is_held_up(turn_time) { return }
+  if @is_paused() { return @resume() }
 
   name = @mover() else panic("a game is dropped once it's raining")
   edit guest = @guests.first_where(guest => guest.name == name) else panic("no mover")

@@ -15,7 +15,7 @@ fn Party.act(edit self, edit rng: random.Rng, next_weather: Weather) {
 
   match rng.below(150) {
     0 if @guests.size > 1 => @leave(client)
-    1 => @end_overdue_turn(0s)
+    1 => @end_overdue_wait(0s)
     2 => @answer(client, :say("Is that a cloud?"), next_weather)
     else => @answer(client, random_request(edit rng), next_weather)
   }
