@@ -1,4 +1,5 @@
 import random
+import tasks
 import ./random_play { names, random_request }
 
 // Has one friend do something at random. It's often the one whose turn it is, so that games end.
@@ -122,4 +123,66 @@ test "each reading is announced once, and none from the storm's own minute on" {
   readings = party.take_messages().filter(message => message.text.contains("Barometer:"))
   expect readings.map(message => Text(message.text.first_bytes(5)))
     == List.filled_by(last_reading / 5 + 1, i => clock(5 * i))
+}
+
+// Has one of four friends do something at random, with far more coming and going than in `act`.
+fn Party.come_or_go(edit self, edit rng: random.Rng) {
+  at = rng.below(4)
+  client = ClientId(at)
+  if not @guests.any(guest => guest.client == client) { return @join(client, names[at]) }
+
+  match rng.below(6) {
+    0 | 1 if @guests.size > 1 => @leave(client)
+    2 => @answer(client, :wake, Weather(2))
+    3 => @answer(client, :start, Weather(2))
+    else => @answer(client, random_request(edit rng), Weather(2))
+  }
+}
+
+type Phase = idle | alone | timed | paused | watched_pause
+
+// This follows the rules in NOTES.md, and uses none of Party's own methods.
+fn phase_of(played: Game?, guests: [Guest]) -> Phase {
+  current = played else return :idle
+  players = guests.filter(guest => current.names.has(guest.name))
+  if players.all(player => player.is_dozing) {
+    if players.size < guests.size { :watched_pause } else { :paused }
+  } else {
+    if guests.size == 1 { :alone } else { :timed }
+  }
+}
+
+test "however friends come and go, a turn lasts two minutes and a watched pause ten" (seed: Int) {
+  var party = Party(), rng = random.new(seed), turn_minutes = 0, watched_minutes = 0
+  for _ in 0..600 {
+    earlier = copy party
+    minutes = if rng.below(3) == 0 { 0 } else { 1 }
+    if minutes == 0 {
+      party.come_or_go(edit rng) catch _ { party = copy earlier }
+    } else {
+      _ = tasks.sleep(1m)
+      party.end_overdue_wait(2m)
+    }
+
+    was = phase_of(earlier.game, earlier.guests)
+    turn_minutes = if was is :timed { turn_minutes + minutes } else { 0 }
+    watched_minutes = if was is :watched_pause { watched_minutes + minutes } else { 0 }
+    was_paused = was is :paused | :watched_pause
+    is_paused = phase_of(party.game, party.guests) is :paused | :watched_pause
+    if is_paused { expect party.game == earlier.game }
+    if phase_of(earlier.game, party.guests) is :paused | :watched_pause {
+      expect (party.game is none) == (watched_minutes == 10)
+    }
+
+    sent = party.take_messages().map(message => message.text)
+    expect sent.any(text => text.contains("dozes off")) == (turn_minutes == 2)
+    expect sent.count(text => text.contains("is paused until"))
+      == if is_paused and not was_paused { party.guests.size } else { 0 }
+    expect sent.count(text => text.contains("goes on"))
+      == if was_paused and not is_paused { party.guests.size } else { 0 }
+    if sent.any(text => text.contains("Your turn")) {
+      expect was_paused or party.game != earlier.game
+      turn_minutes = 0
+    }
+  }
 }
