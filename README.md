@@ -28,6 +28,7 @@ any of them types `start`.
 | `pack cake`, `pack bob's cake`, `pack` | pack a thing of yours, one that's in your way, or the most urgent |
 | `relax`, `relax 10` | let one minute pass, or several |
 | `look` | see what depends on what, the scores and your packing time |
+| `wake` | play on, after you've dozed off |
 | `hamper`, `help` | see what each thing earns and takes, or the rules |
 | `say Is that a cloud?`, `leave`, `quit` | talk, leave the picnic, or hang up |
 
@@ -46,6 +47,19 @@ turn. Here ann is alone, with `--seed 2`, and `>` marks what she types after `st
     Sorry. You can't pack ann's blanket yet. In the way: ann's chess.
 
 Your packing time is the best case, in which everyone helps. Without help it can take longer.
+
+## Stepping away
+If you let a whole turn time go by while anyone else is there, even a watcher, you doze off. You
+then pack up in your sleep until you type `wake`. If you leave or your connection drops, you pack up
+in the same way, and get your place back by joining under the same name before the rain.
+
+When no player is both present and awake, the picnic pauses at once. The clock stands still, and
+nobody packs, earns or gets a reading, though guests can still join, leave, talk and look. It goes
+on when a player wakes or comes back.
+
+A pause with no watcher has no limit. Once a picnic has been both paused and watched for five turn
+times without a break (ten minutes by default), it plays out to the rain, so that the watcher can
+play in the next. Paused or not, a picnic ends when its last guest leaves.
 
 ## What's proved
 **Laying and packing** (src/lawn.stet)
@@ -68,14 +82,22 @@ Your packing time is the best case, in which everyone helps. Without help it can
 - Your score is what your dry things earned, with the extra points for sharing, less 5 for each
   soaked thing. It's never below 0 unless something of yours is soaked.
 
+**Pauses** (src/party.stet)
+- A command, a disconnection or a timeout that leaves a picnic with guests, but with no player
+  present and awake, changes nothing in its game: not the clock, the things, the scores or the
+  weather.
+- The one exception is when the timer checks a paused picnic that has a watcher, and its count has
+  reached five turn times. That game then ends. When the count starts, and that the timer runs, are
+  only tested.
+
 **The storm** (src/weather.stet, picnic.stet, party.stet, park.stet and secrecy.stet)
 - While a picnic is on, no command, disconnection or timeout changes its storm's hour or its
   forecasts. That covers each change that the server makes to its state. The clock never passes the
   storm, and no forecast is out by more than 8 minutes.
 - Take two picnics that are still dry, with the same names, the same lawn and the same readings so
-  far. Whatever their storms, they give the same text for a look, a prompt, a reading, and the news
-  or refusal of a move. That proof doesn't cover which messages go to whom, the other replies, or
-  how long a reply takes.
+  far, and with both or neither paused. Whatever their storms, they give the same text for a look, a
+  prompt, a reading, and the news or refusal of a move. That proof doesn't cover which messages go
+  to whom, the other replies, or how long a reply takes.
 
 The rules of play are proved of moves once they've been read, and of numbers before they're put into
 words. The proofs say nothing of a call that panics. Reading a forecast before its minute is one
@@ -92,6 +114,9 @@ such call, which is checked at run time.
 - That nothing else sent before the rain depends on the storm's hour. Random parties, and one scene
   on the whole server, are run twice with different storms and the same readings.
 - That a picnic ends only when its storm breaks or its last guest leaves.
+- That a pause is announced, and ends when a player wakes or comes back. That a friend who leaves or
+  falls silent holds up an awake player for one turn time at most, and a pause holds up a watcher
+  for five. Both limits are checked on random comings and goings, and in scenes on the whole server.
 - The numbers in the hamper, reading commands, choosing whose base to use, and the text that players
   are sent. The points and the soaked list in that text are compared with a minute-by-minute ledger.
 - The server: joining, leaving, dozing off, players who act at once, slow and flooding clients, and

@@ -2,6 +2,7 @@
 import unicode
 import ./game { clock }
 import ./kinds { Kind }
+import ./party
 import ./picnic
 import ./weather
 
@@ -14,12 +15,17 @@ pub fn rules() -> Text {
     A thing that isn't fully packed by then loses all that it earned, and {picnic.soaking_penalty} points more.
     Your packing time is the best case, with everyone helping. On your own it may take longer.
 
+    If you keep others waiting for a whole turn time, you doze off, and pack up in your sleep.
+    While no player is both present and awake, the picnic is paused until one wakes or comes back.
+    A pause that keeps a watcher waiting for {party.watched_pause_turns} turn times ends, and the picnic plays out to the rain.
+
       join PICNIC NAME       meet the friends who chose the same picnic
       start                  begin, with everyone who's there
       lay THING              takes a minute, as in: lay cake on bob with ann
       pack [THING]           as in: pack cake, or: pack bob's cake. On its own, it picks one
       relax [MINUTES]        let time pass
       look, hamper           see the picnic, or what each thing is worth
+      wake                   play on, after you've dozed off
       say WORDS, leave, quit
     """
 }
@@ -42,6 +48,7 @@ pub fn hamper() -> Text {
 }
 
 expect rules().contains("from 14:25 to 15:00")
+expect ["doze off", "  wake  ", "is paused", "5 turn times"].all(words => rules().contains(words))
 expect hamper().lines().has("cake              6            3  plate    knife      1")
 
 // The claims take these numbers from the table of kinds, so they can't notice a slip in it.
