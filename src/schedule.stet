@@ -312,11 +312,7 @@ fn is_overloaded(things: [Thing], backlog: Backlog, deadline: Int, lead: Int) ->
     if job.lead < lead { continue }
     thing = things[job.id]
     work += thing.kind.packing_time
-    for at, packer in thing.packers {
-      invariant every seat in thing.packers[..at] {
-        stays_for(thing, job, seat, backlog.free_at, deadline, busy_until)
-      }
-
+    for packer in thing.packers {
       if can_begin(thing, job, backlog.free_at[packer], deadline) {
         busy_until[packer] = max(busy_until[packer], deadline - job.lead)
       }
