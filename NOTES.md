@@ -1,19 +1,17 @@
 # Notes
 
 ## Open questions
-- **May a player who keeps waking, and never moves, keep a watcher waiting?** Here they may. Each
-  `wake` or return ends the pause, which gives them a whole turn time and starts the watcher's count
-  afresh. They haven't fallen silent or stayed away, so rule 6 is taken not to cover them.
+None.
 
 ## Rules that always hold
 1. Nothing is packed while another thing rests on it or needs it.
-2. My packing estimate never exceeds the time I really need, counting friends' things in the way.
+2. My least packing time never exceeds the time I really need, counting friends' things in the way.
    Unless the search gives up, it's exactly that time if everyone helps.
 3. The storm's hour never changes, whatever anyone does.
 4. The rain soaks exactly the things that weren't fully packed when it came.
 5. Nobody moves out of turn, or does two things at once.
 6. A friend who leaves or falls silent can't hold up a player who's awake for more than one turn
-   time, or a watcher for ever.
+   time, or a watcher for ever. A player who keeps waking may keep a watcher waiting.
 7. Until the rain, nothing that a player is sent depends on the storm's hour, except through the
    barometer's readings so far.
 8. No thing holds more than it has room for, and no player has two things of a kind out.
@@ -21,11 +19,29 @@
 10. A picnic is paused whenever none of its players is both present and awake. A pause changes
     nothing in the game: the clock, the things, the scores, the readings and the storm's hour are as
     they were when it began.
+11. If I type `pack up` at my prompt, my things are all away by my "on your own" time, whatever
+    anyone does, unless the rain comes sooner.
+12. If everyone with things out packs up from their next turn, and nothing more is laid, `plan` is
+    exactly what happens until the rain.
 
 ## Other rules
-- The least packing time assumes that everyone helps as well as the rules allow.
+- The least packing time assumes that everyone helps as well as the rules allow, even a friend who's
+  packing up and so has no choice of moves.
 - The search for that time gives up after a few hundredths of a second. So on rare occasions the
   time is too low, but never too high, and it's told in the same words as ever.
+- In "if all pack up" and "on your own", whatever anyone has begun runs its course, even a relax.
+  Neither stops at the storm. They're shown together, and only if either is later than the least time.
+- `plan` leaves out packing that has begun, and has no heading if it has no moves. It's private, and
+  works out of turn, while dozing and in a pause. It's refused to a watcher, and before the start.
+- Plain `pack` takes the ready thing that heads the longest chain, and the earliest laid on a tie.
+- `pack up` is refused when other moves are, and with nothing of yours out. A thing that a friend is
+  still packing counts as out. Packing up ends at your first turn with all of your things away, and
+  that turn is then yours to play. If the rain comes first, nobody is told that you've packed up.
+- Packing up survives leaving and rejoining. Meanwhile you're never called or timed, and you count as
+  awake if you're present. A pause stops it.
+- While you're packing up, your things and all that's in their way are closed. A lay on or with one
+  is refused for that only if nothing else is wrong with it. The refusal names the base if both are
+  closed, and of the players it's closed for, the one who's first in the circle.
 - You may pack a friend's thing only if it's in the way of one of yours.
 - There are no passwords, and a place is claimed by its name. Anyone who knows a picnic's name can
   join it, start it, or take the place of a player who has left.
@@ -35,17 +51,17 @@
 - A packed thing keeps its points, and may be laid out again.
 - Nothing can be laid on, or with, a thing that's being packed.
 - If you don't say whose base or need to use, it's your own if that will do, and else the earliest
-  laid that will.
+  laid that will. A closed one is passed over, and you're refused if only closed ones would do.
 - A move can't be taken back or cut short, even a long relax. A refused one costs no turn.
 - The first turn of each minute passes around the circle, in the order that friends joined.
 - The storm comes from 14:25 to 15:00. The barometer is read every five minutes, the same for all.
   Part of its error lasts the whole picnic, so averaging the readings doesn't remove it.
 - Friends who tie share a place. After the rain, anyone can start another picnic with those present.
 - Someone who joins during a picnic watches until the next, and takes one of its six places.
-- A player who leaves packs up automatically. Their place is kept until the rain, for whoever joins
-  under their name. A picnic ends when its last guest leaves.
-- A player who runs out of turn time dozes off, and packs up automatically until they type `wake`.
-  Looking, talking and refused moves buy no more time. Someone who's alone is never timed.
+- A player who leaves packs automatically, which closes nothing. Their place is kept until the rain,
+  for whoever joins under their name. A picnic ends when its last guest leaves.
+- A player who runs out of turn time dozes off, and packs in the same way until they type `wake`.
+  `look`, `plan`, talk and refused moves buy no more time. Someone who's alone is never timed.
 - A pause begins before any move is made for the player who has just dozed off or left. When it
   ends, moves are made for anyone absent or dozing, and the next player has a whole turn time.
 - A pause with no watcher has no limit. Once a picnic has been both paused and watched for five turn
