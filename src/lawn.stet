@@ -196,6 +196,11 @@ pub fn Lawn.find(self, owner: Seat, kind: Kind) -> ThingId? {
   )
 }
 
+// Whether any of the player's things isn't fully away.
+pub fn Lawn.has_things_out(self, seat: Seat) -> Bool {
+  @things.any(thing => thing.owner == seat and not thing.is_away(@now))
+}
+
 // How many more things could rest on this one.
 pub fn Lawn.room_on(self, id: ThingId) -> Int {
   claim result == @things[id].kind.room - things_on(@things, id, @now)

@@ -228,7 +228,9 @@ test "a look shows what depends on what, and a packing time that counts a friend
 
     // The candles are away at 14:05 and the cake at 14:08. Then each friend takes one of the plate
     // and the knife, and the blanket can start at 14:09. Ann has time for the kite while she waits.
-    expect receive("ann").ends_with("Packing takes at least 10 min, to 14:13.\n")
+    // On her own, the kite delays the cake by a minute, and the plate and the knife take two.
+    times = "Packing takes at least 10 min, to 14:13. If all pack up: 14:13. On your own: 14:15."
+    expect receive("ann").ends_with("{times}\n")
     expect send("ann", "look") == """
       14:00  Barometer: 1007 hPa, Fair. Rain at about 14:27, give or take 8 minutes.
       14:03  On the grass:
@@ -240,9 +242,34 @@ test "a look shows what depends on what, and a packing time that counts a friend
         ann's kite            2 points  3 min to pack
       Points: ann 25, bob 16. It's ann's turn.
       In your way: bob's plate, bob's knife, bob's candles.
-      Packing takes at least 10 min, to 14:13.
+      {times}
 
       """
+  })
+}
+
+// ann and bob play until 14:02, when her blanket holds her chess, and his chess and flask.
+fn crowd_anns_blanket() {
+  gather("hill", ["ann", "bob"])
+  play([("ann", "start\nlay blanket"), ("bob", "lay chess on ann\nlay flask on ann")])
+  expect send("ann", "lay chess")
+    .ends_with("14:02  Your turn, ann. You have 9 points. {anns_times}")
+  expect receive("bob").ends_with("14:02  It's ann's turn.\n")
+}
+
+const anns_times =
+  "Packing takes at least 10 min, to 14:12. If all pack up: 14:14. On your own: 14:16.\n"
+
+const bobs_times =
+  "Packing takes at least 4 min, to 14:06. If all pack up: 14:06. On your own: 14:08.\n"
+
+test "a prompt and a look add two more times when either is later than the least" with scenarios {
+  with_server(() => {
+    crowd_anns_blanket()
+    expect send("ann", "look").ends_with(anns_times)
+    expect send("bob", "look").ends_with(bobs_times)
+    play([("ann", "pack")])
+    expect receive("bob").ends_with("Packing takes at least 4 min, to 14:06.\n")
   })
 }
 

@@ -82,7 +82,7 @@ spec fn place_in_line(grass: Lawn, seat: Seat) -> Int {
   if seat >= first { seat - first } else { seat + players - first }
 }
 
-fn first_free_seat(grass: Lawn) -> Seat? {
+pub fn first_free_seat(grass: Lawn) -> Seat? {
   first = grass.now % grass.free_at.size
   for seat in first..grass.free_at.size {
     if grass.is_free(seat) { return seat }

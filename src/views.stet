@@ -4,6 +4,7 @@ import ./estimate
 import ./game { Game, Scene, clock }
 import ./lawn { Seat, ThingId }
 import ./picnic { earnings, soaking_penalty }
+import ./rehearsal { rehearse }
 import ./weather
 
 // The needle falls by a hectopascal each minute, and stands here when it expects the rain.
@@ -36,13 +37,19 @@ pub fn barometer(game: Game, minute: Int) -> Text {
 pub fn prompt(game: Game, seat: Seat) -> Text {
   points = game.picnic.score(seat).with_noun("point", "points")
   "{clock(game.picnic.lawn.now)}  Your turn, {game.names[seat]}. You have {points}. "
-    + packing_time(game.scene(), seat)
+    + packing_times(game.scene(), seat)
 }
 
-fn packing_time(scene: Scene, seat: Seat) -> Text {
+fn packing_times(scene: Scene, seat: Seat) -> Text {
   minutes = estimate.least_packing_time(scene.lawn, seat)
   if minutes == 0 { return "You have nothing to pack." }
-  "Packing takes at least {minutes} min, to {clock(scene.lawn.now + minutes)}."
+
+  least = scene.lawn.now + minutes
+  together = rehearse(scene.lawn, seat, :everyone).lawn.now
+  alone = rehearse(scene.lawn, seat, :alone).lawn.now
+  text = "Packing takes at least {minutes} min, to {clock(least)}."
+  if max(together, alone) <= least { return text }
+  "{text} If all pack up: {clock(together)}. On your own: {clock(alone)}."
 }
 
 // The whole picnic, as the player in this seat sees it. Someone who's only watching has no seat.
@@ -74,7 +81,7 @@ fn describe(
   }
 
   if viewer is some(seat) {
-    text += "\n{obstacles(scene, seat)}{packing_time(scene, seat)}"
+    text += "\n{obstacles(scene, seat)}{packing_times(scene, seat)}"
   }
 
   text

@@ -75,11 +75,17 @@ test "the points, packing times and soaked things that players are told are the 
     told = prompt(game, seat)
     expect told.contains("You have {points_text(ledger.total(grass, seat, []))}.")
     minutes = estimate.least_packing_time(grass, seat)
+    together = rehearse(grass, seat, :everyone).lawn.now
+    alone = rehearse(grass, seat, :alone).lawn.now
+    least = "Packing takes at least {minutes} min, to {clock(grass.now + minutes)}."
+    expect grass.now + minutes <= together <= alone
     expect told.ends_with(
       if minutes == 0 {
         "You have nothing to pack."
+      } else if alone == grass.now + minutes {
+        least
       } else {
-        "Packing takes at least {minutes} min, to {clock(grass.now + minutes)}."
+        "{least} If all pack up: {clock(together)}. On your own: {clock(alone)}."
       }
     )
 
