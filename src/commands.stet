@@ -21,7 +21,7 @@ pub type Order =
   | relax(Minutes)
 
 // What a guest may ask of their party.
-pub type Request = start | look | wake | say(Text) | play(Order)
+pub type Request = start | look | plan | wake | say(Text) | play(Order)
 
 pub type Command = join(picnic: Name, name: Name) | ask(Request) | help | hamper | leave | quit
 
@@ -37,6 +37,7 @@ pub fn parse(line: Str) -> Command {
     ["start"] => :ask(:start)
     ["wake"] => :ask(:wake)
     ["look"] => :ask(:look)
+    ["plan"] => :ask(:plan)
     ["lay", kind, ..] => :ask(:play(parse_lay(parse_kind(kind), words[2..])))
     ["lay"] => fail Refused { why: "Type: lay THING [on FRIEND] [with FRIEND]" }
     ["pack"] => :ask(:play(:pack_next))

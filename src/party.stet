@@ -102,6 +102,7 @@ pub fn Party.answer(edit self, client: ClientId, request: Request, next_weather:
   match request {
     :start => @start(next_weather)
     :look => @tell(client, @overview(@name_of(client)))
+    :plan => @show_plan(client)
     :wake => @wake(client)
     :say(words) => @tell_everyone("<{@name_of(client)}> {words}")
     :play(order) => @play(client, order)
@@ -126,13 +127,24 @@ fn Party.start(edit self, next_weather: Weather) {
   @call_next_player()
 }
 
-fn Party.play(edit self, client: ClientId, order: Order) {
-  edit current = @game else fail Refused { why: "The picnic hasn't started. Type: start" }
-  guest = @guests.first_where(guest => guest.client == client) else panic("not a guest")
-  seat = current.names.find(guest.name)
+fn Party.seat_of(self, client: ClientId) -> Seat {
+  current = @game else fail Refused { why: "The picnic hasn't started. Type: start" }
+  current.names.find(@name_of(client))
     else fail Refused { why: "You're only watching until the next picnic starts." }
+}
+
+fn Party.show_plan(edit self, client: ClientId) {
+  seat = @seat_of(client)
+  current = @game else panic("no game")
+  @tell(client, views.plan(current.scene(), seat))
+}
+
+fn Party.play(edit self, client: ClientId, order: Order) {
+  seat = @seat_of(client)
+  guest = @guests.first_where(guest => guest.client == client) else panic("not a guest")
   if guest.is_dozing { fail Refused { why: "You're dozing. Type: wake" } }
 
+  edit current = @game else panic("no game")
   began = current.picnic.lawn.now
   news = current.play(seat, order)
   @tell_everyone(news)

@@ -33,6 +33,13 @@ pub fn looks_agree(one: Game, other: Game, viewer: Seat?, is_paused: Bool) -> Bo
     and views.overview(one, viewer, is_paused) == views.overview(other, viewer, is_paused)
 }
 
+pub fn plans_agree(one: Game, other: Game, seat: Seat) -> Bool fails nothing {
+  proved require are_twins(one, other)
+  claim result
+
+  views.plan(one.scene(), seat) == views.plan(other.scene(), seat)
+}
+
 // A move gets the same news or the same refusal, and leaves the same lawn unless the rain comes.
 pub fn moves_agree(edit one: Game, edit other: Game, seat: Seat, order: Order) -> Bool
     fails nothing {

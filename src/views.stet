@@ -52,6 +52,19 @@ fn packing_times(scene: Scene, seat: Seat) -> Text {
   "{text} If all pack up: {clock(together)}. On your own: {clock(alone)}."
 }
 
+// The moves that would clear the player's things if all packed up now, and then their times.
+pub fn plan(scene: Scene, seat: Seat) -> Text {
+  together = rehearse(scene.lawn, seat, :everyone)
+  var text = if together.packed.is_empty() { "" } else { "If all pack up now:\n" }
+  for id in together.packed {
+    packing = together.lawn.things[id].packing else panic("a listed thing wasn't packed")
+    text += "  {clock(packing.from)}  {scene.names[packing.packer]} packs {scene.label(id)}, "
+    text += "until {clock(packing.until)}.\n"
+  }
+
+  text + packing_times(scene, seat)
+}
+
 // The whole picnic, as the player in this seat sees it. Someone who's only watching has no seat.
 pub fn overview(game: Game, viewer: Seat?, is_paused: Bool) -> Text {
   reading = barometer(game, game.picnic.lawn.now)
