@@ -50,8 +50,8 @@ Your packing time is the best case, in which everyone helps. Without help it can
 
 ## Stepping away
 If you let a whole turn time go by while anyone else is there, even a watcher, you doze off. You
-then pack up in your sleep until you type `wake`. If you leave or your connection drops, you pack up
-in the same way, and get your place back by joining under the same name before the rain.
+then pack in your sleep until you type `wake`. If you leave or your connection drops, you pack in
+the same way, and get your place back by joining under the same name before the rain.
 
 When no player is both present and awake, the picnic pauses at once. The clock stands still, and
 nobody packs, earns or gets a reading, though guests can still join, leave, talk and look. It goes

@@ -15,7 +15,7 @@ pub fn rules() -> Text {
     A thing that isn't fully packed by then loses all that it earned, and {picnic.soaking_penalty} points more.
     Your packing time is the best case, with everyone helping. On your own it may take longer.
 
-    If you keep others waiting for a whole turn time, you doze off, and pack up in your sleep.
+    If you keep others waiting for a whole turn time, you doze off, and pack in your sleep.
     While no player is both present and awake, the picnic is paused until one wakes or comes back.
     A pause that keeps a watcher waiting for {party.watched_pause_turns} turn times ends, and the picnic plays out to the rain.
 

@@ -363,7 +363,7 @@ test "talk reaches only the speaker's picnic, and a friend can move to another" 
   })
 }
 
-test "a player who drops out packs up, and can come back to their place" with scenarios {
+test "a player who drops out packs, and can come back to their place" with scenarios {
   with_server(() => {
     gather("hill", ["ann", "bob"])
     play([("ann", "start\nlay blanket"), ("bob", "lay chess")])
@@ -420,7 +420,7 @@ test "a player who's alone is never hurried, and the last to leave ends the picn
 }
 
 fn dozes_off(name: Str) -> Text {
-  "{name} dozes off, and will pack up in their sleep until they type: wake\n"
+  "{name} dozes off, and will pack in their sleep until they type: wake\n"
 }
 
 fn pauses_at(time: Str) -> Text {

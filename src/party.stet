@@ -225,7 +225,7 @@ fn Party.call_next_player(edit self) {
   }
 }
 
-// An absent player packs up. If they can't, they wait for a minute, which isn't news.
+// An absent player packs. If they can't, they wait for a minute, which isn't news.
 fn Party.move_for_absentee(edit self) {
   claim has_same_people(old self, self)
 
@@ -270,7 +270,7 @@ pub fn Party.end_overdue_wait(edit self, turn_time: Duration) {
   name = @mover() else panic("a game is dropped once it's raining")
   edit guest = @guests.first_where(guest => guest.name == name) else panic("no mover")
   guest.is_dozing = true
-  @tell_everyone("{name} dozes off, and will pack up in their sleep until they type: wake")
+  @tell_everyone("{name} dozes off, and will pack in their sleep until they type: wake")
   @pause_or_play_without(name)
 }
 
