@@ -18,6 +18,7 @@ pub type Order =
   | lay(kind: Kind, on: Mention?, using: Mention?)
   | pack(Mention)
   | pack_next
+  | pack_up
   | relax(Minutes)
 
 // What a guest may ask of their party.
@@ -41,6 +42,7 @@ pub fn parse(line: Str) -> Command {
     ["lay", kind, ..] => :ask(:play(parse_lay(parse_kind(kind), words[2..])))
     ["lay"] => fail Refused { why: "Type: lay THING [on FRIEND] [with FRIEND]" }
     ["pack"] => :ask(:play(:pack_next))
+    ["pack", "up"] => :ask(:play(:pack_up))
     ["pack", ..] => :ask(:play(:pack(parse_mention(words[1..], none))))
     ["relax"] => :ask(:play(:relax(1)))
     ["relax", minutes] => :ask(:play(:relax(parse_minutes(minutes))))

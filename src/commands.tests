@@ -4,6 +4,8 @@ expect parse(" JOIN Hill  Ann ") == :join("hill", "ann")
 expect parse(" Say  Is that RAIN? ") == :ask(:say("Is that RAIN?"))
 expect parse("relax") == :ask(:play(:relax(1)))
 expect parse("relax 60") == :ask(:play(:relax(60)))
+expect parse(" Pack  UP ") == :ask(:play(:pack_up))
+expect parse("pack up's cake") == :ask(:play(:pack(Mention { owner: :friend("up"), kind: :cake })))
 expect parse("pack cake") == :ask(:play(:pack(Mention { owner: none, kind: :cake })))
 
 test "a friend's thing can be named in full or by its owner" {

@@ -3,7 +3,7 @@ import ./commands { Mention, Name, Order, Owner, Refused }
 import ./estimate
 import ./kinds { Kind }
 import ./lawn { Lawn, Refusal, Seat, ThingId }
-import ./picnic { Move, OutOfTurn, Picnic, has_same_weather }
+import ./picnic { Move, OutOfTurn, Picnic, automatic_move, has_same_weather }
 import ./weather { Weather }
 
 pub type Game { pub readonly names: List<Name>, pub readonly picnic: Picnic }
@@ -32,12 +32,31 @@ pub fn Scene.label(self, id: ThingId) -> Text {
 pub fn Game.play(edit self, seat: Seat, order: Order) -> Text fails Refused {
   if @picnic.turn() != seat { fail Refused { why: "It isn't your turn." } }
 
-  move = @scene().resolve(seat, order)
+  @make_move(seat, @scene().resolve(seat, order))
+}
+
+// Moves for the player whose turn it is. If they can only wait for a minute, that isn't news.
+pub fn Game.play_automatically(edit self) -> Text? {
+  seat = @picnic.turn() else panic("it's raining")
+  move = automatic_move(@picnic.lawn, seat)
+  news = @make_move(seat, move) catch refused {
+    panic("a free player's move was refused: {refused.why}")
+  }
+
+  if move is :relax(_) { none } else { news }
+}
+
+// Whether the turn belongs to a player who's packing up, and so isn't asked for a move.
+pub fn Game.is_mover_packing_up(self) -> Bool {
+  @picnic.turn() is some(seat) and @picnic.lawn.packing_up.has(seat)
+}
+
+fn Game.make_move(edit self, seat: Seat, move: Move) -> Text fails Refused {
   began = @picnic.lawn.now
   @picnic.play(seat, move) catch e {
     match e {
       Refusal(refusal) => fail Refused { why: @scene().explain(refusal) }
-      OutOfTurn(_) => panic("the turn was checked above")
+      OutOfTurn(_) => panic("the caller checked the turn")
     }
   }
 
@@ -55,6 +74,7 @@ fn Scene.resolve(self, seat: Seat, order: Order) -> Move {
     :pack(mention) => :pack(@find(seat, mention.owner else :me, mention.kind))
     :pack_next => :pack(estimate.most_urgent(@lawn, seat)
       else fail Refused { why: "There's nothing that you can pack right now." })
+    :pack_up => :start_packing_up
     :relax(minutes) => :relax(minutes)
   }
 }
@@ -94,6 +114,8 @@ fn Scene.narrate(self, seat: Seat, move: Move) -> Text {
     }
     :pack(id) => "packs {@label(id)}, until {until}"
     :relax(_) => "relaxes until {until}"
+    :start_packing_up => "starts packing up"
+    :finish_packing_up => "has packed up"
   }
 }
 
@@ -112,6 +134,7 @@ fn Scene.explain(self, refusal: Refusal) -> Text {
     :no_room(id) => "There's no room on {@label(id)}."
     :being_packed(id) => "Someone is already packing {@label(id)}."
     :not_in_your_way(id) => "You can't pack {@label(id)}, which isn't in the way of your things."
+    :nothing_out => "You have nothing to pack."
     :blocked(id) => {
       var blockers = List<Text>()
       for other, thing in @lawn.things {

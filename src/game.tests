@@ -45,6 +45,24 @@ test "a bare pack takes the thing that holds up the most" {
   expect game.enter("pack") == "14:03  ann packs ann's plate, until 14:04."
 }
 
+test "packing up needs something out, and can't be taken back" {
+  var game = new_game()
+  expect game.enter("pack up") == "You have nothing to pack."
+  for line in ["lay blanket", "relax 60", "lay kite"] { _ = game.enter(line) }
+  expect game.enter("pack up") == "14:02  ann starts packing up."
+  expect game.enter(each("lay plate", "relax", "pack kite", "pack up")) == "Your hands are full."
+  expect game.play_automatically() == "14:02  ann packs ann's blanket, until 14:06."
+}
+
+test "a player whose last thing a friend is packing may pack up, and waits for it in silence" {
+  var game = new_game()
+  for line in ["lay blanket", "lay flask", "relax", "pack bob's flask"] { _ = game.enter(line) }
+  expect game.enter("pack up") == "14:02  bob starts packing up."
+  expect game.play_automatically() is none
+  expect game.play_automatically() == "14:03  bob has packed up."
+  expect game.enter("lay kite") == "14:03  bob lays the kite on the grass."
+}
+
 test "while three friends relax, dan is told all the time that he needs" {
   var game = Game(["ann", "bob", "cat", "dan", "eve", "fay"], Weather(1))
   moves = """

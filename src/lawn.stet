@@ -31,6 +31,7 @@ pub type Lawn {
   pub readonly now: Int = 0,
   pub readonly free_at: List<Int>,  // for each seat, when that player can next move
   pub readonly things: List<Thing> = [],
+  pub readonly packing_up: Set<Seat> = Set(),
 }
   claim @now >= 0
   claim every id, thing in @things {
@@ -184,6 +185,7 @@ pub type Refusal =
   | being_packed(ThingId)
   | not_in_your_way(ThingId)
   | blocked(ThingId)
+  | nothing_out
 
 pub fn Lawn.new(players: Size) -> Lawn { Lawn { free_at: List.filled(players, 0) } }
 
@@ -292,5 +294,13 @@ pub fn Lawn.relax(edit self, seat: Seat, minutes: Int) {
   if not @is_free(seat) { fail Refusal.busy }
   @free_at[seat] = @now + minutes
 }
+
+// This takes no time, so the player packs their first thing on the same turn.
+pub fn Lawn.start_packing_up(edit self, seat: Seat) {
+  if not @has_things_out(seat) { fail Refusal.nothing_out }
+  @packing_up.add(seat)
+}
+
+pub fn Lawn.finish_packing_up(edit self, seat: Seat) { @packing_up.swap_remove(seat) }
 
 pub fn Lawn.tick(edit self) { @now += 1 }

@@ -630,6 +630,137 @@ test "in a pause, guests may talk, come and go, but not move or start" with scen
   })
 }
 
+// What has arrived for the named connection, without the barometer or the calls to other players.
+fn news_for(name: Str, line: Str = "") -> List<Text> {
+  send(name, line)
+    .lines()
+    .filter(told => not told.contains("Barometer:") and not told.ends_with("'s turn."))
+    .map(told => Text(told))
+}
+
+// Has ann start to pack up her crowded blanket. It's then bob's turn.
+fn ann_packs_up() {
+  crowd_anns_blanket()
+  news: List<Text> = ["14:02  ann starts packing up.", "14:02  ann packs bob's chess, until 14:06."]
+  expect news_for("ann", "pack up") == news
+  expect news_for("bob")
+    == news + ["14:02  Your turn, bob. You have 12 points. Packing takes at least 4 min, to 14:06."]
+}
+
+test "friends who both pack up are each called again once their things are away" with scenarios {
+  with_server(() => {
+    ann_packs_up()
+    news = """
+      14:02  bob starts packing up.
+      14:02  bob packs bob's flask, until 14:04.
+      14:05  Barometer: 1007 hPa, Fair. Rain at about 14:32, give or take 8 minutes.
+      14:06  ann packs ann's chess, until 14:10.
+      14:06  bob has packed up.
+      """
+    expect send("bob", "pack up")
+      == "{news}\n14:06  Your turn, bob. You have 12 points. You have nothing to pack.\n"
+    expect receive("ann") == "{news}\n14:06  It's bob's turn.\n"
+    expect send("bob", "pack up") == "Sorry. You have nothing to pack.\n"
+    expect send("bob", "plan") == "You have nothing to pack.\n"
+
+    play([("bob", "relax 20")])
+    expect news_for("ann") == [
+      "14:06  bob relaxes until 14:26.",
+      "14:10  ann packs ann's blanket, until 14:14.",
+      "14:14  ann has packed up.",
+      "14:14  Your turn, ann. You have 33 points. You have nothing to pack.",
+    ]
+  })
+}
+
+test "the rain cuts packing up short, and the next picnic starts afresh" with scenarios {
+  with_server(() => {
+    crowd_anns_blanket()
+    play([("ann", "relax 14"), ("bob", "relax\nrelax 30")])
+    expect receive("ann").ends_with(
+      "14:16  Your turn, ann. You have 107 points. Packing takes at least 14 min, to 14:30.\n"
+    )
+    expect news_for("ann", "pack up") == [
+      "14:16  ann starts packing up.",
+      "14:16  ann packs bob's chess, until 14:20.",
+      "14:20  ann packs ann's chess, until 14:24.",
+      "14:24  ann packs bob's flask, until 14:26.",
+      "14:26  ann packs ann's blanket, until 14:30.",
+      "14:28  The storm breaks!",
+      "Soaked:",
+      "  ann's blanket, which loses its 65 points and 5 more",
+      "Scores:",
+      "  1. bob, 126 points",
+      "  2. ann, 71 points",
+      "For another picnic, type: start",
+    ]
+    expect not send("ann", "start").contains("packed up")
+  })
+}
+
+test "a player who's packing up isn't timed, and keeps the picnic going while a friend dozes"
+    with scenarios {
+  with_server(() => {
+    ann_packs_up()
+    wait(121s)
+    news: List<Text> = [
+      "bob dozes off, and will pack in their sleep until they type: wake",
+      "14:02  bob packs bob's flask, until 14:04.",
+      "14:06  ann packs ann's chess, until 14:10.",
+      "14:10  ann packs ann's blanket, until 14:14.",
+      "14:14  ann has packed up.",
+    ]
+    expect news_for("bob") == news
+    expect news_for("ann")
+      == news + ["14:14  Your turn, ann. You have 33 points. You have nothing to pack."]
+  })
+}
+
+test "a lone player packs up with one command, and then plays on" with scenarios {
+  with_server(() => {
+    gather("hill", ["ann"])
+    play([("ann", "start\nlay blanket\nlay chess")])
+    expect news_for("ann", "pack up") == [
+      "14:02  ann starts packing up.",
+      "14:02  ann packs ann's chess, until 14:06.",
+      "14:06  ann packs ann's blanket, until 14:10.",
+      "14:10  ann has packed up.",
+      "14:10  Your turn, ann. You have 10 points. You have nothing to pack.",
+    ]
+    expect send("ann", "lay blanket").contains("14:11  Your turn, ann.")
+  })
+}
+
+test "a pause stops packing up, which goes on when its player comes back" with scenarios {
+  with_server(() => {
+    ann_packs_up()
+    play([("wes", "join hill wes"), ("ann", "leave")])
+    wait(5m)
+    expect receive("bob") == "wes arrives.\nann leaves.\n" + dozes_off("bob") + pauses_at("14:02")
+    expect news_for("ann", "join hill ann").last_items(6) == [
+      "14:02  The picnic goes on.",
+      "14:02  bob packs bob's flask, until 14:04.",
+      "14:06  ann packs ann's chess, until 14:10.",
+      "14:10  ann packs ann's blanket, until 14:14.",
+      "14:14  ann has packed up.",
+      "14:14  Your turn, ann. You have 33 points. You have nothing to pack.",
+    ]
+  })
+}
+
+test "pack up is refused when other moves are" with scenarios {
+  with_server(() => {
+    gather("lake", ["cat"])
+    expect send("cat", "pack up") == "Sorry. The picnic hasn't started. Type: start\n"
+    crowd_anns_blanket()
+    expect send("bob", "pack up") == "Sorry. It isn't your turn.\n"
+    gather("hill", ["wes"])
+    expect send("wes", "pack up") == "Sorry. You're only watching until the next picnic starts.\n"
+    wait(121s)
+    expect send("ann", "pack up").ends_with("Sorry. You're dozing. Type: wake\n")
+  })
+}
+
 test "silence ends a connection at the gate, but not at a picnic" with scenarios {
   with_server(() => {
     gather("hill", ["ann"])

@@ -1,6 +1,5 @@
 // The friends who have gathered under one picnic's name, and what each of them is told.
 import ./commands { Name, Order, Refused, Request }
-import ./estimate
 import ./game { Game, clock }
 import ./lawn { Seat }
 import ./picnic { has_same_weather }
@@ -197,12 +196,18 @@ fn Party.resume(edit self) {
   @call_next_player()
 }
 
-// Moves for those who have left or dozed off. Then says whose turn it is, or ends the game.
+// Whether the next move is made for its player, who has left, has dozed off or is packing up.
+fn Party.is_turn_automatic(self) -> Bool {
+  current = @game else return false
+  current.is_mover_packing_up() or (@mover() is some(name) and not @is_attentive(name))
+}
+
+// Makes the automatic moves. Then says whose turn it is, or ends the game.
 fn Party.call_next_player(edit self) {
-  while @mover() is some(name) and not @is_attentive(name) {
+  while @is_turn_automatic() {
     invariant has_same_people(old self, self)
 
-    @move_for_absentee()
+    @move_automatically()
   }
 
   current = @game else panic("no game")
@@ -225,19 +230,12 @@ fn Party.call_next_player(edit self) {
   }
 }
 
-// An absent player packs. If they can't, they wait for a minute, which isn't news.
-fn Party.move_for_absentee(edit self) {
+fn Party.move_automatically(edit self) {
   claim has_same_people(old self, self)
 
   edit current = @game else panic("no game")
-  seat = current.picnic.turn() else panic("it's raining")
   began = current.picnic.lawn.now
-  can_pack = estimate.most_urgent(current.picnic.lawn, seat) is not none
-  news = current.play(seat, if can_pack { :pack_next } else { :relax(1) }) catch refused {
-    panic("a free player's move was refused: {refused.why}")
-  }
-
-  if can_pack { @tell_everyone(news) }
+  if current.play_automatically() is some(news) { @tell_everyone(news) }
   @report_readings(began)
 }
 

@@ -67,6 +67,7 @@ test "whatever friends do, only an awake player holds up another, and the storm 
     expect party.guests.size <= max_guests
     if party.game is some(current) and current.names.any(name => party.is_attentive(name)) {
       expect party.mover() is some(name) and party.is_attentive(name)
+      expect not current.is_mover_packing_up()
     }
   }
 }

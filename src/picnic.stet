@@ -1,4 +1,5 @@
 // One game: whose turn it is, how the clock runs on to the storm, and who scores what.
+import ./estimate
 import ./kinds { Kind }
 import ./lawn { Lawn, Refusal, Seat, Thing, ThingId }
 import ./weather { Weather }
@@ -11,6 +12,8 @@ pub type Move =
   | lay(kind: Kind, rests_on: ThingId?, needs: ThingId?)
   | pack(ThingId)
   | relax(Minutes)
+  | start_packing_up
+  | finish_packing_up
 
 pub data OutOfTurn {}
 
@@ -103,8 +106,10 @@ pub fn Picnic.play(edit self, seat: Seat, move: Move) {
   // What a move does, or why it's refused, depends only on the lawn.
   claim if (old self).turn() == seat {
     match outcome(old @lawn, seat, move) {
-      :made(next) =>
-        succeeds and identical(@lawn.things, next.things) and identical(@lawn.free_at, next.free_at)
+      :made(next) => succeeds
+        and identical(@lawn.things, next.things)
+        and identical(@lawn.free_at, next.free_at)
+        and identical(@lawn.packing_up, next.packing_up)
       :refused(refusal) => fails Refusal(why) and why == refusal
     }
   }
@@ -124,11 +129,22 @@ fn make_move(edit grass: Lawn, seat: Seat, move: Move) {
   claim lawn.follows(old grass, grass) and grass.now == old grass.now
   claim if fails { identical(grass, old grass) }
 
+  // Packing up can't be taken back.
+  if grass.packing_up.has(seat) and move != automatic_move(grass, seat) { fail Refusal.busy }
+
   match move {
     :lay(kind, rests_on, needs) => grass.lay(seat, kind, rests_on, needs)
     :pack(id) => grass.pack(seat, id)
     :relax(minutes) => grass.relax(seat, minutes)
+    :start_packing_up => grass.start_packing_up(seat)
+    :finish_packing_up => grass.finish_packing_up(seat)
   }
+}
+
+// The move that's made for a player who's packing up, dozing or absent.
+pub fn automatic_move(grass: Lawn, seat: Seat) -> Move {
+  if grass.packing_up.has(seat) and not grass.has_things_out(seat) { return :finish_packing_up }
+  if estimate.most_urgent(grass, seat) is some(id) { :pack(id) } else { :relax(1) }
 }
 
 type Outcome = made(Lawn) | refused(Refusal)

@@ -57,3 +57,14 @@ pub fn moves_agree(edit one: Game, edit other: Game, seat: Seat, order: Order) -
   other_news = other.play(seat, order) catch _ { return false }
   news == other_news
 }
+
+// So does a move that's made for a player.
+pub fn automatic_moves_agree(edit one: Game, edit other: Game) -> Bool fails nothing {
+  proved require are_twins(one, other)
+  claim result
+  claim one.picnic.is_raining()
+    or other.picnic.is_raining()
+    or identical(one.picnic.lawn, other.picnic.lawn)
+
+  one.play_automatically() == other.play_automatically()
+}

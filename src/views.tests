@@ -92,7 +92,9 @@ test "the points, packing times and soaked things that players are told are the 
     totals = List.filled_by(players, at => "{names[at]} {ledger.total(grass, at, [])}")
     expect overview(game, none, is_paused: false).contains("Points: {totals.join(", ")}.")
 
-    if grass.now < packs_from {
+    if game.is_mover_packing_up() {
+      _ = game.play_automatically()
+    } else if grass.now < packs_from {
       move_at_random(edit game, edit rng, seat)
     } else {
       _ = game.play(seat, :pack_next) catch _ { game.play(seat, :relax(1)) }
