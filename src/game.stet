@@ -79,7 +79,8 @@ fn Scene.resolve(self, seat: Seat, order: Order) -> Move {
   }
 }
 
-// Where the player names no owner, this prefers a thing with room, and then one of their own.
+// Where the player names no owner, this prefers a thing with room, then one that isn't closed, and
+// then one of their own.
 fn Scene.choose_support(self, seat: Seat, wanted: Mention?) -> ThingId? {
   mention = try wanted
   if mention.owner is some(owner) { return @find(seat, owner, mention.kind) }
@@ -89,8 +90,9 @@ fn Scene.choose_support(self, seat: Seat, wanted: Mention?) -> ThingId? {
     if thing.kind == mention.kind and thing.packing is none { candidates.push(id) }
   }
 
-  chosen = candidates.min_by(id => (@lawn.room_on(id) == 0, @lawn.things[id].owner != seat))
-    else fail Refused { why: "There's no {mention.kind.name} out to use." }
+  chosen = candidates.min_by(
+    id => (@lawn.room_on(id) == 0, @lawn.closed_for(id) is not none, @lawn.things[id].owner != seat)
+  ) else fail Refused { why: "There's no {mention.kind.name} out to use." }
   chosen
 }
 
@@ -135,6 +137,8 @@ fn Scene.explain(self, refusal: Refusal) -> Text {
     :being_packed(id) => "Someone is already packing {@label(id)}."
     :not_in_your_way(id) => "You can't pack {@label(id)}, which isn't in the way of your things."
     :nothing_out => "You have nothing to pack."
+    :closed(id, packer) =>
+      "{@names[packer]} is packing up, so nothing more can go on or with {@label(id)}."
     :blocked(id) => {
       var blockers = List<Text>()
       for other, thing in @lawn.things {

@@ -63,6 +63,59 @@ test "a player whose last thing a friend is packing may pack up, and waits for i
   expect game.enter("lay kite") == "14:03  bob lays the kite on the grass."
 }
 
+// ann lays these on her blanket while bob relaxes, and then starts to pack up. It's bob's turn.
+fn after_ann_packs_up(kinds: [Str]) -> Game {
+  var game = new_game()
+  _ = game.enter("lay blanket")
+  _ = game.enter("relax {kinds.size + 1}")
+  for kind in kinds { _ = game.enter("lay {kind}") }
+  if game.picnic.turn() == 1 { _ = game.enter("relax") }
+  expect game.enter("pack up").ends_with("ann starts packing up.")
+  _ = game.play_automatically()
+  game
+}
+
+fn closed(label: Str) -> Text {
+  "ann is packing up, so nothing more can go on or with {label}."
+}
+
+test "a closed base is named before a closed need, and closed things are passed over" {
+  var game = after_ann_packs_up(["chess", "plate", "knife"])
+  expect game.enter("lay cake") == closed("ann's plate")
+  for line in ["lay blanket", "lay plate"] { expect game.enter(line).contains("bob lays") }
+  expect game.enter("lay cake") == closed("ann's knife")
+}
+
+test "a lay that has something else wrong with it is refused as ever" {
+  var game = after_ann_packs_up(["chess", "plate", "knife", "flask"])
+  expect game.enter("lay plate") == "There's no room on ann's blanket."
+  expect game.enter("lay candles") == "There's no cake out to use."
+  expect game.enter("lay cup on ann's plate") == "Lay the cup on a blanket that's staying out."
+  _ = game.enter("lay blanket")
+  _ = game.enter("lay plate")
+  expect game.enter("lay plate on ann") == "You've already taken out your plate."
+}
+
+test "an open need is chosen over the player's own closed one" {
+  var game = Game(["ann", "bob", "cat"], Weather(1))
+  moves = "lay blanket, lay flask, lay blanket, relax 2, lay flask, lay chess, relax 60, pack up"
+  for line in moves.split(',') { expect game.enter(line).starts_with("14:0") }
+  _ = game.play_automatically()
+  expect game.enter("lay cup on cat with my flask") == closed("bob's flask")
+  expect game.enter("lay cup") == "14:03  bob lays the cup on cat's blanket, with cat's flask."
+}
+
+test "a closed base with room is what's refused, when the open one is full" {
+  var game = Game(["ann", "bob", "cat"], Weather(1))
+  moves = """
+    lay blanket, lay blanket, lay plate on bob, lay knife, lay knife on bob, lay chess,
+    lay flask on bob, pack up
+    """
+  for line in moves.split(',') { expect game.enter(line).starts_with("14:0") }
+  _ = game.play_automatically()
+  expect game.enter("lay plate") == closed("ann's blanket")
+}
+
 test "while three friends relax, dan is told all the time that he needs" {
   var game = Game(["ann", "bob", "cat", "dan", "eve", "fay"], Weather(1))
   moves = """

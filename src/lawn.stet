@@ -135,6 +135,9 @@ spec fn may_lay(lawn: Lawn, seat: Seat, kind: Kind, rests_on: ThingId?, needs: T
     })
     and is_of_kind(things, rests_on, kind.base())
     and is_of_kind(things, needs, kind.need())
+    and (every packer in lawn.packing_up {
+      not may_pack(things, packer, rests_on) and not may_pack(things, packer, needs)
+    })
     and (if needs is some(needed) { things[needed].packing is none })
     and if rests_on is some(base) {
       things[base].packing is none and things_on(things, base, lawn.now) < things[base].kind.room
@@ -186,6 +189,7 @@ pub type Refusal =
   | not_in_your_way(ThingId)
   | blocked(ThingId)
   | nothing_out
+  | closed(id: ThingId, packer: Seat)
 
 pub fn Lawn.new(players: Size) -> Lawn { Lawn { free_at: List.filled(players, 0) } }
 
@@ -213,6 +217,12 @@ pub fn Lawn.room_on(self, id: ThingId) -> Int {
 // Whether anything still rests on this thing or needs it.
 pub fn Lawn.is_blocked(self, id: ThingId) -> Bool {
   @things.any(thing => thing.depends_on(id) and not thing.is_away(@now))
+}
+
+// A thing is closed while it belongs to a player who's packing up, or is in their way. This returns
+// the first such player in the circle.
+pub fn Lawn.closed_for(self, id: ThingId) -> Seat? {
+  @things[id].packers.filter(seat => @packing_up.has(seat)).min()
 }
 
 // Whether `id` is a thing of the wanted kind that's out and staying out, or neither is given.
@@ -243,6 +253,13 @@ pub fn Lawn.lay(edit self, seat: Seat, kind: Kind, rests_on: ThingId?, needs: Th
   if not @supplies(rests_on, kind.base()) { fail Refusal.lacks_base(kind) }
   if not @supplies(needs, kind.need()) { fail Refusal.lacks_need(kind) }
   if rests_on is some(base) and @room_on(base) <= 0 { fail Refusal.no_room(base) }
+  if rests_on is some(base) and @closed_for(base) is some(packer) {
+    fail Refusal.closed(base, packer)
+  }
+
+  if needs is some(needed) and @closed_for(needed) is some(packer) {
+    fail Refusal.closed(needed, packer)
+  }
 
   var packers: List<Seat> = [seat]
   if rests_on is some(base) { packers = merged(packers, @things[base].packers) }

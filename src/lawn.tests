@@ -100,3 +100,25 @@ test "a busy player can do nothing else" {
   expect lawn.pack(ann, kite) fails :busy
   expect lawn.relax(ann, 1) fails :busy
 }
+
+test "what's in the way of a player who's packing up is closed, but can still be packed" {
+  var lawn = Lawn(3)
+  blanket = lawn.put(ann, :blanket)
+  plate = lawn.put(bob, :plate, blanket)
+  flask = lawn.put(bob, :flask, blanket)
+  open = lawn.put(cat, :blanket)
+  lawn.start_packing_up(ann)
+  expect lawn.lay(cat, :knife, blanket, none) fails :closed(0, 0)
+  expect lawn.lay(cat, :cup, open, flask) fails :closed(2, 0)
+  lawn.lay(cat, :knife, open, none)
+  lawn.pack(bob, plate)
+}
+
+test "a thing that's closed for two players names the first in the circle" {
+  var lawn = Lawn(3)
+  plate = lawn.put(cat, :plate, lawn.put(bob, :blanket))
+  lawn.start_packing_up(cat)
+  expect lawn.closed_for(plate) == cat and lawn.closed_for(0) is none
+  lawn.start_packing_up(bob)
+  expect lawn.closed_for(plate) == bob
+}

@@ -748,6 +748,84 @@ test "a pause stops packing up, which goes on when its player comes back" with s
   })
 }
 
+fn closed(label: Str) -> Text {
+  "Sorry. ann is packing up, so nothing more can go on or with {label}.\n"
+}
+
+test "nothing more can get in the way of a player who's packing up" with scenarios {
+  with_server(() => {
+    ann_packs_up()
+    for line in ["lay plate on ann", "lay plate"] {
+      expect send("bob", line) == closed("ann's blanket")
+    }
+
+    expect send("bob", "lay blanket").ends_with(
+      "14:03  Your turn, bob. You have 15 points. Packing takes at least 5 min, to 14:08. "
+        + "If all pack up: 14:09. On your own: 14:09.\n"
+    )
+    expect send("bob", "lay cup") == closed("bob's flask")
+    expect send("bob", "lay plate").starts_with("14:03  bob lays the plate on bob's blanket.\n")
+    _ = receive("ann")
+    play([("bob", "relax 20")])
+    expect news_for("ann") == [
+      "14:04  bob relaxes until 14:24.",
+      "14:06  ann packs ann's chess, until 14:10.",
+      "14:10  ann packs bob's flask, until 14:12.",
+      "14:12  ann packs ann's blanket, until 14:16.",
+      "14:16  ann has packed up.",
+      "14:16  Your turn, ann. You have 43 points. You have nothing to pack.",
+    ]
+  })
+}
+
+test "her things stay closed when a player who's packing up drops out" with scenarios {
+  with_server(() => {
+    ann_packs_up()
+    close("ann")
+    expect receive("bob") == "ann leaves.\n"
+    expect send("bob", "lay plate on ann") == closed("ann's blanket")
+    expect send("bob", "relax 20").contains("14:16  ann has packed up.\n")
+  })
+}
+
+test "dropping out closes nothing" with scenarios {
+  with_server(() => {
+    crowd_anns_blanket()
+    close("ann")
+    expect receive("bob").starts_with("ann leaves.\n14:02  ann packs bob's chess, until 14:06.\n")
+    expect send("bob", "lay plate on ann")
+      .starts_with("14:02  bob lays the plate on ann's blanket.\n")
+  })
+}
+
+test "a lay that names no owner passes over a closed blanket" with scenarios {
+  with_server(() => {
+    gather("hill", ["ann", "bob", "cat"])
+    play([
+      ("ann", "start\nlay blanket"),
+      ("bob", "lay blanket"),
+      ("cat", "lay chess on ann"),
+      ("bob", "relax 10"),
+      ("cat", "relax"),
+      ("ann", "pack up"),
+    ])
+    for name in ["ann", "bob", "cat"] { _ = receive(name) }
+    laid = "14:02  cat lays the plate on bob's blanket.\n"
+    expect send("cat", "lay plate").starts_with(laid)
+    for name in ["ann", "bob"] { expect receive(name).starts_with(laid) }
+  })
+}
+
+test "a lay that's typed as a friend packs up doesn't get in her way" with scenarios {
+  with_server(() => {
+    crowd_anns_blanket()
+    lines = [("ann", "pack up"), ("bob", "lay plate on ann")]
+    replies = simulate(only: [], () => tasks.map(lines, ((name, line)) => send(name, line)))
+    expect replies[1].contains("Sorry. ")
+    expect send("bob", "relax 20").contains("14:16  ann has packed up.\n")
+  })
+}
+
 test "pack up is refused when other moves are" with scenarios {
   with_server(() => {
     gather("lake", ["cat"])
