@@ -187,3 +187,138 @@ test "however friends come and go, a turn lasts two minutes and a watched pause 
     }
   }
 }
+
+fn party_of(players: Size, storm: Int) -> Party {
+  var party = Party()
+  for at in 0..players { party.join(ClientId(at), names[at]) }
+  party.answer(ClientId(0), :start, Weather.of(storm, List.filled(13, storm)))
+  party
+}
+
+// Returns the lines that the player is sent, which include all the news, or none for a refusal.
+fn Party.ask(edit self, seat: Seat, request: Request) -> List<Text>? {
+  _ = @take_messages()
+  @answer(ClientId(seat), request, Weather(2)) catch _ { return none }
+  @take_messages()
+    .filter(message => message.to == ClientId(seat))
+    .flat_map(message => message.text.lines().map(line => Text(line)))
+}
+
+fn Party.turn(self) -> Seat? { (try @game).picnic.turn() }
+
+fn Party.now(self) -> Int { @game?.picnic.lawn.now else panic("no game") }
+
+// Any move but `pack up`. Most are lays, so that the picnic gets crowded.
+fn Party.move_at_random(edit self, edit rng: random.Rng, seat: Seat) -> List<Text> {
+  loop {
+    request = random_request(edit rng)
+    if request is not :play(_) or request is :play(:pack_up) { continue }
+    if request is :play(:relax(_) | :pack_next) and rng.below(4) > 0 { continue }
+    if @ask(seat, request) is some(lines) { return lines }
+  }
+}
+
+// A picnic of up to six that has been played at random for a while, or none if the rain came.
+fn crowded_party(edit rng: random.Rng) -> Party? {
+  var party = party_of(rng.between(1, 6), rng.between(25, 60))
+  until = rng.between(1, 20)
+  while party.turn() is some(seat) {
+    if party.now() >= until and rng.below(3) == 0 { return party }
+    _ = party.move_at_random(edit rng, seat)
+  }
+
+  none
+}
+
+// Reads a time such as 14:05 from the start of the text.
+fn minute_of(text: Str) -> Int? {
+  (hour, rest) = text.cut(':')
+  (try hour.to_int() - 14) * 60 + try (try rest).first_bytes(2).to_int()
+}
+
+fn storm_in(lines: [Text]) -> Int {
+  line = lines.first_where(line => line.ends_with("The storm breaks!")) else panic("no storm")
+  minute_of(line) else panic("no time")
+}
+
+// The player's "on your own" time. It's the last that they're told, whether they get one or three.
+fn Party.promise(edit self, seat: Seat) -> Int? {
+  times = (@ask(seat, :look) else panic("a look was refused")).last() else panic("an empty look")
+  minute_of(times.last_bytes(6))
+}
+
+test "whatever friends do, a player who packs up is done by their own time" (seed: Int) {
+  set_time_limit(120s)
+  var rng = random.new(seed), promises = Map<Text, Int>()
+  var party = crowded_party(edit rng) else return
+  while party.turn() is some(seat) {
+    lines = if rng.below(3) == 0 and party.promise(seat) is some(minute) {
+      promises[names[seat]] = minute
+      party.ask(seat, :play(:pack_up)) else panic("pack up was refused")
+    } else {
+      party.move_at_random(edit rng, seat)
+    }
+
+    for line in lines {
+      if minute_of(line) is some(now) { expect promises.all((_, promised) => now <= promised) }
+      promises.retain((name, _) => not line.ends_with("  {name} has packed up."))
+    }
+  }
+}
+
+test "if no friend begins anything, packing up ends at just the player's own time" (seed: Int) {
+  set_time_limit(120s)
+  var rng = random.new(seed)
+  var party = crowded_party(edit rng) else return
+  packer = party.turn() else panic("no game")
+  promised = party.promise(packer) else return
+  var lines = party.ask(packer, :play(:pack_up)) else panic("pack up was refused")
+  while party.turn() is some(seat) {
+    lines += party.ask(seat, :play(:relax(60))) else panic("a relax was refused")
+  }
+
+  expect lines.filter(line => line.contains("has packed up"))
+    == if promised < storm_in(lines) {
+      ["{clock(promised)}  {names[packer]} has packed up."]
+    } else {
+      []
+    }
+}
+
+test "if all pack up, each player's plan is just what happens until the rain" (seed: Int) {
+  set_time_limit(120s)
+  var rng = random.new(seed)
+  var party = crowded_party(edit rng) else return
+  start = copy party.game else panic("no game")
+  plans = List.filled_by(start.names.size, seat => party.ask(seat, :plan) else panic("refused"))
+
+  // A friend with nothing out has nothing to pack, and relaxes for as long as they like.
+  var lines = List<Text>()
+  while party.turn() is some(seat) {
+    lines += party.ask(seat, :play(:pack_up))
+      else party.ask(seat, :play(:relax(rng.between(1, 30))))
+      else panic("a relax was refused")
+  }
+
+  storm = storm_in(lines)
+  for seat, plan in plans {
+    concerns = labels_in_the_way(start, seat)
+    made = lines.filter(line => concerns.any(label => line.contains(" packs {label},")))
+    planned = plan.filter(line => line.starts_with("  ")).map(line => Text(line.trim()))
+    expect made == planned.filter(line => (minute_of(line) else panic("no time")) < storm)
+    expect planned.size == concerns.size
+  }
+}
+
+// The player's things and all that's in their way, apart from what's been packed or is being.
+fn labels_in_the_way(played: Game, seat: Seat) -> List<Text> {
+  var ids = List<Size>(), labels = List<Text>()
+  for id, thing in played.picnic.lawn.things {
+    if thing.packing is none and (thing.owner == seat or ids.any(low => thing.depends_on(low))) {
+      ids.push(id)
+      labels.push(played.scene().label(id))
+    }
+  }
+
+  labels
+}
