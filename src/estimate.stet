@@ -176,6 +176,13 @@ fn chain_from(lawn: Lawn, seat: Seat, support: ThingId?) -> Int {
 
 // Of the things that the player could start to pack now, the one that heads the longest chain.
 pub fn most_urgent(lawn: Lawn, seat: Seat) -> ThingId? {
+  // It finds one whenever there is one.
+  claim if result is none and seat < lawn.free_at.size and lawn.free_at[seat] <= lawn.now {
+    every id, thing in lawn.things {
+      if is_to_pack(thing, seat) { lawn.is_blocked(id) }
+    }
+  }
+
   ready = backlog_of(lawn, seat).jobs.filter(job => lawn.packing_refusal(seat, job.id) is none)
   ready.max_by(job => lawn.things[job.id].kind.packing_time + job.lead)?.id
 }

@@ -314,6 +314,9 @@ pub fn Lawn.relax(edit self, seat: Seat, minutes: Int) {
 
 // This takes no time, so the player packs their first thing on the same turn.
 pub fn Lawn.start_packing_up(edit self, seat: Seat) {
+  claim succeeds == any thing in @things { thing.owner == seat and is_out(thing, @now) }
+  claim if succeeds { @packing_up.has(seat) }
+
   if not @has_things_out(seat) { fail Refusal.nothing_out }
   @packing_up.add(seat)
 }

@@ -2,6 +2,7 @@
 import ./estimate
 import ./kinds { Kind }
 import ./lawn { Lawn, Refusal, Seat, Thing, ThingId }
+import ./promise { keeps_promises }
 import ./weather { Weather }
 
 pub const soaking_penalty = 5
@@ -24,6 +25,9 @@ pub type Picnic { weather: Weather, pub readonly lawn: Lawn }
   // No play changes the storm's hour, or any reading of the barometer.
   claim every method { identical(@weather, old @weather) }
   claim every method { lawn.follows(old @lawn, @lawn) }
+
+  // No play makes a player who's packing up miss their "on your own" time.
+  claim every method { keeps_promises(old @lawn, @lawn) }
 
   // Until it rains, there's always someone who can move.
   claim @lawn.now == @weather.storm or any minute in @lawn.free_at { minute <= @lawn.now }
@@ -120,14 +124,18 @@ pub fn Picnic.play(edit self, seat: Seat, move: Move) {
   if @turn() != seat { fail OutOfTurn {} }
 
   make_move(edit @lawn, seat, move)
+  spec moved = @lawn
   while @lawn.now < @weather.storm and @lawn.free_at.all(minute => minute > @lawn.now) {
     @lawn.tick()
   }
+
+  proof promise.clock_keeps_promises(old @lawn, moved, @lawn)
 }
 
 fn make_move(edit grass: Lawn, seat: Seat, move: Move) {
   claim lawn.follows(old grass, grass) and grass.now == old grass.now
   claim if fails { identical(grass, old grass) }
+  claim if succeeds { promise.is_fair_move(old grass, grass) }
 
   // Packing up can't be taken back.
   if grass.packing_up.has(seat) and move != automatic_move(grass, seat) { fail Refusal.busy }
