@@ -26,8 +26,10 @@ any of them types `start`.
 | `join hill ann` | join the picnic called hill, as ann |
 | `lay plate`, `lay cake on bob with ann` | lay a thing out, which takes a minute. You may say whose things it uses |
 | `pack cake`, `pack bob's cake`, `pack` | pack a thing of yours, one that's in your way, or the most urgent |
+| `pack up` | pack on every turn, until all of your things are away |
+| `plan` | see who would pack your things, and those in their way, if all packed up now |
 | `relax`, `relax 10` | let one minute pass, or several |
-| `look` | see what depends on what, the scores and your packing time |
+| `look` | see what depends on what, the scores and your packing times |
 | `wake` | play on, after you've dozed off |
 | `hamper`, `help` | see what each thing earns and takes, or the rules |
 | `say Is that a cloud?`, `leave`, `quit` | talk, leave the picnic, or hang up |
@@ -46,16 +48,47 @@ turn. Here ann is alone, with `--seed 2`, and `>` marks what she types after `st
     > pack blanket
     Sorry. You can't pack ann's blanket yet. In the way: ann's chess.
 
-Your packing time is the best case, in which everyone helps. Without help it can take longer.
+## Packing up
+With friends, there are three times by which all of your things could be away. Your prompt and `look`
+give the last two only if either is later than the first.
+
+    Packing takes at least 10 min, to 14:12. If all pack up: 14:14. On your own: 14:16.
+
+| Time | What it assumes |
+|-|-|
+| At least | Everyone helps as well as the rules allow. This is the least packing time |
+| If all pack up | Every player, present or not, packs up from their next turn, and nothing more is laid |
+| On your own | You pack up from your next turn, and nobody else begins anything |
+
+Whatever anyone has begun, even a relax, runs its course, and no time stops at the storm. **"On your
+own" is the one to count on.** If you type `pack up` at your prompt, your things are all away by then,
+whatever anyone does, unless the rain comes sooner.
+
+After `pack up`, each of your turns is played for you. You pack what plain `pack` would choose, or
+wait a minute if nothing's ready. Once your things are all away, you play on as usual. It can't be
+taken back, even by leaving. Meanwhile you're never timed, and your things and all that's in their
+way are closed: friends can still pack them, but can't lay anything on or with them.
+
+`plan` shows whom you'd be relying on. It lists the moves of "if all pack up" that pack your things
+or those in their way, apart from packing that has begun. Only you see it, and it costs no turn. It
+works out of turn, while you doze and in a pause.
+
+    If all pack up now:
+      14:02  ann packs bob's chess, until 14:06.
+      14:02  bob packs bob's flask, until 14:04.
+      14:06  ann packs ann's chess, until 14:10.
+      14:10  ann packs ann's blanket, until 14:14.
+    Packing takes at least 10 min, to 14:12. If all pack up: 14:14. On your own: 14:16.
 
 ## Stepping away
 If you let a whole turn time go by while anyone else is there, even a watcher, you doze off. You
 then pack in your sleep until you type `wake`. If you leave or your connection drops, you pack in
 the same way, and get your place back by joining under the same name before the rain.
+Neither closes your things, as `pack up` does.
 
 When no player is both present and awake, the picnic pauses at once. The clock stands still, and
 nobody packs, earns or gets a reading, though guests can still join, leave, talk and look. It goes
-on when a player wakes or comes back.
+on when a player wakes or comes back. A player who's packing up counts as awake if they're present.
 
 A pause with no watcher has no limit. Once a picnic has been both paused and watched for five turn
 times without a break (ten minutes by default), it plays out to the rain, so that the watcher can
@@ -64,16 +97,23 @@ play in the next. Paused or not, a picnic ends when its last guest leaves.
 ## What's proved
 **Laying and packing** (src/lawn.stet)
 - Nobody starts to pack a thing until all that rested on it or needed it is fully away. On their
-  turn, a player is never refused a thing that's clear, that nobody has begun to pack, and that's
-  theirs or in their way.
+  turn, a player who isn't packing up is never refused a thing that's clear, that nobody has begun to
+  pack, and that's theirs or in their way.
 - No thing holds more than it has room for, each has the base and the need that its kind calls for,
   and no player has two of a kind out. A thing that's being packed still counts. On their turn, a
-  player may lay whatever keeps to those rules, unless its base or its need is being packed.
+  player who isn't packing up may lay whatever keeps to those rules, unless its base or its need is
+  closed or being packed. Nothing is ever laid on or with a closed thing.
 
-**The packing time** (src/estimate.stet and schedule.stet)
-- However everyone plays from here, your things can't all be away sooner than your packing time.
+**The least packing time** (src/estimate.stet and schedule.stet)
+- However everyone plays from here, your things can't all be away sooner than that time.
 - Unless the search gives up, there's a timetable for the friends that meets that time, and keeps
-  the rules of packing. So the time is then the least possible.
+  the rules of packing. So the time is then the least possible, if everyone may choose their moves.
+
+**Packing up** (src/promise.stet, rehearsal.stet and picnic.stet)
+- If you start to pack up on your turn, then whatever moves anyone makes, your things are all away
+  when the clock reaches the "on your own" time of that turn. Packing up doesn't end until they are.
+  That the server makes your moves for you, and so that the clock runs on, is only tested.
+- Neither "if all pack up" nor "on your own" is ever sooner than the least time.
 
 **Turns and scores** (src/picnic.stet)
 - A move is refused out of turn or with busy hands, and until it rains, it's always someone's turn.
@@ -94,10 +134,11 @@ play in the next. Paused or not, a picnic ends when its last guest leaves.
 - While a picnic is on, no command, disconnection or timeout changes its storm's hour or its
   forecasts. That covers each change that the server makes to its state. The clock never passes the
   storm, and no forecast is out by more than 8 minutes.
-- Take two picnics that are still dry, with the same names, the same lawn and the same readings so
-  far, and with both or neither paused. Whatever their storms, they give the same text for a look, a
-  prompt, a reading, and the news or refusal of a move. That proof doesn't cover which messages go
-  to whom, the other replies, or how long a reply takes.
+- Take two picnics that are still dry, with the same names, the same lawn, the same players packing
+  up and the same readings so far, and with both or neither paused. Whatever their storms, they give
+  the same text for a look, a plan, a prompt, a reading, and the news or refusal of a move, even an
+  automatic one. That proof doesn't cover which messages go to whom, the other replies, or how long a
+  reply takes.
 
 The rules of play are proved of moves once they've been read, and of numbers before they're put into
 words. The proofs say nothing of a call that panics. Reading a forecast before its minute is one
@@ -111,13 +152,16 @@ such call, which is checked at run time.
 - How far too low the time is when the search does give up. In 1.7 million times on full picnics of
   four to six players, about 1 in 4,700 was lower than a search with 80 times the effort found,
   each by one minute.
+- That `plan` is just what happens if all pack up, and that "on your own" is just when you finish if
+  nobody helps. Both are compared with what players are then told, on random picnics of one to six.
 - That nothing else sent before the rain depends on the storm's hour. Random parties, and one scene
   on the whole server, are run twice with different storms and the same readings.
 - That a picnic ends only when its storm breaks or its last guest leaves.
 - That a pause is announced, and ends when a player wakes or comes back. That a friend who leaves or
   falls silent holds up an awake player for one turn time at most, and a pause holds up a watcher
   for five. Both limits are checked on random comings and goings, and in scenes on the whole server.
-- The numbers in the hamper, reading commands, choosing whose base to use, and the text that players
-  are sent. The points and the soaked list in that text are compared with a minute-by-minute ledger.
+- The numbers in the hamper, reading commands, choosing whose base to use and which thing to pack
+  next, and the text that players are sent. The points and the soaked list in that text are compared
+  with a minute-by-minute ledger.
 - The server: joining, leaving, dozing off, players who act at once, slow and flooding clients, and
   50 full picnics at a time.

@@ -13,7 +13,11 @@ pub fn rules() -> Text {
     You may pack your own things, and any that are in their way.
     The storm's time is already fixed, from {clock(weather.earliest_storm)} to {clock(weather.latest_storm)}. Watch the barometer.
     A thing that isn't fully packed by then loses all that it earned, and {picnic.soaking_penalty} points more.
-    Your packing time is the best case, with everyone helping. On your own it may take longer.
+
+    Packing takes "at least" the best case, with everyone helping. If it may be longer, you get two more times.
+    "If all pack up" is when your things would be away if everyone packed up from their next turn.
+    "On your own" is with no more help. Type pack up at your prompt, and only the rain can make you miss it.
+    Packing up can't be taken back. Meanwhile nothing can be laid on or with your things, or any in their way.
 
     If you keep others waiting for a whole turn time, you doze off, and pack in your sleep.
     While no player is both present and awake, the picnic is paused until one wakes or comes back.
@@ -23,6 +27,8 @@ pub fn rules() -> Text {
       start                  begin, with everyone who's there
       lay THING              takes a minute, as in: lay cake on bob with ann
       pack [THING]           as in: pack cake, or: pack bob's cake. On its own, it picks one
+      pack up                pack on every turn, until all of your things are away
+      plan                   see who would pack your things, and any in their way, if all packed up now
       relax [MINUTES]        let time pass
       look, hamper           see the picnic, or what each thing is worth
       wake                   play on, after you've dozed off
@@ -49,6 +55,11 @@ pub fn hamper() -> Text {
 
 expect rules().contains("from 14:25 to 15:00")
 expect ["doze off", "  wake  ", "is paused", "5 turn times"].all(words => rules().contains(words))
+
+expect ["  pack up  ", "  plan  ", "at least", "If all pack up", "On your own"].all(
+  words => rules().contains(words)
+)
+
 expect hamper().lines().has("cake              6            3  plate    knife      1")
 
 // The claims take these numbers from the table of kinds, so they can't notice a slip in it.
