@@ -28,9 +28,13 @@ fn Player.read_line(edit self) -> Text {
   }
 }
 
-// What a player tries, in order, on their nth turn: lay everything out, and then pack it up.
+// What a player tries, in order, on their nth turn: lay everything out, and then pack it, which
+// half of them do with one command.
 fn attempts(turn: Size, seat: Size) -> List<Text> {
-  kind = hamper.get(turn) else return ["pack", "relax 3"]
+  kind = hamper.get(turn) else {
+    return if seat % 2 == 0 { ["plan\npack up", "relax 3"] } else { ["plan\npack", "relax 3"] }
+  }
+
   ["lay {kind} on p{(seat + turn) % friends}", "lay {kind}", "relax"]
 }
 
