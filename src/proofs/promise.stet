@@ -95,7 +95,6 @@ pub proof fn clock_keeps_promises(before: Lawn, moved: Lawn, later: Lawn) {
     }
   } by {
     fair_step_stays_on_track(before, moved, seat, deadline)
-    fair_step_stays_on_track(moved, later, seat, deadline)
   }
 }
 
@@ -104,7 +103,6 @@ proof fn one_thing_fits(grass: Lawn, seat: Seat, deadline: Int, id: Int) {
   claim if work_on(grass, seat, id) > 0 { grass.now + work_on(grass, seat, id) <= deadline }
 
   batch = grass.things.map(_ => 0).with_item_at(id, work_on(grass, seat, id))
-  prove batch.sum() == work_on(grass, seat, id)
   prove if work_on(grass, seat, id) > 0 { is_held_up(grass, seat, batch, grass.now) }
 }
 
@@ -218,18 +216,12 @@ spec fn begins_alone(before: Lawn, later: Lawn, seat: Seat, id: Int) -> Bool {
     and later.things[id].packing?.packer == seat
 }
 
-// Anyone who could finish by the deadline after a step alone could have before it.
+// A player who's on track after a step alone was on track before it.
 pub proof fn lone_step_gains_nothing(before: Lawn, later: Lawn, seat: Seat, deadline: Int) {
   require is_lone_step(before, later, seat), is_on_track(later, seat, deadline)
   claim is_on_track(before, seat, deadline)
 
-  if identical(later.things, before.things) {
-    prove every batch: [Int] {
-      every minute: Int {
-        if is_held_up(before, seat, batch, minute) { is_held_up(later, seat, batch, minute) }
-      }
-    }
-  } else {
+  if not identical(later.things, before.things) {
     id = range_list(0, before.things.size).first_where(id => begins_alone(before, later, seat, id))
       else return
     prove every batch: [Int] {
@@ -257,7 +249,6 @@ proof fn batch_fit_before_packing(
 
   if minute <= before.now {
     rest = batch.with_item_at(id, 0)
-    prove rest.sum() == batch.sum() - batch[id]
     prove if rest.sum() > 0 {
       is_held_up(later, seat, rest, before.now + work_on(before, seat, id))
     }
