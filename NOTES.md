@@ -30,15 +30,16 @@ None.
 - The search for that time gives up after a few hundredths of a second. So on rare occasions the
   time is too low, but never too high, and it's told in the same words as ever.
 - In "if all pack up" and "on your own", whatever anyone has begun runs its course, even a relax.
-  Neither stops at the storm. They're shown together, and only if either is later than the least time.
+  Neither stops at the storm. They're shown together, and only if either is later than the least
+  time.
 - `plan` leaves out packing that has begun, and has no heading if it has no moves. It's private, and
   works out of turn, while dozing and in a pause. It's refused to a watcher, and before the start.
 - Plain `pack` takes the ready thing that heads the longest chain, and the earliest laid on a tie.
 - `pack up` is refused when other moves are, and with nothing of yours out. A thing that a friend is
   still packing counts as out. Packing up ends at your first turn with all of your things away, and
   that turn is then yours to play. If the rain comes first, nobody is told that you've packed up.
-- Packing up survives leaving and rejoining. Meanwhile you're never called or timed, and you count as
-  awake if you're present. A pause stops it.
+- Packing up survives leaving and rejoining. Meanwhile you're never called or timed, and you count
+  as awake if you're present. A pause stops it.
 - While you're packing up, your things and all that's in their way are closed. A lay on or with one
   is refused for that only if nothing else is wrong with it. The refusal names the base if both are
   closed, and of the players it's closed for, the one who's first in the circle.

@@ -61,8 +61,8 @@ give the last two only if either is later than the first.
 | On your own | You pack up from your next turn, and nobody else begins anything |
 
 Whatever anyone has begun, even a relax, runs its course, and no time stops at the storm. **"On your
-own" is the one to count on.** If you type `pack up` at your prompt, your things are all away by then,
-whatever anyone does, unless the rain comes sooner.
+own" is the one to count on.** If you type `pack up` at your prompt, your things are all away by
+then, whatever anyone does, unless the rain comes sooner.
 
 After `pack up`, each of your turns is played for you. You pack what plain `pack` would choose, or
 wait a minute if nothing's ready. Once your things are all away, you play on as usual. It can't be
@@ -97,8 +97,8 @@ play in the next. Paused or not, a picnic ends when its last guest leaves.
 ## What's proved
 **Laying and packing** (src/lawn.stet)
 - Nobody starts to pack a thing until all that rested on it or needed it is fully away. On their
-  turn, a player who isn't packing up is never refused a thing that's clear, that nobody has begun to
-  pack, and that's theirs or in their way.
+  turn, a player who isn't packing up is never refused a thing that's clear, that nobody has begun
+  to pack, and that's theirs or in their way.
 - No thing holds more than it has room for, each has the base and the need that its kind calls for,
   and no player has two of a kind out. A thing that's being packed still counts. On their turn, a
   player who isn't packing up may lay whatever keeps to those rules, unless its base or its need is
@@ -137,8 +137,8 @@ play in the next. Paused or not, a picnic ends when its last guest leaves.
 - Take two picnics that are still dry, with the same names, the same lawn, the same players packing
   up and the same readings so far, and with both or neither paused. Whatever their storms, they give
   the same text for a look, a plan, a prompt, a reading, and the news or refusal of a move, even an
-  automatic one. That proof doesn't cover which messages go to whom, the other replies, or how long a
-  reply takes.
+  automatic one. That proof doesn't cover which messages go to whom, the other replies, or how long
+  a reply takes.
 
 The rules of play are proved of moves once they've been read, and of numbers before they're put into
 words. The proofs say nothing of a call that panics. Reading a forecast before its minute is one

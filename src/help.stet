@@ -14,10 +14,12 @@ pub fn rules() -> Text {
     The storm's time is already fixed, from {clock(weather.earliest_storm)} to {clock(weather.latest_storm)}. Watch the barometer.
     A thing that isn't fully packed by then loses all that it earned, and {picnic.soaking_penalty} points more.
 
-    Packing takes "at least" the best case, with everyone helping. If it may be longer, you get two more times.
-    "If all pack up" is when your things would be away if everyone packed up from their next turn.
-    "On your own" is with no more help. Type pack up at your prompt, and only the rain can make you miss it.
-    Packing up can't be taken back. Meanwhile nothing can be laid on or with your things, or any in their way.
+    You're told up to three times by which all of your things could be away:
+      "At least" is the best case, with everyone helping.
+      "If all pack up" is if every player packs up from their next turn.
+      "On your own" is with no more help. Pack up at your prompt, and you'll be done by then.
+    Packing up can't be taken back, and only the rain cuts it short.
+    Meanwhile nothing can be laid on or with your things, or any that are in their way.
 
     If you keep others waiting for a whole turn time, you doze off, and pack in your sleep.
     While no player is both present and awake, the picnic is paused until one wakes or comes back.
@@ -28,7 +30,7 @@ pub fn rules() -> Text {
       lay THING              takes a minute, as in: lay cake on bob with ann
       pack [THING]           as in: pack cake, or: pack bob's cake. On its own, it picks one
       pack up                pack on every turn, until all of your things are away
-      plan                   see who would pack your things, and any in their way, if all packed up now
+      plan                   see whom you'd be relying on, if all packed up now
       relax [MINUTES]        let time pass
       look, hamper           see the picnic, or what each thing is worth
       wake                   play on, after you've dozed off
@@ -56,7 +58,7 @@ pub fn hamper() -> Text {
 expect rules().contains("from 14:25 to 15:00")
 expect ["doze off", "  wake  ", "is paused", "5 turn times"].all(words => rules().contains(words))
 
-expect ["  pack up  ", "  plan  ", "at least", "If all pack up", "On your own"].all(
+expect ["  pack up  ", "  plan  ", "At least", "If all pack up", "On your own"].all(
   words => rules().contains(words)
 )
 
