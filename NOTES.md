@@ -21,12 +21,16 @@ None.
     they were when it began.
 11. If I type `pack up` at my prompt, my things are all away by my "on your own" time, whatever
     anyone does, unless the rain comes sooner.
-12. If everyone with things out packs up from their next turn, and nothing more is laid, `plan` is
-    exactly what happens until the rain.
+12. If everyone with things out packs up from their next turn, nobody gets up, and nothing more is
+    laid, `plan` is exactly what happens until the rain.
+13. Getting up never cuts laying or packing short, never takes a turn from anyone, and never gives
+    anyone two moves in one minute.
+14. Getting up changes nobody's things or points, and doesn't move the clock.
 
 ## Other rules
 - The least packing time assumes that everyone helps as well as the rules allow, even a friend who's
-  packing up and so has no choice of moves.
+  packing up and so has no choice of moves. So by rule 2, it assumes that whoever is relaxing gets
+  up at once, even if they've left. That goes for the least time at the end of a `plan` too.
 - The search for that time gives up after a few hundredths of a second. So on rare occasions the
   time is too low, but never too high, and it's told in the same words as ever.
 - In "if all pack up" and "on your own", whatever anyone has begun runs its course, even a relax.
@@ -53,7 +57,13 @@ None.
 - Nothing can be laid on, or with, a thing that's being packed.
 - If you don't say whose base or need to use, it's your own if that will do, and else the earliest
   laid that will. A closed one is passed over, and you're refused if only closed ones would do.
-- A move can't be taken back or cut short, even a long relax. A refused one costs no turn.
+- A move can't be taken back, and only a relax can be cut short. A refused one costs no turn.
+- `get up` ends your relax at the end of the current minute, and everyone is told. You then have
+  your usual place in the next minute's order. The current turn goes on, and nobody is called again.
+- `get up` is refused as a move is to a watcher, to a dozing player and before the start. Otherwise
+  it's refused just when it wouldn't bring your turn forward.
+- A relax goes on if you leave, and you may get up after rejoining. Getting up can't be taken back,
+  even by leaving. The clock never waits for it, so a player who's alone has no chance to get up.
 - The first turn of each minute passes around the circle, in the order that friends joined.
 - The storm comes from 14:25 to 15:00. The barometer is read every five minutes, the same for all.
   Part of its error lasts the whole picnic, so averaging the readings doesn't remove it.
@@ -62,7 +72,8 @@ None.
 - A player who leaves packs automatically, which closes nothing. Their place is kept until the rain,
   for whoever joins under their name. A picnic ends when its last guest leaves.
 - A player who runs out of turn time dozes off, and packs in the same way until they type `wake`.
-  `look`, `plan`, talk and refused moves buy no more time. Someone who's alone is never timed.
+  `look`, `plan`, talk, refused moves and a friend's getting up buy no more time. Someone who's
+  alone is never timed.
 - A pause begins before any move is made for the player who has just dozed off or left. When it
   ends, moves are made for anyone absent or dozing, and the next player has a whole turn time.
 - A pause with no watcher has no limit. Once a picnic has been both paused and watched for five turn
