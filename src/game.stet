@@ -137,6 +137,7 @@ fn Scene.explain(self, refusal: Refusal) -> Text {
     :being_packed(id) => "Someone is already packing {@label(id)}."
     :not_in_your_way(id) => "You can't pack {@label(id)}, which isn't in the way of your things."
     :nothing_out => "You have nothing to pack."
+    :no_relax => "You have no relax to cut short."
     :closed(id, packer) =>
       "{@names[packer]} is packing up, so nothing more can go on or with {@label(id)}."
     :blocked(id) => {

@@ -189,11 +189,22 @@ pub type Refusal =
   | not_in_your_way(ThingId)
   | blocked(ThingId)
   | nothing_out
+  | no_relax
   | closed(id: ThingId, packer: Seat)
 
 pub fn Lawn.new(players: Size) -> Lawn { Lawn { free_at: List.filled(players, 0) } }
 
 pub fn Lawn.is_free(self, seat: Seat) -> Bool { @free_at[seat] <= @now }
+
+// When the player could next move, if they got up from any relax. Laying takes only a minute, so a
+// longer wait is either packing or a relax.
+pub fn Lawn.soonest_free_at(self, seat: Seat) -> Int {
+  if @free_at[seat] <= @now + 1 or @is_packing(seat) { @free_at[seat] } else { @now + 1 }
+}
+
+fn Lawn.is_packing(self, seat: Seat) -> Bool {
+  @things.any(thing => thing.packing?.packer == seat and not thing.is_away(@now))
+}
 
 // Finds the player's thing of this kind, unless it's in their hamper.
 pub fn Lawn.find(self, owner: Seat, kind: Kind) -> ThingId? {
@@ -310,6 +321,13 @@ pub fn Lawn.relax(edit self, seat: Seat, minutes: Int) {
 
   if not @is_free(seat) { fail Refusal.busy }
   @free_at[seat] = @now + minutes
+}
+
+// Ends the player's relax at the end of this minute.
+pub fn Lawn.get_up(edit self, seat: Seat) {
+  soonest = @soonest_free_at(seat)
+  if soonest == @free_at[seat] { fail Refusal.no_relax }
+  @free_at[seat] = soonest
 }
 
 // This takes no time, so the player packs their first thing on the same turn.

@@ -101,6 +101,36 @@ test "a busy player can do nothing else" {
   expect lawn.relax(ann, 1) fails :busy
 }
 
+test "getting up ends a relax at the end of the minute, unless it would end by then anyway" {
+  var lawn = Lawn(2)
+  lawn.relax(ann, 6)
+  lawn.relax(bob, 5)
+  lawn.pass(4)
+  lawn.get_up(ann)
+  expect lawn.free_at == [5, 5]
+  expect lawn.get_up(each(ann, bob)) fails :no_relax
+}
+
+test "nobody gets up from their own turn, from laying, or from packing even a friend's thing" {
+  var lawn = Lawn(3)
+  chess = lawn.put(bob, :chess, lawn.put(ann, :blanket))
+  lawn.pack(ann, chess)
+  lawn.lay(bob, :kite, none, none)
+  lawn.pass(each(0..=4))
+  expect lawn.get_up(each(ann, bob, cat)) fails :no_relax
+}
+
+test "a player can get up while a friend packs their thing, and after packing of their own" {
+  var lawn = Lawn(2)
+  chess = lawn.put(bob, :chess, lawn.put(ann, :blanket))
+  lawn.pack(bob, lawn.put(bob, :kite))
+  lawn.pass(3)
+  lawn.pack(ann, chess)
+  lawn.relax(bob, 9)
+  lawn.get_up(bob)
+  expect lawn.now == 6 and lawn.free_at == [10, 7]
+}
+
 test "what's in the way of a player who's packing up is closed, but can still be packed" {
   var lawn = Lawn(3)
   blanket = lawn.put(ann, :blanket)
