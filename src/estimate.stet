@@ -5,7 +5,7 @@ import ./lawn { Lawn, Packing, Seat, Thing, ThingId, follows, may_pack }
 import ./schedule { Backlog, Job, are_rising }
 
 // Everyone else waits for an estimate, so this keeps the hardest to a few hundredths of a second.
-const max_effort = 250_000
+const max_effort = 420_000
 
 // Whether some play leads from `lawn` to `later`, where all of the player's things are away.
 pub spec fn clears(lawn: Lawn, later: Lawn, seat: Seat) -> Bool {
@@ -124,7 +124,9 @@ fn backlog_of(lawn: Lawn, seat: Seat) -> Backlog {
     }
   }
 
-  Backlog { jobs, free_at: lawn.free_at.map(minute => max(minute, lawn.now)) }
+  // Whoever is relaxing could get up and help.
+  free_at = List.filled_by(lawn.free_at.size, packer => max(lawn.soonest_free_at(packer), lawn.now))
+  Backlog { jobs, free_at }
 }
 
 // When the packing that's already under way will stop holding this thing up.

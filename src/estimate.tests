@@ -43,13 +43,24 @@ test "packing that's under way counts for what's left of it" {
   expect least_packing_time(grass, bob) == 3
 }
 
-test "a friend who's relaxing is no help until they get up" {
+test "a friend who's relaxing could get up, and help from the next minute" {
   var grass =
     spread(3, [(ann, :blanket, none, none), (bob, :chess, 0, none), (cat, :chess, 0, none)])
   expect least_packing_time(grass, ann) == 4 + 4
   grass.relax(bob, 2)
   grass.relax(cat, 30)
-  expect least_packing_time(grass, ann) == 2 + 4 + 4
+  expect least_packing_time(grass, ann) == 1 + 4 + 4
+}
+
+test "a player who's relaxing could get up, but one who's packing has to finish" {
+  var grass = spread(2, [(ann, :blanket, none, none), (bob, :kite, none, none)])
+  grass.relax(ann, 20)
+  expect least_packing_time(grass, ann) == 1 + 4
+
+  grass = spread(2, [(ann, :blanket, none, none), (bob, :chess, 0, none), (bob, :kite, none, none)])
+  grass.pack(bob, 2)
+  grass.relax(ann, 20)
+  expect least_packing_time(grass, bob) == 1 + 4
 }
 
 // A lawn partway through a picnic, reached by random moves.
@@ -78,8 +89,8 @@ fn tangle(seed: Int, players: Size, max_things: Size) -> Lawn {
   grass
 }
 
-// The model. It plays out every way that everyone could pack or wait, a minute at a time, and
-// shares no code with the estimate.
+// The model. It plays out every way that everyone could pack, wait or get up, a minute at a time.
+// It knows only which moves the lawn accepts, and shares no code with the estimate.
 fn quickest_by_trying_everything(start: Lawn, owner: Seat) -> Int {
   var lawns: List<Lawn> = [start], minutes = 0
   while not lawns.any(grass => grass.things.all(t => t.owner != owner or t.is_away(grass.now))) {
@@ -95,6 +106,9 @@ fn with_each_choice(lawns: [Lawn], seat: Seat) -> List<Lawn> {
   var distinct_lawns = Map<List<Int>, Lawn>()
   for grass in lawns {
     distinct_lawns[fingerprint(grass)] = grass
+    var risen = copy grass
+    risen.get_up(seat) catch _ {}
+    distinct_lawns[fingerprint(risen)] = risen
     for id in 0..grass.things.size {
       if grass.packing_refusal(seat, id) is not none { continue }
       var next = copy grass
@@ -108,7 +122,9 @@ fn with_each_choice(lawns: [Lawn], seat: Seat) -> List<Lawn> {
 
 // Lawns that differ only in their past have the same fingerprint.
 fn fingerprint(grass: Lawn) -> List<Int> {
+  under_way = grass.things.filter_map(thing => thing.packing).filter(each => each.until > grass.now)
   grass.free_at.map(minute => max(minute, grass.now))
+    + under_way.map(each => Int(each.packer)).sorted()
     + grass.things.map(thing => thing.packing.map(packing => max(packing.until, grass.now)) else -1)
 }
 
@@ -123,7 +139,13 @@ test "the estimate is the quickest packing that the rules allow" (seed: Int) {
 
 test "the last thing isn't handed to a friend who would finish it late" {
   grass = tangle(-122949000, 3, 8)
-  expect least_packing_time(grass, ann) == 6 and quickest_by_trying_everything(grass, ann) == 6
+  expect least_packing_time(grass, ann) == 5 and quickest_by_trying_everything(grass, ann) == 5
+
+  // It would take a minute more if the friends weren't free until their relaxes ended.
+  var effort = max_effort
+  backlog = Backlog { ..backlog_of(grass, ann), free_at: grass.free_at }
+  expect not schedule.may_finish(grass.things, backlog, grass.now + 5, edit effort)
+  expect schedule.may_finish(grass.things, backlog, grass.now + 6, edit effort)
 }
 
 // A thing of the wanted kind to use. It's the player's own if that will do and they aren't sharing.
@@ -188,6 +210,7 @@ fn can_be_cleared(start: Lawn, owner: Seat, minutes: Int) -> Bool {
   deadline = grass.now + minutes
   while grass.now < deadline {
     for seat in 0..grass.free_at.size {
+      grass.get_up(seat) catch _ {}
       if grass.is_free(seat) { help(edit grass, seat, owner, deadline) }
     }
 
@@ -260,17 +283,25 @@ test "whoever is relaxing, and for however long, the time is the least possible"
 test "four hard full picnics get their least time" {
   set_time_limit(120s)
   (players, seed, seat, least) =
-    each((3, 328, 2, 14), (4, 471, 3, 15), (5, 192, 0, 14), (6, 279, 1, 12))
+    each((3, 328, 2, 14), (4, 471, 3, 12), (5, 192, 0, 12), (6, 279, 1, 12))
   grass = full_picnic(seed, players)
   expect least_packing_time(grass, seat) == least
   expect can_be_cleared(grass, seat, least) and not can_be_cleared(grass, seat, least - 1)
 }
 
-// Each of these is too low at an effort of 100,000, and the last two are even at 200,000.
+// Each of the last four is too low at an effort of 100,000, and the last two are even at 250,000.
 test "the hardest picnics get their least time" {
   set_time_limit(120s)
-  (players, seed, seat, least) =
-    each((3, 3066, 0, 22), (5, 911, 3, 12), (4, 1615, 1, 16), (6, 2536, 3, 11))
+  (players, seed, seat, least) = each(
+    (3, 3066, 0, 14),
+    (5, 911, 3, 11),
+    (4, 1615, 1, 12),
+    (6, 2536, 3, 10),
+    (3, 3572, 2, 15),
+    (5, 384, 0, 13),
+    (4, 74, 1, 13),
+    (6, 0, 3, 9),
+  )
   grass = lazy_picnic(seed, players)
   expect least_packing_time(grass, seat) == least
   expect can_be_cleared(grass, seat, least) and not can_be_cleared(grass, seat, least - 1)

@@ -116,7 +116,7 @@ test "a closed base with room is what's refused, when the open one is full" {
   expect game.enter("lay plate") == closed("ann's blanket")
 }
 
-test "while three friends relax, dan is told all the time that he needs" {
+test "while three friends relax, dan is told the time that he needs if they get up" {
   var game = Game(["ann", "bob", "cat", "dan", "eve", "fay"], Weather(1))
   moves = """
     lay kite, lay blanket, lay knife on bob, lay knife on bob, lay flask on bob, lay plate on bob,
@@ -133,5 +133,6 @@ test "while three friends relax, dan is told all the time that he needs" {
     """
   for line in moves.split(',') { expect game.enter(line).starts_with("14:0") }
 
-  expect estimate.least_packing_time(game.picnic.lawn, 3) == 15
+  expect estimate.least_packing_time(game.picnic.lawn, 3) == 10
+  expect estimate.least_packing_time(game.picnic.lawn, 3, Int.max_value()) == 10
 }

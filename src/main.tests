@@ -305,7 +305,7 @@ test "a plan waits for a friend who's relaxing, and doesn't stop at the storm" w
         14:07  bob packs bob's flask, until 14:09.
         14:16  ann packs ann's chess, until 14:20.
         14:20  ann packs ann's blanket, until 14:24.
-      Packing takes at least 21 min, to 14:24. If all pack up: 14:24. On your own: 14:30.
+      Packing takes at least 10 min, to 14:13. If all pack up: 14:24. On your own: 14:30.
 
       """
   })
@@ -678,7 +678,8 @@ test "the rain cuts packing up short, and the next picnic starts afresh" with sc
     crowd_anns_blanket()
     play([("ann", "relax 14"), ("bob", "relax\nrelax 30")])
     expect receive("ann").ends_with(
-      "14:16  Your turn, ann. You have 107 points. Packing takes at least 14 min, to 14:30.\n"
+      "14:16  Your turn, ann. You have 107 points. Packing takes at least 10 min, to 14:26. "
+        + "If all pack up: 14:30. On your own: 14:30.\n"
     )
     expect news_for("ann", "pack up") == [
       "14:16  ann starts packing up.",
