@@ -22,7 +22,7 @@ pub type Order =
   | relax(Minutes)
 
 // What a guest may ask of their party.
-pub type Request = start | look | plan | wake | say(Text) | play(Order)
+pub type Request = start | look | plan | wake | get_up | say(Text) | play(Order)
 
 pub type Command = join(picnic: Name, name: Name) | ask(Request) | help | hamper | leave | quit
 
@@ -37,6 +37,7 @@ pub fn parse(line: Str) -> Command {
     ["join", ..] => fail Refused { why: "Type: join PICNIC NAME" }
     ["start"] => :ask(:start)
     ["wake"] => :ask(:wake)
+    ["get", "up"] => :ask(:get_up)
     ["look"] => :ask(:look)
     ["plan"] => :ask(:plan)
     ["lay", kind, ..] => :ask(:play(parse_lay(parse_kind(kind), words[2..])))

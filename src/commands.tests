@@ -5,6 +5,7 @@ expect parse(" Say  Is that RAIN? ") == :ask(:say("Is that RAIN?"))
 expect parse("relax") == :ask(:play(:relax(1)))
 expect parse("relax 60") == :ask(:play(:relax(60)))
 expect parse(" Pack  UP ") == :ask(:play(:pack_up))
+expect parse(" Get  UP ") == :ask(:get_up)
 expect parse("pack up's cake") == :ask(:play(:pack(Mention { owner: :friend("up"), kind: :cake })))
 expect parse("pack cake") == :ask(:play(:pack(Mention { owner: none, kind: :cake })))
 
@@ -43,6 +44,8 @@ test "a line that isn't a command is refused" {
     "pack bob's big cake",
     "say",
     "say hi\r14:05  The storm breaks!",
+    "get",
+    "get up bob",
     "relax 0",
     "relax 61",
     "relax 99999999999999999999",

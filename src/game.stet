@@ -35,6 +35,12 @@ pub fn Game.play(edit self, seat: Seat, order: Order) -> Text fails Refused {
   @make_move(seat, @scene().resolve(seat, order))
 }
 
+// Cuts the player's relax short, and returns the news of it.
+pub fn Game.get_up(edit self, seat: Seat) -> Text fails Refused {
+  @picnic.get_up(seat) catch refusal { fail Refused { why: @scene().explain(refusal) } }
+  "{clock(@picnic.lawn.now)}  {@names[seat]} gets up."
+}
+
 // Moves for the player whose turn it is. If they can only wait for a minute, that isn't news.
 pub fn Game.play_automatically(edit self) -> Text? {
   seat = @picnic.turn() else panic("it's raining")

@@ -103,6 +103,7 @@ pub fn Party.answer(edit self, client: ClientId, request: Request, next_weather:
     :look => @tell(client, @overview(@name_of(client)))
     :plan => @show_plan(client)
     :wake => @wake(client)
+    :get_up => @get_up(client)
     :say(words) => @tell_everyone("<{@name_of(client)}> {words}")
     :play(order) => @play(client, order)
   }
@@ -138,11 +139,23 @@ fn Party.show_plan(edit self, client: ClientId) {
   @tell(client, views.plan(current.scene(), seat))
 }
 
-fn Party.play(edit self, client: ClientId, order: Order) {
+fn Party.seat_if_awake(self, client: ClientId) -> Seat {
   seat = @seat_of(client)
   guest = @guests.first_where(guest => guest.client == client) else panic("not a guest")
   if guest.is_dozing { fail Refused { why: "You're dozing. Type: wake" } }
+  seat
+}
 
+// The current turn goes on, so nobody is called and its timer keeps running.
+fn Party.get_up(edit self, client: ClientId) {
+  seat = @seat_if_awake(client)
+  edit current = @game else panic("no game")
+  news = current.get_up(seat)
+  @tell_everyone(news)
+}
+
+fn Party.play(edit self, client: ClientId, order: Order) {
+  seat = @seat_if_awake(client)
   edit current = @game else panic("no game")
   began = current.picnic.lawn.now
   news = current.play(seat, order)

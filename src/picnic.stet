@@ -132,6 +132,9 @@ pub fn Picnic.play(edit self, seat: Seat, move: Move) {
   proof promise.clock_keeps_promises(old @lawn, moved, @lawn)
 }
 
+// Cuts the player's relax short. This isn't a move, and happens during someone else's turn.
+pub fn Picnic.get_up(edit self, seat: Seat) { @lawn.get_up(seat) }
+
 fn make_move(edit grass: Lawn, seat: Seat, move: Move) {
   claim lawn.follows(old grass, grass) and grass.now == old grass.now
   claim if fails { identical(grass, old grass) }
