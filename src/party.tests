@@ -208,8 +208,10 @@ fn Party.turn(self) -> Seat? { (try @game).picnic.turn() }
 
 fn Party.now(self) -> Int { @game?.picnic.lawn.now else panic("no game") }
 
-// Any move but `pack up`. Most are lays, so that the picnic gets crowded.
+// Any move but `pack up`. Most are lays, so that the picnic gets crowded. A friend may get up
+// first.
 fn Party.move_at_random(edit self, edit rng: random.Rng, seat: Seat) -> List<Text> {
+  if rng.below(4) == 0 { _ = @ask(rng.below(@guests.size), :get_up) }
   loop {
     request = random_request(edit rng)
     if request is not :play(_) or request is :play(:pack_up) { continue }
@@ -285,7 +287,9 @@ test "if no friend begins anything, packing up ends at just the player's own tim
     }
 }
 
-test "if all pack up, each player's plan is just what happens until the rain" (seed: Int) {
+test "if all pack up and nobody gets up, each plan is just what happens until the rain" (
+  seed: Int,
+) {
   set_time_limit(120s)
   var rng = random.new(seed)
   var party = crowded_party(edit rng) else return
@@ -321,4 +325,58 @@ fn labels_in_the_way(played: Game, seat: Seat) -> List<Text> {
   }
 
   labels
+}
+
+// The model of whose turn it is. It knows only the news, and shares no code with the lawn.
+type Diary { next_turn: List<Int>, is_relaxing: List<Bool> }
+
+fn Diary.note_move(edit self, seat: Seat, news: Str) {
+  began = minute_of(news) else panic("no time")
+  until = if news.contains(" lays ") { began + 1 } else { minute_of(news.last_bytes(6)) }
+  @next_turn[seat] = until else panic("no end")
+  @is_relaxing[seat] = news.contains(" relaxes ")
+}
+
+fn Diary.now(self) -> Int { @next_turn.min() else panic("no players") }
+
+fn Diary.turn(self) -> Seat? {
+  players = @next_turn.size
+  line = List.filled_by(players, place => Size((@now() + place) % players))
+  line.first_where(seat => @next_turn[seat] == @now())
+}
+
+// All that a look shows, up to the least packing time. The two later times may come forward.
+fn Party.look_to_least_time(edit self, seat: Seat) -> Text {
+  look = (@ask(seat, :look) else panic("a look was refused")).join("\n")
+  look.cut_text(" If all pack up:").0
+}
+
+test "getting up brings one relaxing player's turn forward, and changes nothing else" (seed: Int) {
+  set_time_limit(120s)
+  var rng = random.new(seed)
+  players = rng.between(1, 6)
+  var party = party_of(players, rng.between(25, 60))
+  var diary = Diary { next_turn: List.filled(players, 0), is_relaxing: List.filled(players, false) }
+  while party.turn() is some(mover) {
+    now = diary.now()
+    expect party.now() == now and diary.turn() == mover
+    if rng.below(2) == 0 {
+      request = random_request(edit rng)
+      if request is not :play(_) or request is :play(:pack_up) { continue }
+      if party.ask(mover, request) is some(lines) { diary.note_move(mover, lines[0]) }
+      continue
+    }
+
+    seat = rng.below(players)
+    if not diary.is_relaxing[seat] or diary.next_turn[seat] <= now + 1 {
+      expect party.ask(seat, :get_up) is none
+      continue
+    }
+
+    viewer = rng.below(players)
+    seen = party.look_to_least_time(viewer)
+    expect party.ask(seat, :get_up) == ["{clock(now)}  {names[seat]} gets up."]
+    expect party.look_to_least_time(viewer) == seen
+    diary.next_turn[seat] = now + 1
+  }
 }

@@ -9,7 +9,7 @@ pub const names: List<Name> = ["ann", "bob", "cat", "dan", "eve", "fay", "gus"]
 pub fn random_line(edit rng: random.Rng) -> Text {
   kind = Kind.all[rng.below(Kind.all.size)].name
   friend = names[rng.below(names.size)]
-  match rng.below(22) {
+  match rng.below(23) {
     0..=8 => "lay {kind}"
     9..=12 => "lay {kind} on {friend}"
     13 => "pack {friend}'s {kind}"
@@ -19,6 +19,7 @@ pub fn random_line(edit rng: random.Rng) -> Text {
     17 => "wake"
     18 => "plan"
     19 => "pack up"
+    20 => "get up"
     else => "start"
   }
 }

@@ -48,6 +48,10 @@ fn play(port: net.Port, picnic: Int, seat: Size) -> Text {
     if line.starts_with("For another picnic") { return results }
     if results != "" or line.ends_with("The storm breaks!") { results += "{line}\n" }
     if line.starts_with("Welcome") and line.count(",") == friends { player.send("start") }
+
+    // Some cut each relax short. If they're too late, there's no move to try again.
+    if seat % 3 == 0 and line.contains("p{seat} relaxes") { player.send("get up") }
+    if line.contains("no relax to cut short") { continue }
     if line.contains("Your turn") {
       untried = attempts(turns, seat)
       turns += 1
