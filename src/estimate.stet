@@ -1,7 +1,7 @@
 // A player's least possible packing time.
 part proofs/estimate
 
-import ./lawn { Lawn, Packing, Seat, Thing, ThingId, follows, may_pack }
+import ./lawn { Lawn, Packing, Seat, Thing, ThingId, first_chance, follows, may_pack }
 import ./schedule { Backlog, Job, are_rising }
 
 // Everyone else waits for an estimate, so this keeps the hardest to a few hundredths of a second.
@@ -18,7 +18,7 @@ pub spec fn clears(lawn: Lawn, later: Lawn, seat: Seat) -> Bool {
 
 // Whether the plan, which has a slot for each thing, gets the player's things away by the deadline.
 // It has to cover all that's in their way, with the right packers, in order and one thing at a
-// time.
+// time. A packer who's relaxing may get up.
 pub spec fn is_timetable(lawn: Lawn, seat: Seat, plan: [Packing], deadline: Int) -> Bool {
   plan.size == lawn.things.size and every id, thing in lawn.things {
     (if thing.owner == seat { (thing.packing else plan[id]).until <= deadline })
@@ -33,7 +33,7 @@ spec fn is_to_pack(thing: Thing, seat: Seat) -> Bool {
 spec fn is_lawful_slot(lawn: Lawn, seat: Seat, plan: [Packing], id: ThingId) -> Bool {
   slot = plan[id]
   lawn.things[id].packers.has(slot.packer)
-    and slot.from >= max(lawn.now, lawn.free_at[slot.packer])
+    and slot.from >= first_chance(lawn, slot.packer)
     and slot.until == slot.from + lawn.things[id].kind.packing_time
     and every other_id, other in lawn.things {
       other_slot = other.packing else plan[other_id]

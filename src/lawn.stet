@@ -73,9 +73,14 @@ pub type Lawn {
         and packing.until == packing.from + thing.kind.packing_time
         and thing.laid_at <= packing.from <= @now
         and packing.until <= @free_at[packing.packer]
+        and (if @now < packing.until { packing.until == @free_at[packing.packer] })
     }
   }
-  claim every thing in @things { thing.laid_at <= @now }
+
+  // So does laying, which takes a minute.
+  claim every thing in @things {
+    thing.laid_at <= @now and thing.laid_at < @free_at[thing.owner]
+  }
 
   // Nobody packs two things at once.
   claim every i, one in @things {
@@ -148,13 +153,28 @@ pub spec fn may_pack(things: [Thing], seat: Seat, support: ThingId?) -> Bool {
   support is some(id) and id < things.size and things[id].packers.has(seat)
 }
 
-// What any amount of play keeps true: the past stays as it was, and new packing begins only once
-// its packer is free.
+// Whether the player is in a relax that would go on past the end of this minute.
+pub spec fn is_in_long_relax(lawn: Lawn, seat: Seat) -> Bool {
+  seat < lawn.free_at.size and lawn.free_at[seat] > lawn.now + 1 and every thing in lawn.things {
+    if thing.packing is some(packing) and packing.packer == seat { packing.until <= lawn.now }
+  }
+}
+
+// The first minute in which the player could move, even by getting up.
+pub spec fn first_chance(lawn: Lawn, seat: Seat) -> Int {
+  minute = lawn.free_at.get(seat) else return lawn.now
+  if is_in_long_relax(lawn, seat) { lawn.now + 1 } else { max(minute, lawn.now) }
+}
+
+// What any amount of play keeps true: the past stays as it was, nobody moves again in a minute that
+// they've used, and new packing begins only once its packer could be free.
 pub spec fn follows(before: Lawn, later: Lawn) -> Bool {
   later.now >= before.now
     and later.free_at.size == before.free_at.size
     and later.things.size >= before.things.size
-    and (every seat, minute in before.free_at { later.free_at[seat] >= minute })
+    and (every seat in 0..before.free_at.size {
+      first_chance(later, seat) >= first_chance(before, seat)
+    })
     and every id, thing in before.things { is_same_thing(before, thing, later.things[id]) }
 }
 
@@ -166,8 +186,7 @@ pub spec fn is_same_thing(before: Lawn, was: Thing, later: Thing) -> Bool {
     and later.packers == was.packers
     and later.laid_at == was.laid_at
     and if was.packing is none and later.packing is some(packing) {
-      packing.packer < before.free_at.size
-        and packing.from >= max(before.now, before.free_at[packing.packer])
+      packing.packer < before.free_at.size and packing.from >= first_chance(before, packing.packer)
     } else {
       later.packing == was.packing
     }
@@ -199,6 +218,8 @@ pub fn Lawn.is_free(self, seat: Seat) -> Bool { @free_at[seat] <= @now }
 // When the player could next move, if they got up from any relax. Laying takes only a minute, so a
 // longer wait is either packing or a relax.
 pub fn Lawn.soonest_free_at(self, seat: Seat) -> Int {
+  claim max(result, @now) == first_chance(self, seat)
+
   if @free_at[seat] <= @now + 1 or @is_packing(seat) { @free_at[seat] } else { @now + 1 }
 }
 

@@ -118,6 +118,11 @@ pub fn Picnic.play(edit self, seat: Seat, move: Move) {
     }
   }
 
+  // A move that takes time uses up the player's minute, and getting up can't give that back.
+  claim if succeeds and move is not :start_packing_up | :finish_packing_up {
+    @lawn.free_at[seat] > old @lawn.now
+  }
+
   // The clock stops at the first minute in which anyone is free, and never skips a turn.
   claim @lawn.now == old @lawn.now or every minute in @lawn.free_at { minute >= @lawn.now }
 
@@ -133,7 +138,29 @@ pub fn Picnic.play(edit self, seat: Seat, move: Move) {
 }
 
 // Cuts the player's relax short. This isn't a move, and happens during someone else's turn.
-pub fn Picnic.get_up(edit self, seat: Seat) { @lawn.get_up(seat) }
+pub fn Picnic.get_up(edit self, seat: Seat) {
+  claim succeeds == lawn.is_in_long_relax(old @lawn, seat)
+  claim if fails { identical(self, old self) }
+
+  // The player's next turn is in the next minute, and nobody else's is moved or taken.
+  claim if succeeds {
+    @lawn.free_at == (old @lawn.free_at).with_item_at(seat, @lawn.now + 1)
+  }
+
+  claim @turn() == (old self).turn()
+
+  // The clock, the things and the points stay as they were.
+  claim @lawn.now == old @lawn.now
+  claim identical(@lawn.things, old @lawn.things)
+  claim identical(@lawn.packing_up, old @lawn.packing_up)
+  claim every player in 0..@lawn.free_at.size {
+    score_of(self, player) == score_of(old self, player)
+  }
+
+  spec before = @lawn
+  @lawn.get_up(seat)
+  proof promise.clock_keeps_promises(before, @lawn, @lawn)
+}
 
 fn make_move(edit grass: Lawn, seat: Seat, move: Move) {
   claim lawn.follows(old grass, grass) and grass.now == old grass.now

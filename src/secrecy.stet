@@ -68,3 +68,18 @@ pub fn automatic_moves_agree(edit one: Game, edit other: Game) -> Bool fails not
 
   one.play_automatically() == other.play_automatically()
 }
+
+// So does getting up, which always leaves the same lawn.
+pub fn getting_up_agrees(edit one: Game, edit other: Game, seat: Seat) -> Bool fails nothing {
+  proved require are_twins(one, other)
+  claim result
+  claim identical(one.picnic.lawn, other.picnic.lawn)
+
+  news = one.get_up(seat) catch refused {
+    _ = other.get_up(seat) catch also { return refused.why == also.why }
+    return false
+  }
+
+  other_news = other.get_up(seat) catch _ { return false }
+  news == other_news
+}

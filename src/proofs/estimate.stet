@@ -24,7 +24,7 @@ spec fn describes(lawn: Lawn, seat: Seat, backlog: Backlog) -> Bool {
   are_rising(lawn.things, backlog.jobs)
     and (every job in backlog.jobs { is_fair(lawn, seat, job) })
     and backlog.free_at.size == lawn.free_at.size
-    and every at, minute in lawn.free_at { backlog.free_at[at] == max(minute, lawn.now) }
+    and every at, minute in backlog.free_at { minute == first_chance(lawn, at) }
 }
 
 proof fn play_is_a_plan(lawn: Lawn, later: Lawn, seat: Seat, backlog: Backlog, deadline: Int) {

@@ -206,7 +206,9 @@ pub proof fn done_is_on_track(grass: Lawn, seat: Seat) {
 
 // Whether time has passed, or the player has begun something, with no help from anyone.
 pub spec fn is_lone_step(before: Lawn, later: Lawn, seat: Seat) -> Bool {
-  (lawn.follows(before, later) and identical(later.things, before.things))
+  (lawn.follows(before, later)
+      and identical(later.things, before.things)
+      and next_turn(later, seat) >= next_turn(before, seat))
     or any id in 0..before.things.size { begins_alone(before, later, seat, id) }
 }
 
