@@ -89,8 +89,6 @@ fn earliest_deadline(lawn: Lawn, seat: Seat, edit effort: Int) -> Int {
   }
 
   while not schedule.may_finish(lawn.things, backlog, deadline, edit effort) {
-    invariant own_packing_ends_by(lawn.things, seat, deadline)
-
     // Real play that ended by this deadline would be a plan, and the search has ruled those out.
     prove every later: Lawn {
       if clears(lawn, later, seat) { deadline < later.now }

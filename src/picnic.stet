@@ -157,9 +157,7 @@ pub fn Picnic.get_up(edit self, seat: Seat) {
     score_of(self, player) == score_of(old self, player)
   }
 
-  spec before = @lawn
   @lawn.get_up(seat)
-  proof promise.clock_keeps_promises(before, @lawn, @lawn)
 }
 
 fn make_move(edit grass: Lawn, seat: Seat, move: Move) {

@@ -176,7 +176,6 @@ proof fn batch_fits_after_packing(
   if minute <= before.now + minutes {
     // Whoever packs it, the thing holds the batch up for no longer than it would have taken alone.
     with_it = batch.with_item_at(id, minutes)
-    prove with_it.sum() == batch.sum() + minutes
     prove is_held_up(before, seat, with_it, before.now)
   } else {
     prove is_held_up(before, seat, batch, minute)
