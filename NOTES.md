@@ -33,9 +33,9 @@ None.
   up at once, even if they've left. That goes for the least time at the end of a `plan` too.
 - The search for that time gives up after a few hundredths of a second. So on rare occasions the
   time is too low, but never too high, and it's told in the same words as ever.
-- In "if all pack up" and "on your own", whatever anyone has begun runs its course, even a relax.
-  Neither stops at the storm. They're shown together, and only if either is later than the least
-  time.
+- In "if all pack up" and "on your own", nobody gets up, so whatever anyone has begun runs its
+  course. Neither stops at the storm. They're shown together, and only if either is later than the
+  least time.
 - `plan` leaves out packing that has begun, and has no heading if it has no moves. It's private, and
   works out of turn, while dozing and in a pause. It's refused to a watcher, and before the start.
 - Plain `pack` takes the ready thing that heads the longest chain, and the earliest laid on a tie.

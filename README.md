@@ -29,6 +29,7 @@ any of them types `start`.
 | `pack up` | pack on every turn, until all of your things are away |
 | `plan` | see who would pack your things, and those in their way, if all packed up now |
 | `relax`, `relax 10` | let one minute pass, or several |
+| `get up` | cut your relax short, during a friend's turn |
 | `look` | see what depends on what, the scores and your packing times |
 | `wake` | play on, after you've dozed off |
 | `hamper`, `help` | see what each thing earns and takes, or the rules |
@@ -48,6 +49,12 @@ turn. Here ann is alone, with `--seed 2`, and `>` marks what she types after `st
     > pack blanket
     Sorry. You can't pack ann's blanket yet. In the way: ann's chess.
 
+## Getting up
+`get up` ends your relax at the end of the current minute, and everyone is told. Type it during
+someone else's turn, which goes on undisturbed. Your next turn is then in the next minute, in your
+usual place. It can't be taken back, and no other move can be cut short. The clock never waits for
+it, so a player who's alone has no chance to get up.
+
 ## Packing up
 With friends, there are three times by which all of your things could be away. Your prompt and `look`
 give the last two only if either is later than the first.
@@ -56,13 +63,13 @@ give the last two only if either is later than the first.
 
 | Time | What it assumes |
 |-|-|
-| At least | Everyone helps as well as the rules allow. This is the least packing time |
+| At least | Everyone helps as well as the rules allow, and gets up if they're relaxing. This is the least packing time |
 | If all pack up | Every player, present or not, packs up from their next turn, and nothing more is laid |
 | On your own | You pack up from your next turn, and nobody else begins anything |
 
-Whatever anyone has begun, even a relax, runs its course, and no time stops at the storm. **"On your
-own" is the one to count on.** If you type `pack up` at your prompt, your things are all away by
-then, whatever anyone does, unless the rain comes sooner.
+In the last two, nobody gets up, so whatever anyone has begun runs its course. No time stops at the
+storm. **"On your own" is the one to count on.** If you type `pack up` at your prompt, your things
+are all away by then, whatever anyone does, unless the rain comes sooner.
 
 After `pack up`, each of your turns is played for you. You pack what plain `pack` would choose, or
 wait a minute if nothing's ready. Once your things are all away, you play on as usual. It can't be
@@ -70,8 +77,8 @@ taken back, even by leaving. Meanwhile you're never timed, and your things and a
 way are closed: friends can still pack them, but can't lay anything on or with them.
 
 `plan` shows whom you'd be relying on. It lists the moves of "if all pack up" that pack your things
-or those in their way, apart from packing that has begun. Only you see it, and it costs no turn. It
-works out of turn, while you doze and in a pause.
+or those in their way, apart from packing that has begun. So it tells what would happen if nobody
+got up. Only you see it, and it costs no turn. It works out of turn, while you doze and in a pause.
 
     If all pack up now:
       14:02  ann packs bob's chess, until 14:06.
@@ -105,14 +112,17 @@ play in the next. Paused or not, a picnic ends when its last guest leaves.
   closed or being packed. Nothing is ever laid on or with a closed thing.
 
 **The least packing time** (src/estimate.stet and schedule.stet)
-- However everyone plays from here, your things can't all be away sooner than that time.
+- However everyone plays from here, and whoever gets up, your things can't all be away sooner than
+  that time.
 - Unless the search gives up, there's a timetable for the friends that meets that time, and keeps
-  the rules of packing. So the time is then the least possible, if everyone may choose their moves.
+  the rules of packing. So the time is then the least possible, if everyone may choose their moves
+  and may get up at once.
 
 **Packing up** (src/promise.stet, rehearsal.stet and picnic.stet)
-- If you start to pack up on your turn, then whatever moves anyone makes, your things are all away
-  when the clock reaches the "on your own" time of that turn. Packing up doesn't end until they are.
-  That the server makes your moves for you, and so that the clock runs on, is only tested.
+- If you start to pack up on your turn, then whatever moves anyone makes, and whoever gets up, your
+  things are all away when the clock reaches the "on your own" time of that turn. Packing up doesn't
+  end until they are. That the server makes your moves for you, and so that the clock runs on, is
+  only tested.
 - Neither "if all pack up" nor "on your own" is ever sooner than the least time.
 
 **Turns and scores** (src/picnic.stet)
@@ -121,6 +131,15 @@ play in the next. Paused or not, a picnic ends when its last guest leaves.
 - A thing counts as soaked exactly when the storm has come and its packing hadn't ended by then.
 - Your score is what your dry things earned, with the extra points for sharing, less 5 for each
   soaked thing. It's never below 0 unless something of yours is soaked.
+
+**Getting up** (src/picnic.stet and lawn.stet)
+- A player can get up exactly when they aren't packing, and their next turn is more than a minute
+  off. That turn is then in the next minute. Nobody else's is moved, and the current turn stays with
+  its player. That a watcher or a dozing player is refused, that nobody is called again, and that
+  the turn's timer runs on, are only tested.
+- Laying and packing are never cut short. A player who has laid, packed or relaxed in a minute can't
+  move again in it.
+- Getting up changes nobody's things or points, and doesn't move the clock.
 
 **Pauses** (src/party.stet)
 - A command, a disconnection or a timeout that leaves a picnic with guests, but with no player
@@ -136,24 +155,25 @@ play in the next. Paused or not, a picnic ends when its last guest leaves.
   storm, and no forecast is out by more than 8 minutes.
 - Take two picnics that are still dry, with the same names, the same lawn, the same players packing
   up and the same readings so far, and with both or neither paused. Whatever their storms, they give
-  the same text for a look, a plan, a prompt, a reading, and the news or refusal of a move, even an
-  automatic one. That proof doesn't cover which messages go to whom, the other replies, or how long
-  a reply takes.
+  the same text for a look, a plan, a prompt, a reading, and the news or refusal of getting up or of
+  a move, even an automatic one. That proof doesn't cover which messages go to whom, the other
+  replies, or how long a reply takes.
 
 The rules of play are proved of moves once they've been read, and of numbers before they're put into
 words. The proofs say nothing of a call that panics. Reading a forecast before its minute is one
 such call, which is checked at run time.
 
 ## What's only tested
-- That the search seldom gives up, and that real moves can meet its time. On small picnics
-  it's compared with trying every move. On 200 full ones, of two to six players, and on eight hard
+- That the search seldom gives up, and that real moves can meet its time. On small picnics it's
+  compared with trying every move. On 200 full ones, of two to six players, and on twelve chosen
   ones, the friends have to pack in just the time that they were told. On 1,000 in which friends
   relax, it's compared with a search that never gives up.
-- How far too low the time is when the search does give up. In 1.7 million times on full picnics of
-  four to six players, about 1 in 4,700 was lower than a search with 80 times the effort found,
+- How far too low the time is when the search does give up. In 600,000 times on full picnics of
+  four to six players, about 1 in 7,000 was lower than a search with 80 times the effort found,
   each by one minute.
-- That `plan` is just what happens if all pack up, and that "on your own" is just when you finish if
-  nobody helps. Both are compared with what players are then told, on random picnics of one to six.
+- That `plan` is just what happens if all pack up and nobody gets up, and that "on your own" is just
+  when you finish if nobody helps. Both are compared with what players are then told, on random
+  picnics of one to six.
 - That nothing else sent before the rain depends on the storm's hour. Random parties, and one scene
   on the whole server, are run twice with different storms and the same readings.
 - That a picnic ends only when its storm breaks or its last guest leaves.

@@ -15,8 +15,8 @@ pub fn rules() -> Text {
     A thing that isn't fully packed by then loses all that it earned, and {picnic.soaking_penalty} points more.
 
     You're told up to three times by which all of your things could be away:
-      "At least" is the best case, with everyone helping.
-      "If all pack up" is if every player packs up from their next turn.
+      "At least" is the best case, with everyone helping, even if they have to get up.
+      "If all pack up" is if every player packs up from their next turn, and nobody gets up.
       "On your own" is with no more help. Pack up at your prompt, and you'll be done by then.
     Packing up can't be taken back, and only the rain cuts it short.
     Meanwhile nothing can be laid on or with your things, or any that are in their way.
@@ -32,6 +32,7 @@ pub fn rules() -> Text {
       pack up                pack on every turn, until all of your things are away
       plan                   see whom you'd be relying on, if all packed up now
       relax [MINUTES]        let time pass
+      get up                 end your relax with this minute. Type it during a friend's turn
       look, hamper           see the picnic, or what each thing is worth
       wake                   play on, after you've dozed off
       say WORDS, leave, quit
@@ -56,6 +57,7 @@ pub fn hamper() -> Text {
 }
 
 expect rules().contains("from 14:25 to 15:00")
+expect rules().contains("  get up  ")
 expect ["doze off", "  wake  ", "is paused", "5 turn times"].all(words => rules().contains(words))
 
 expect ["  pack up  ", "  plan  ", "At least", "If all pack up", "On your own"].all(

@@ -5,7 +5,7 @@ import ./lawn { Lawn, Seat, ThingId }
 import ./picnic { first_free_seat }
 import ./promise { is_on_track }
 
-// Who packs up from their next turn. The others only finish what they've begun.
+// Who packs up from their next turn. The others only finish what they've begun. Nobody gets up.
 pub type Crew = everyone | alone
 
 // `lawn` is as it would be in the minute that the player's last thing is away. `packed` has their
