@@ -102,27 +102,30 @@ times without a break (ten minutes by default), it plays out to the rain, so tha
 play in the next. Paused or not, a picnic ends when its last guest leaves.
 
 ## What's proved
+These proofs are about the rules of play and the numbers that they give. It's only tested that a
+typed command reaches the right rule, for the right player and thing, and isn't refused on the way.
+It's also only tested that each time and score is printed in the right place.
+
 **Laying and packing** (src/lawn.stet)
-- Nobody starts to pack a thing until all that rested on it or needed it is fully away. On their
-  turn, a player who isn't packing up is never refused a thing that's clear, that nobody has begun
-  to pack, and that's theirs or in their way.
+- Nobody starts to pack a thing until all that rested on it or needed it is fully away.
+- Unless you're packing up, the rules let you pack a thing exactly when your hands are free, it's
+  yours or in your way, nothing rests on it or needs it, and nobody has begun to pack it.
 - No thing holds more than it has room for, each has the base and the need that its kind calls for,
-  and no player has two of a kind out. A thing that's being packed still counts. On their turn, a
-  player who isn't packing up may lay whatever keeps to those rules, unless its base or its need is
-  closed or being packed. Nothing is ever laid on or with a closed thing.
+  and no player has two of a kind out. A thing that's being packed still counts as out.
+- Nothing is laid on or with a thing that's closed or being packed. If your hands are free and you
+  aren't packing up, the rules allow any other lay that keeps to the limits above.
 
 **The least packing time** (src/estimate.stet and schedule.stet)
 - However everyone plays from here, and whoever gets up, your things can't all be away sooner than
   that time.
-- Unless the search gives up, there's a timetable for the friends that meets that time, and keeps
-  the rules of packing. So the time is then the least possible, if everyone may choose their moves
-  and may get up at once.
+- The server searches for that time, and gives up if the search is too long. Unless it gives up, some
+  timetable meets the time and keeps the rules of packing. That timetable may need every friend's
+  help, and may have them get up at once.
 
 **Packing up** (src/promise.stet, rehearsal.stet and picnic.stet)
-- If you start to pack up on your turn, then whatever moves anyone makes, and whoever gets up, your
-  things are all away when the clock reaches the "on your own" time of that turn. Packing up doesn't
-  end until they are. That the server makes your moves for you, and so that the clock runs on, is
-  only tested.
+- Once you're packing up, your things are all away when the clock reaches the "on your own" time of
+  the turn on which you began, whatever anyone does. Packing up doesn't end until they're away. It's
+  only tested that `pack up` starts this, and that the server then makes your moves for you.
 - Neither "if all pack up" nor "on your own" is ever sooner than the least time.
 
 **Turns and scores** (src/picnic.stet)
@@ -142,26 +145,22 @@ play in the next. Paused or not, a picnic ends when its last guest leaves.
 - Getting up changes nobody's things or points, and doesn't move the clock.
 
 **Pauses** (src/party.stet)
-- A command, a disconnection or a timeout that leaves a picnic with guests, but with no player
-  present and awake, changes nothing in its game: not the clock, the things, the scores or the
-  weather.
-- The one exception is when the timer checks a paused picnic that has a watcher, and its count has
-  reached five turn times. That game then ends. When the count starts, and that the timer runs, are
-  only tested.
+- While a picnic has guests but no player who's present and awake, its clock, things, scores and
+  weather don't change. Nor does the leaving or dozing off that begins the pause change them.
+- The one exception is a pause that has kept a watcher waiting for five turn times. That game ends
+  when the server next checks. It's only tested that the wait is counted from the right moment, and
+  that the server does check.
 
 **The storm** (src/weather.stet, picnic.stet, party.stet, park.stet and secrecy.stet)
 - While a picnic is on, no command, disconnection or timeout changes its storm's hour or its
-  forecasts. That covers each change that the server makes to its state. The clock never passes the
-  storm, and no forecast is out by more than 8 minutes.
-- Take two picnics that are still dry, with the same names, the same lawn, the same players packing
-  up and the same readings so far, and with both or neither paused. Whatever their storms, they give
-  the same text for a look, a plan, a prompt, a reading, and the news or refusal of getting up or of
-  a move, even an automatic one. That proof doesn't cover which messages go to whom, the other
-  replies, or how long a reply takes.
+  forecasts. The clock never passes the storm, and no forecast is out by more than 8 minutes.
+- Until the rain, these tell you no more about the storm's hour than the barometer's readings so far:
+  a look, a plan, a prompt, and the news or refusal of getting up or of any move. The proof doesn't
+  cover which messages go to whom, the other replies, or how long a reply takes. That the readings
+  are noisy enough to hide the hour is only tested.
 
-The rules of play are proved of moves once they've been read, and of numbers before they're put into
-words. The proofs say nothing of a call that panics. Reading a forecast before its minute is one
-such call, which is checked at run time.
+The proofs say nothing of a call that panics. The rule that no forecast is read before its minute is
+checked on every call, and breaking it would be such a panic.
 
 ## What's only tested
 - That the search seldom gives up, and that real moves can meet its time. On small picnics it's
