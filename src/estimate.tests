@@ -1,6 +1,8 @@
 import random
 import sim
+import tasks
 import ./kinds { Kind }
+import ./talk
 
 const ann = 0
 const bob = 1
@@ -305,6 +307,43 @@ test "the hardest picnics get their least time" {
   grass = lazy_picnic(seed, players)
   expect least_packing_time(grass, seat) == least
   expect can_be_cleared(grass, seat, least) and not can_be_cleared(grass, seat, least - 1)
+}
+
+// Six friends lay their things in the same order, each on and with the first that will do. That
+// leaves many ways to pack that are equally good, so the search often gives up.
+fn pile_up(seed: Int) -> Lawn {
+  var rng = random.new(seed), grass = Lawn(6), kinds = copy Kind.all[..]
+  rng.shuffle(edit kinds)
+  for _ in 0..9 {
+    for seat in 0..6 {
+      for kind in kinds {
+        rests_on = first_support(grass, kind.base())
+        grass.lay(seat, kind, rests_on, first_support(grass, kind.need())) catch _ { continue }
+        break
+      }
+    }
+
+    grass.tick()
+  }
+
+  grass
+}
+
+fn first_support(grass: Lawn, wanted: Kind?) -> ThingId? {
+  for id, thing in grass.things {
+    if thing.kind == wanted and (thing.kind.room == 0 or grass.room_on(id) > 0) { return id }
+  }
+
+  none
+}
+
+test "however hard the picnic, the search leaves a connection memory to spare" (seed: Int) {
+  set_time_limit(120s)
+  grass = pile_up(seed)
+  limits = tasks.Limits { memory: talk.options.limits.memory / 2 }
+  for seat in 0..6 {
+    expect tasks.isolated(limits: limits, () => least_packing_time(grass, seat)) > 0
+  }
 }
 
 test "a cake on a plate is more urgent than a cup that needs a flask" {

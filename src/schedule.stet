@@ -3,6 +3,9 @@ part proofs/schedule
 
 import ./lawn { Packing, Seat, Thing, ThingId }
 
+// The search runs within a connection's limit on memory, and a player who goes over it is cut off.
+const max_bytes = 4 << 20
+
 // A thing that has yet to be packed. That can't begin before `ready`, and has to end at least
 // `lead` minutes before the deadline, to leave time for what's underneath.
 pub data Job { id: ThingId, ready: Int, lead: Int }
@@ -85,6 +88,11 @@ fn urgent_part(things: [Thing], backlog: Backlog, least: Int) -> Backlog {
   Backlog { ..backlog, jobs: backlog.jobs.filter(job => urgency(things, job) >= least) }
 }
 
+// A job is three Ints.
+spec fn bytes_in(dead_ends: Set<Backlog>) -> Int {
+  dead_ends.keys().sum(backlog => 24 * backlog.jobs.size + 8 * backlog.free_at.size)
+}
+
 // Many orders of steps lead to the same backlog, so `dead_ends` keeps those that have failed.
 fn search(
   things: [Thing],
@@ -95,6 +103,7 @@ fn search(
 ) -> Bool {
   proved require are_dead(things, dead_ends, deadline)
   claim are_dead(things, dead_ends, deadline)
+  claim if bytes_in(old dead_ends) <= max_bytes { bytes_in(dead_ends) <= max_bytes }
   claim result or every plan: [Packing] { not meets(things, backlog, deadline, plan) }
   claim if result and effort > 0 and are_rising(things, backlog.jobs) {
     can_meet(things, backlog, deadline)
