@@ -26,6 +26,7 @@ None.
 13. Getting up never cuts laying or packing short, never takes a turn from anyone, and never gives
     anyone two moves in one minute.
 14. Getting up changes nobody's things or points, and doesn't move the clock.
+15. No move, look or plan ever costs anyone their connection.
 
 ## Other rules
 - The least packing time assumes that everyone helps as well as the rules allow, even a friend who's

@@ -115,12 +115,14 @@ It's also only tested that each time and score is printed in the right place.
 - Nothing is laid on or with a thing that's closed or being packed. If your hands are free and you
   aren't packing up, the rules allow any other lay that keeps to the limits above.
 
-**The least packing time** (src/estimate.stet and schedule.stet)
+**The least packing time** (src/estimate.stet, schedule.stet and dead_ends.stet)
 - However everyone plays from here, and whoever gets up, your things can't all be away sooner than
   that time.
 - The server searches for that time, and gives up if the search is too long. Unless it gives up, some
   timetable meets the time and keeps the rules of packing. That timetable may need every friend's
   help, and may have them get up at once.
+- The search keeps at most 4 MB of dead ends, counting 64 bytes extra for each. That this is about
+  their real size, and that the whole search fits in a connection's 8 MB, are only tested.
 
 **Packing up** (src/promise.stet, rehearsal.stet and picnic.stet)
 - Once you're packing up, your things are all away when the clock reaches the "on your own" time of

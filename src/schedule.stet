@@ -1,10 +1,8 @@
 // Searches for a way to share out some packing so that it's all done by a deadline.
 part proofs/schedule
 
+import ./dead_ends { DeadEnds, holds }
 import ./lawn { Packing, Seat, Thing, ThingId }
-
-// The search runs within a connection's limit on memory, and a player who goes over it is cut off.
-const max_bytes = 4 << 20
 
 // A thing that has yet to be packed. That can't begin before `ready`, and has to end at least
 // `lead` minutes before the deadline, to leave time for what's underneath.
@@ -67,7 +65,7 @@ pub fn may_finish(things: [Thing], backlog: Backlog, deadline: Int, edit effort:
 
   // It's usually the urgent jobs that don't fit, and that's much quicker to find out without the
   // others, which can be shared out in very many ways. So this adds the jobs a few at a time.
-  var dead_ends = Set<Backlog>()
+  var dead_ends = DeadEnds()
   levels = Set.of(backlog.jobs.map(job => urgency(things, job))).keys().sorted()
   for at in reverse 1..levels.size {
     urgent = urgent_part(things, backlog, levels[at])
@@ -88,22 +86,16 @@ fn urgent_part(things: [Thing], backlog: Backlog, least: Int) -> Backlog {
   Backlog { ..backlog, jobs: backlog.jobs.filter(job => urgency(things, job) >= least) }
 }
 
-// A job is three Ints.
-spec fn bytes_in(dead_ends: Set<Backlog>) -> Int {
-  dead_ends.keys().sum(backlog => 24 * backlog.jobs.size + 8 * backlog.free_at.size)
-}
-
 // Many orders of steps lead to the same backlog, so `dead_ends` keeps those that have failed.
 fn search(
   things: [Thing],
   backlog: Backlog,
   deadline: Int,
   edit effort: Int,
-  edit dead_ends: Set<Backlog>,
+  edit dead_ends: DeadEnds,
 ) -> Bool {
   proved require are_dead(things, dead_ends, deadline)
   claim are_dead(things, dead_ends, deadline)
-  claim if bytes_in(old dead_ends) <= max_bytes { bytes_in(dead_ends) <= max_bytes }
   claim result or every plan: [Packing] { not meets(things, backlog, deadline, plan) }
   claim if result and effort > 0 and are_rising(things, backlog.jobs) {
     can_meet(things, backlog, deadline)

@@ -173,9 +173,11 @@ proof fn step_extends_plan(
   prove meets(things, backlog, deadline, whole)
 }
 
-spec fn are_dead(things: [Thing], backlogs: Set<Backlog>, deadline: Int) -> Bool {
-  every backlog in backlogs {
-    every plan: [Packing] { not meets(things, backlog, deadline, plan) }
+spec fn are_dead(things: [Thing], known: DeadEnds, deadline: Int) -> Bool {
+  every backlog: Backlog {
+    every plan: [Packing] {
+      if holds(known, backlog) { not meets(things, backlog, deadline, plan) }
+    }
   }
 }
 
