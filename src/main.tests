@@ -1132,3 +1132,79 @@ test "a move that brings on a friend's tangled turn is made as it was typed" wit
     )
   })
 }
+
+const waiting_for_ann = "14:01  Waiting for ann to reconnect.\n"
+const ann_packs_blanket = "14:01  ann packs ann's blanket, until 14:05.\n"
+
+const anns_first_prompt =
+  "14:01  Your turn, ann. You have 1 point. Packing takes at least 4 min, to 14:05.\n"
+
+// ann lays her blanket, and bob relaxes until after the storm. Her turn at 14:01 has just begun.
+fn leave_ann_to_play() {
+  gather("hill", ["ann", "bob"])
+  play([("ann", "start\nlay blanket"), ("bob", "relax 30")])
+  expect receive("ann").ends_with(anns_first_prompt)
+}
+
+fn ann_drops_on_her_turn() {
+  leave_ann_to_play()
+  close("ann")
+  expect receive("bob") == "ann leaves.\n{waiting_for_ann}"
+}
+
+test "a player who drops on her turn finds it waiting, with no more time than it had"
+    with scenarios {
+  with_server(() => {
+    ann_drops_on_her_turn()
+    wait(1m)
+    reply = send("ann", "join hill ann")
+    expect reply.contains("Welcome, ann.")
+    expect reply.ends_with(
+      "It's ann's turn.\nPacking takes at least 4 min, to 14:05.\n{anns_first_prompt}"
+    )
+    wait(57s)
+    expect receive("bob") == "ann arrives.\n"
+    wait(4s)
+    expect receive("bob").starts_with(dozes_off("ann") + ann_packs_blanket)
+  })
+}
+
+test "if she doesn't come back within her turn time, her moves are made for her" with scenarios {
+  with_server(() => {
+    ann_drops_on_her_turn()
+    wait(118s)
+    expect receive("bob") == ""
+    wait(3s)
+    told = receive("bob")
+    expect told.starts_with(ann_packs_blanket) and told.contains("14:28  The storm breaks!")
+  })
+}
+
+test "no turn waits for a player who types leave or quit" with scenarios {
+  line = each("leave", "quit")
+  with_server(() => {
+    leave_ann_to_play()
+    play([("ann", line)])
+    told = receive("bob")
+    expect told.starts_with("ann leaves.\n{ann_packs_blanket}")
+    expect told.contains("14:28  The storm breaks!")
+  })
+}
+
+test "of the turns of a player who drops during a friend's, only the next waits" with scenarios {
+  with_server(() => {
+    gather("hill", ["ann", "bob"])
+    play([("ann", "start\nlay blanket")])
+    _ = receive("bob")
+    close("ann")
+    expect receive("bob") == "ann leaves.\n"
+    expect send("bob", "relax").contains("14:01  Your turn, bob.")
+    wait(1m)
+    expect send("bob", "relax") == "14:01  bob relaxes until 14:02.\n{waiting_for_ann}"
+    wait(118s)
+    expect receive("bob") == ""
+    wait(3s)
+    expect receive("bob").starts_with("{ann_packs_blanket}14:02  Your turn, bob.")
+    expect send("bob", "relax 10").contains("14:12  Your turn, bob.")
+  })
+}
