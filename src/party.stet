@@ -96,6 +96,9 @@ pub fn Party.leave(edit self, client: ClientId) {
   if not was_paused { @pause_or_play_without(name) }
 }
 
+// The guest's connection has ended without `leave` or `quit`.
+pub fn Party.drop(edit self, client: ClientId) { @leave(client) }
+
 // `next_weather` is used only if the request starts a game.
 pub fn Party.answer(edit self, client: ClientId, request: Request, next_weather: Weather) {
   match request {

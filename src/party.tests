@@ -18,6 +18,7 @@ fn Party.act(edit self, edit rng: random.Rng, next_weather: Weather) {
     0 if @guests.size > 1 => @leave(client)
     1 => @end_overdue_wait(0s)
     2 => @answer(client, :say("Is that a cloud?"), next_weather)
+    3 if @guests.size > 1 => @drop(client)
     else => @answer(client, random_request(edit rng), next_weather)
   }
 }
@@ -127,64 +128,123 @@ test "each reading is announced once, and none from the storm's own minute on" {
 }
 
 // Has one of four friends do something at random, with far more coming and going than in `act`.
-fn Party.come_or_go(edit self, edit rng: random.Rng) {
+// Returns the guest whose connection dropped, if that's what happened.
+fn Party.come_or_go(edit self, edit rng: random.Rng) -> Guest? {
   at = rng.below(4)
   client = ClientId(at)
-  if not @guests.any(guest => guest.client == client) { return @join(client, names[at]) }
+  guest = copy @guests.first_where(guest => guest.client == client) else {
+    @join(client, names[at])
+    return none
+  }
 
-  match rng.below(6) {
+  match rng.below(8) {
     0 | 1 if @guests.size > 1 => @leave(client)
     2 => @answer(client, :wake, Weather(2))
     3 => @answer(client, :start, Weather(2))
+    4 | 5 if @guests.size > 1 => {
+      @drop(client)
+      return guest
+    }
     else => @answer(client, random_request(edit rng), Weather(2))
   }
+
+  none
 }
 
-type Phase = idle | alone | timed | paused | watched_pause
+type Phase = idle | alone | timed | waiting | paused | watched_pause
 
-// This follows the rules in NOTES.md, and uses none of Party's own methods.
-fn phase_of(played: Game?, guests: [Guest]) -> Phase {
+// This follows the rules in NOTES.md, and uses none of Party's own methods. `owed` has the players
+// who have dropped, and haven't had a turn or come back since.
+fn phase_of(played: Game?, guests: [Guest], owed: Set<Text>) -> Phase {
   current = played else return :idle
   players = guests.filter(guest => current.names.has(guest.name))
   if players.all(player => player.is_dozing) {
     if players.size < guests.size { :watched_pause } else { :paused }
+  } else if current.picnic.turn() is some(seat) and owed.has(current.names[seat]) {
+    :waiting
   } else {
     if guests.size == 1 { :alone } else { :timed }
   }
 }
 
-test "however friends come and go, a turn lasts two minutes and a watched pause ten" (seed: Int) {
-  var party = Party(), rng = random.new(seed), turn_minutes = 0, watched_minutes = 0
+fn is_owed_a_turn(dropped: Guest, played: Game?) -> Bool {
+  current = played else return false
+  seat = current.names.find(dropped.name) else return false
+  not dropped.is_dozing and not current.picnic.lawn.packing_up.has(seat)
+}
+
+// The minute of the player's next turn, or none if the rain comes first. Any move changes it.
+fn next_turn_of(name: Str, played: Game?) -> Int? {
+  current = try played
+  minute = current.picnic.lawn.free_at[try current.names.find_where(each => each == name)]
+  if minute < Weather(2).storm { minute } else { none }
+}
+
+test "however friends come, go and drop, a turn lasts two minutes and a watched pause ten" (
+  seed: Int,
+) {
+  var party = Party(), rng = random.new(seed), owed = Set<Text>()
+  var turn_minutes = 0, watched_minutes = 0
   for _ in 0..600 {
     earlier = copy party
+    was = phase_of(earlier.game, earlier.guests, owed)
     minutes = if rng.below(3) == 0 { 0 } else { 1 }
     if minutes == 0 {
-      party.come_or_go(edit rng) catch _ { party = copy earlier }
+      dropped = party.come_or_go(edit rng) catch _ {
+        party = copy earlier
+        none
+      }
+
+      if dropped is some(guest) and is_owed_a_turn(guest, earlier.game) { owed.add(guest.name) }
     } else {
       _ = tasks.sleep(1m)
       party.end_overdue_wait(2m)
     }
 
-    was = phase_of(earlier.game, earlier.guests)
-    turn_minutes = if was is :timed { turn_minutes + minutes } else { 0 }
+    turn_minutes = if was is :timed | :waiting { turn_minutes + minutes } else { 0 }
     watched_minutes = if was is :watched_pause { watched_minutes + minutes } else { 0 }
+
+    // No move is made for a player who has dropped until her turn or a watched pause runs out.
+    if turn_minutes == 2 { owed.retain(name => earlier.mover() != name) }
+    if watched_minutes == 10 { owed.clear() }
+    for name in owed {
+      expect next_turn_of(name, party.game) == next_turn_of(name, earlier.game)
+    }
+
+    owed.retain(name => party.game is not none and party.guests.all(guest => guest.name != name))
+
+    phase = phase_of(party.game, party.guests, owed)
     was_paused = was is :paused | :watched_pause
-    is_paused = phase_of(party.game, party.guests) is :paused | :watched_pause
+    is_paused = phase is :paused | :watched_pause
     if is_paused { expect party.game == earlier.game }
-    if phase_of(earlier.game, party.guests) is :paused | :watched_pause {
+    if phase_of(earlier.game, party.guests, owed) is :paused | :watched_pause {
       expect (party.game is none) == (watched_minutes == 10)
     }
 
-    sent = party.take_messages().map(message => message.text)
-    expect sent.any(text => text.contains("dozes off")) == (turn_minutes == 2)
-    expect sent.count(text => text.contains("is paused until"))
-      == if is_paused and not was_paused { party.guests.size } else { 0 }
-    expect sent.count(text => text.contains("goes on"))
-      == if was_paused and not is_paused { party.guests.size } else { 0 }
-    if sent.any(text => text.contains("Your turn")) {
-      expect was_paused or party.game != earlier.game
-      turn_minutes = 0
+    // No turn waits for anyone else who's away, or for longer than two minutes.
+    is_new_turn = was_paused or party.game != earlier.game
+    if phase is :alone | :timed {
+      expect party.guests.any(guest => party.mover() == guest.name and not guest.is_dozing)
     }
+
+    if turn_minutes == 2 { expect is_new_turn or is_paused }
+
+    sent = party.take_messages().map(message => message.text)
+    everyone = party.guests.size
+    expect sent.any(text => text.contains("dozes off")) == (was is :timed and turn_minutes == 2)
+    expect sent.count(text => text.contains("is paused until"))
+      == if is_paused and not was_paused { everyone } else { 0 }
+    expect sent.count(text => text.contains("goes on"))
+      == if was_paused and not is_paused { everyone } else { 0 }
+    expect sent.count(text => text.contains("Waiting for"))
+      == if phase is :waiting and (is_new_turn or was is not :waiting) { everyone } else { 0 }
+
+    is_playing = phase is :alone | :timed
+    expect sent.count(text => text.contains("  Your turn"))
+      == if is_playing and (is_new_turn or was is :waiting) { 1 } else { 0 }
+    expect sent.count(text => text.contains("  It's "))
+      == if is_playing and is_new_turn { everyone - 1 } else { 0 }
+    if is_new_turn { turn_minutes = 0 }
   }
 }
 
