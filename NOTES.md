@@ -1,7 +1,10 @@
 # Notes
 
 ## Open questions
-None.
+- A turn is waiting for a dropped player when a pause begins, and a friend then ends the pause. Does
+  the wait start afresh? The ticket counts it from the turn's start, but keeps pauses as they were,
+  and those give the next player a whole turn time. It starts afresh, or a long pause would cost her
+  the turn.
 
 ## Rules that always hold
 1. Nothing is packed while another thing rests on it or needs it.
@@ -10,8 +13,8 @@ None.
 3. The storm's hour never changes, whatever anyone does.
 4. The rain soaks exactly the things that weren't fully packed when it came.
 5. Nobody moves out of turn, or does two things at once.
-6. A friend who leaves or falls silent can't hold up a player who's awake for more than one turn
-   time, or a watcher for ever. A player who keeps waking may keep a watcher waiting.
+6. A friend who leaves, drops or falls silent can't hold up a player who's awake for more than one
+   turn time, or a watcher for ever. A player who keeps waking may keep a watcher waiting.
 7. Until the rain, nothing that a player is sent depends on the storm's hour, except through the
    barometer's readings so far.
 8. No thing holds more than it has room for, and no player has two things of a kind out.
@@ -27,6 +30,8 @@ None.
     anyone two moves in one minute.
 14. Getting up changes nobody's things or points, and doesn't move the clock.
 15. No move, look or plan ever costs anyone their connection.
+16. If I drop while awake and not packing up, no move is made for me until my turn, or a watched
+    pause, has run out of time.
 
 ## Other rules
 - The least packing time assumes that everyone helps as well as the rules allow, even a friend who's
@@ -72,14 +77,21 @@ None.
 - Someone who joins during a picnic watches until the next, and takes one of its six places.
 - A player who leaves packs automatically, which closes nothing. Their place is kept until the rain,
   for whoever joins under their name. A picnic ends when its last guest leaves.
+- A drop is any ending of a connection without `leave` or `quit`, even one that the server closes.
+  A player who drops leaves, but her next turn waits for her, unless she was dozing or packing up.
+  That's announced each time that the wait begins, in place of any call. If she comes back during
+  it, she alone is called. If it runs out, her moves are made with no more said.
+- That wait ends when the turn would have run out had she stayed. So it's counted from the turn's
+  start, or from the end of a pause, or from when someone joined her if she was playing alone.
 - A player who runs out of turn time dozes off, and packs in the same way until they type `wake`.
   `look`, `plan`, talk, refused moves and a friend's getting up buy no more time. Someone who's
   alone is never timed.
 - A pause begins before any move is made for the player who has just dozed off or left. When it
-  ends, moves are made for anyone absent or dozing, and the next player has a whole turn time.
+  ends, moves are made for anyone absent or dozing, up to a turn that waits for a dropped player.
+  The next player has a whole turn time, even if that turn was already waiting before the pause.
 - A pause with no watcher has no limit. Once a picnic has been both paused and watched for five turn
-  times without a break, it plays out to the rain. Only the end of the pause, or the last watcher's
-  leaving, starts that count afresh.
+  times without a break, it plays out to the rain, and waits for nobody. Only the end of the pause,
+  or the last watcher's leaving, starts that count afresh.
 - During a pause, a look says so in place of whose turn it is. So does the look that greets a player
   whose return ends the pause.
 - Commands and names ignore case. A name is 1 to 20 letters (a to z), digits or hyphens. A player

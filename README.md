@@ -89,9 +89,15 @@ got up. Only you see it, and it costs no turn. It works out of turn, while you d
 
 ## Stepping away
 If you let a whole turn time go by while anyone else is there, even a watcher, you doze off. You
-then pack in your sleep until you type `wake`. If you leave or your connection drops, you pack in
-the same way, and get your place back by joining under the same name before the rain.
-Neither closes your things, as `pack up` does.
+then pack in your sleep until you type `wake`. If you leave, you pack in the same way, and get your
+place back by joining under the same name before the rain. Neither closes your things, as `pack up`
+does.
+
+A *drop* is your connection's ending without `leave` or `quit`. Unless you were dozing or packing
+up, your next turn waits for you, or the current one if it's yours. The others are told
+`Waiting for ann to reconnect.` Join under the same name within one turn time of that turn's start,
+and it's yours to play. Dropping and rejoining buy no more time. If you're too late, that move and
+your later ones are made for you, as if you'd left.
 
 When no player is both present and awake, the picnic pauses at once. The clock stands still, and
 nobody packs, earns or gets a reading, though guests can still join, leave, talk and look. It goes
@@ -99,7 +105,7 @@ on when a player wakes or comes back. A player who's packing up counts as awake 
 
 A pause with no watcher has no limit. Once a picnic has been both paused and watched for five turn
 times without a break (ten minutes by default), it plays out to the rain, so that the watcher can
-play in the next. Paused or not, a picnic ends when its last guest leaves.
+play in the next. No turn then waits for anyone who has dropped. Paused or not, a picnic ends when its last guest leaves.
 
 ## What's proved
 These proofs are about the rules of play and the numbers that they give. It's only tested that a

@@ -22,6 +22,8 @@ pub fn rules() -> Text {
     Meanwhile nothing can be laid on or with your things, or any that are in their way.
 
     If you keep others waiting for a whole turn time, you doze off, and pack in your sleep.
+    If your connection drops, join again under the same name. Unless you were dozing or packing up,
+    your next turn waits for you, until one turn time after it began. No turn waits after leave or quit.
     While no player is both present and awake, the picnic is paused until one wakes or comes back.
     A pause that keeps a watcher waiting for {party.watched_pause_turns} turn times ends, and the picnic plays out to the rain.
 
@@ -59,6 +61,7 @@ pub fn hamper() -> Text {
 expect rules().contains("from 14:25 to 15:00")
 expect rules().contains("  get up  ")
 expect ["doze off", "  wake  ", "is paused", "5 turn times"].all(words => rules().contains(words))
+expect ["connection drops", "next turn waits"].all(words => rules().contains(words))
 
 expect ["  pack up  ", "  plan  ", "At least", "If all pack up", "On your own"].all(
   words => rules().contains(words)

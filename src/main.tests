@@ -370,7 +370,9 @@ test "a player who drops out packs, and can come back to their place" with scena
     play([("ann", "start\nlay blanket"), ("bob", "lay chess")])
     _ = receive("ann")
     close("bob")
-    expect receive("ann").starts_with("bob leaves.\n14:01  bob packs bob's chess, until 14:05.\n")
+    expect receive("ann") == "bob leaves.\n14:01  Waiting for bob to reconnect.\n"
+    wait(121s)
+    expect receive("ann").starts_with("14:01  bob packs bob's chess, until 14:05.\n")
 
     gather("hill", ["c", "d", "e", "f"])
     expect send("g", "join hill g").ends_with("Sorry. That picnic is full.\n")
@@ -794,7 +796,9 @@ test "dropping out closes nothing" with scenarios {
   with_server(() => {
     crowd_anns_blanket()
     close("ann")
-    expect receive("bob").starts_with("ann leaves.\n14:02  ann packs bob's chess, until 14:06.\n")
+    expect receive("bob") == "ann leaves.\n14:02  Waiting for ann to reconnect.\n"
+    wait(121s)
+    expect receive("bob").starts_with("14:02  ann packs bob's chess, until 14:06.\n")
     expect send("bob", "lay plate on ann")
       .starts_with("14:02  bob lays the plate on ann's blanket.\n")
   })
@@ -1206,5 +1210,76 @@ test "of the turns of a player who drops during a friend's, only the next waits"
     wait(3s)
     expect receive("bob").starts_with("{ann_packs_blanket}14:02  Your turn, bob.")
     expect send("bob", "relax 10").contains("14:12  Your turn, bob.")
+  })
+}
+
+test "dropping again and again buys no more time" with scenarios {
+  with_server(() => {
+    leave_ann_to_play()
+    for _ in 0..3 {
+      wait(35s)
+      close("ann")
+      expect receive("bob") == "ann leaves.\n{waiting_for_ann}"
+      expect send("ann", "join hill ann").ends_with(anns_first_prompt)
+      expect receive("bob") == "ann arrives.\n"
+    }
+
+    close("ann")
+    gather("hill", ["wes"])
+    wait(10s)
+    expect receive("bob") == "ann leaves.\n{waiting_for_ann}wes arrives.\n"
+    wait(4s)
+    expect receive("bob").starts_with(ann_packs_blanket)
+  })
+}
+
+test "no turn waits for a player who drops while she's dozing" with scenarios {
+  with_server(() => {
+    gather("hill", ["ann", "bob"])
+    play([("ann", "start")])
+    wait(121s)
+    close("ann")
+    expect receive("bob").ends_with("ann leaves.\n")
+    expect send("bob", "relax 10").contains("14:10  Your turn, bob.")
+  })
+}
+
+test "a pause stops the wait for a dropped player, which starts afresh if a friend ends it"
+    with scenarios {
+  with_server(() => {
+    ann_drops_on_her_turn()
+    gather("hill", ["wes"])
+    wait(1m)
+    close("bob")
+    wait(9m)
+    expect receive("wes") == "bob leaves.\n" + pauses_at("14:01")
+    expect send("bob", "join hill bob").ends_with("14:01  The picnic goes on.\n{waiting_for_ann}")
+    wait(118s)
+    expect receive("bob") == ""
+    wait(3s)
+    expect receive("bob").starts_with(ann_packs_blanket)
+  })
+}
+
+test "a watched pause plays out without waiting for a dropped player" with scenarios {
+  with_server(() => {
+    watch_ann_drop_out()
+    wait(601s)
+    told = receive("wes")
+    expect told.starts_with("14:01  The picnic goes on.\n{ann_packs_blanket}")
+    expect told.contains("14:28  The storm breaks!")
+  })
+}
+
+test "a player who comes back as a friend's move brings on her turn is called once" with scenarios {
+  with_server(() => {
+    gather("hill", ["ann", "bob"])
+    play([("ann", "start\nlay blanket")])
+    close("ann")
+    expect receive("bob").ends_with("ann leaves.\n")
+    lines = [("ann", "join hill ann"), ("bob", "relax 30")]
+    replies = simulate(only: [], () => tasks.map(lines, ((name, line)) => send(name, line)))
+    told = replies[0] + receive("ann")
+    expect told.ends_with(anns_first_prompt) and told.count("Your turn") == 1
   })
 }

@@ -49,8 +49,9 @@ pub fn Park.connect(edit self) -> ClientId {
   client
 }
 
+// A client who's still at a picnic has dropped, since `leave` and `quit` both leave it first.
 pub fn Park.disconnect(edit self, edit tx: Tx, client: ClientId) {
-  @leave(edit tx, client)
+  @leave(edit tx, client, has_dropped: true)
   @clients.remove(client)
 }
 
@@ -61,10 +62,11 @@ pub fn Park.run(edit self, edit tx: Tx, client: ClientId, command: Command) {
     :help => @tell(edit tx, client, help.rules())
     :hamper => @tell(edit tx, client, help.hamper())
     :leave => {
-      @leave(edit tx, client)
+      @leave(edit tx, client, has_dropped: false)
       @tell(edit tx, client, "You're at the park gate. Type: join PICNIC NAME")
     }
     :quit => {
+      @leave(edit tx, client, has_dropped: false)
       @tell(edit tx, client, "Goodbye.")
       @clients.at_to_edit(client).outbox.is_last = true
     }
@@ -78,9 +80,10 @@ fn Park.join(edit self, edit tx: Tx, client: ClientId, picnic: Name, name: Name)
   @deliver(edit tx, picnic)
 }
 
-fn Park.leave(edit self, edit tx: Tx, client: ClientId) {
+fn Park.leave(edit self, edit tx: Tx, client: ClientId, has_dropped: Bool) {
   picnic = @clients.at_to_edit(client).picnic.take() else return
-  @parties.at_to_edit(picnic).leave(client)
+  edit left = @parties.at_to_edit(picnic)
+  if has_dropped { left.drop(client) } else { left.leave(client) }
   @deliver(edit tx, picnic)
   if @parties.at(picnic).is_empty() { @parties.remove(picnic) }
 }

@@ -18,6 +18,7 @@ pub type Party {
   guests: List<Guest> = [],
   game: Game? = none,            // It's dropped when the rain comes, so that another can start.
   waiting_since: MonotonicTime,  // when the current turn or pause began to keep someone waiting
+  awaited: Set<Name> = Set(),    // the players who have dropped, and whose next turn waits for them
   unsent: List<Message> = [],
 }
   // Nothing that a guest does draws the weather again, and only a start begins a game.
@@ -83,9 +84,15 @@ pub fn Party.join(edit self, client: ClientId, name: Name) {
   first_look = if @game is none { "When everyone's here, type: start" } else { @overview(name) }
   @tell_everyone("{name} arrives.")
   @guests.push(Guest { client, name })
+  @awaited.swap_remove(name)
   @tell(client, "Welcome, {name}. {@company()}")
   @tell(client, first_look)
-  if was_paused and not @is_paused() { @resume() }
+  if was_paused and not @is_paused() {
+    @resume()
+  } else if @game is some(current) and @mover() == name {
+    // The turn has been waiting for them, so nobody else is called and its timer keeps running.
+    @tell(client, views.prompt(current, @seat_of(client)))
+  }
 }
 
 pub fn Party.leave(edit self, client: ClientId) {
@@ -97,7 +104,17 @@ pub fn Party.leave(edit self, client: ClientId) {
 }
 
 // The guest's connection has ended without `leave` or `quit`.
-pub fn Party.drop(edit self, client: ClientId) { @leave(client) }
+pub fn Party.drop(edit self, client: ClientId) {
+  name = @name_of(client)
+  if @is_attentive(name)
+      and @game is some(current)
+      and current.names.find(name) is some(seat)
+      and not current.picnic.lawn.packing_up.has(seat) {
+    @awaited.add(name)
+  }
+
+  @leave(client)
+}
 
 // `next_weather` is used only if the request starts a game.
 pub fn Party.answer(edit self, client: ClientId, request: Request, next_weather: Weather) {
@@ -192,20 +209,24 @@ fn Party.is_attentive(self, name: Name) -> Bool {
   @guests.any(guest => guest.name == name and not guest.is_dozing)
 }
 
+fn Party.is_mover_awaited(self) -> Bool { @mover() is some(name) and @awaited.has(name) }
+
 fn Party.is_paused(self) -> Bool {
   current = @game else return false
   not @guests.any(guest => not guest.is_dozing and current.names.has(guest.name))
 }
 
-// This guest has just left or dozed off.
+// This guest has just left, dropped or dozed off.
 fn Party.pause_or_play_without(edit self, name: Name) {
   if @is_paused() {
     @waiting_since = Clock.monotonic()
     @announce("The picnic is paused until a player wakes or comes back.")
   } else if @mover() == name {
-    @call_next_player()
+    if @is_mover_awaited() { @announce_wait(name) } else { @call_next_player() }
   }
 }
+
+fn Party.announce_wait(edit self, name: Name) { @announce("Waiting for {name} to reconnect.") }
 
 fn Party.resume(edit self) {
   @announce("The picnic goes on.")
@@ -215,6 +236,7 @@ fn Party.resume(edit self) {
 // Whether the next move is made for its player, who has left, has dozed off or is packing up.
 fn Party.is_turn_automatic(self) -> Bool {
   current = @game else return false
+  if @is_mover_awaited() { return false }
   current.is_mover_packing_up() or (@mover() is some(name) and not @is_attentive(name))
 }
 
@@ -230,11 +252,14 @@ fn Party.call_next_player(edit self) {
   seat = current.picnic.turn() else {
     @tell_everyone("{views.results(current)}\nFor another picnic, type: start")
     @game = none
+    @awaited.clear()
     return
   }
 
   @waiting_since = Clock.monotonic()
   name = current.names[seat]
+  if @is_mover_awaited() { return @announce_wait(name) }
+
   for guest in @guests {
     text = if guest.name == name {
       views.prompt(current, seat)
@@ -261,7 +286,7 @@ fn Party.is_anyone_waiting(self) -> Bool {
   if @is_paused() {
     @guests.any(guest => not current.names.has(guest.name))
   } else {
-    @guests.size > 1
+    @guests.size > 1 or @is_mover_awaited()
   }
 }
 
@@ -279,9 +304,14 @@ pub fn Party.end_overdue_wait(edit self, turn_time: Duration) {
   }
 
   if not @is_held_up(turn_time) { return }
-  if @is_paused() { return @resume() }
+  if @is_paused() {
+    @awaited.clear()
+    return @resume()
+  }
 
   name = @mover() else panic("a game is dropped once it's raining")
+  if @awaited.swap_remove(name) { return @call_next_player() }
+
   edit guest = @guests.first_where(guest => guest.name == name) else panic("no mover")
   guest.is_dozing = true
   @tell_everyone("{name} dozes off, and will pack in their sleep until they type: wake")

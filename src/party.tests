@@ -39,7 +39,7 @@ fn agrees_with(expected: Weather, text: Str) -> Bool {
   minute % 5 == 0 and minute < expected.storm and text.lines()[0].contains(outlook)
 }
 
-test "whatever friends do, only an awake player holds up another, and the storm keeps its hour" (
+test "whatever friends do, only an awake or dropped player holds up another, and the storm keeps its hour" (
   seed: Int,
 ) {
   var party = Party(), rng = random.new(seed)
@@ -67,7 +67,7 @@ test "whatever friends do, only an awake player holds up another, and the storm 
     party = draft
     expect party.guests.size <= max_guests
     if party.game is some(current) and current.names.any(name => party.is_attentive(name)) {
-      expect party.mover() is some(name) and party.is_attentive(name)
+      expect party.mover() is some(name) and (party.is_attentive(name) or party.awaited.has(name))
       expect not current.is_mover_packing_up()
     }
   }
