@@ -1283,3 +1283,57 @@ test "a player who comes back as a friend's move brings on her turn is called on
     expect told.ends_with(anns_first_prompt) and told.count("Your turn") == 1
   })
 }
+
+const not_started = "When everyone's here, type: start\n"
+
+fn ann_drops_alone() {
+  gather("hill", ["ann"])
+  play([("ann", "start\nlay blanket")])
+  close("ann")
+}
+
+test "a lone player who drops finds her picnic as she left it" with scenarios {
+  away = each(0s, 9m, 599s)
+  with_server(() => {
+    ann_drops_alone()
+    wait(away)
+    expect send("ann", "join hill ann").ends_with(
+      "Points: ann 1. The picnic is paused.\nPacking takes at least 4 min, to 14:05.\n"
+        + "14:01  The picnic goes on.\n{anns_first_prompt}"
+    )
+    wait(1h)
+    expect send("ann", "pack").starts_with(ann_packs_blanket)
+  })
+}
+
+test "an empty picnic ends after ten minutes" with scenarios {
+  away = each(602s, 11m)
+  with_server(() => {
+    ann_drops_alone()
+    wait(away)
+    expect send("ann", "join hill ann").ends_with(not_started)
+  })
+}
+
+test "a picnic ends at once if its last guest types leave or quit" with scenarios {
+  line = each("leave", "quit")
+  with_server(() => {
+    gather("hill", ["ann"])
+    play([("ann", "start\nlay blanket\n{line}")])
+    expect send("ann again", "join hill ann").ends_with(not_started)
+  })
+}
+
+test "a newcomer to an empty picnic watches it, and it plays out ten minutes later" with scenarios {
+  with_server(() => {
+    ann_drops_alone()
+    wait(9m)
+    expect send("wes", "join hill wes").ends_with("Points: ann 1. The picnic is paused.\n")
+    wait(598s)
+    expect receive("wes") == ""
+    wait(3s)
+    told = receive("wes")
+    expect told.starts_with("14:01  The picnic goes on.\n{ann_packs_blanket}")
+    expect told.contains("14:28  The storm breaks!") and told.contains("1. ann, 1 point\n")
+  })
+}
