@@ -76,7 +76,11 @@
 - Friends who tie share a place. After the rain, anyone can start another picnic with those present.
 - Someone who joins during a picnic watches until the next, and takes one of its six places.
 - A player who leaves packs automatically, which closes nothing. Their place is kept until the rain,
-  for whoever joins under their name. A picnic ends when its last guest leaves.
+  for whoever joins under their name.
+- A picnic ends when its last guest types `leave` or `quit`, even if a dropped player's turn is
+  still to come. If the last guest drops, even a watcher or a dozing player, a picnic that has
+  started stays paused for five turn times from then, and ends. Anyone's joining stops that count,
+  but a refused join doesn't. While 1,000 empty picnics are kept, any other ends at once.
 - A drop is any ending of a connection without `leave` or `quit`, even one that the server closes.
   A player who drops leaves, but her next turn waits for her, unless she was dozing or packing up.
   That's announced each time that the wait begins, in place of any call. If she comes back during
@@ -89,7 +93,7 @@
 - A pause begins before any move is made for the player who has just dozed off or left. When it
   ends, moves are made for anyone absent or dozing, up to a turn that waits for a dropped player.
   The next player has a whole turn time, even if that turn was already waiting before the pause.
-- A pause with no watcher has no limit. Once a picnic has been both paused and watched for five turn
+- A pause with guests but no watcher has no limit. Once a picnic has been both paused and watched for five turn
   times without a break, it plays out to the rain, and waits for nobody. Only the end of the pause,
   or the last watcher's leaving, starts that count afresh.
 - During a pause, a look says so in place of whose turn it is. So does the look that greets a player

@@ -103,9 +103,14 @@ When no player is both present and awake, the picnic pauses at once. The clock s
 nobody packs, earns or gets a reading, though guests can still join, leave, talk and look. It goes
 on when a player wakes or comes back. A player who's packing up counts as awake if they're present.
 
-A pause with no watcher has no limit. Once a picnic has been both paused and watched for five turn
+A pause with guests but no watcher has no limit. Once a picnic has been both paused and watched for five turn
 times without a break (ten minutes by default), it plays out to the rain, so that the watcher can
-play in the next. No turn then waits for anyone who has dropped. Paused or not, a picnic ends when its last guest leaves.
+play in the next. No turn then waits for anyone who has dropped.
+
+If the last guest of a picnic that has started drops, it stays paused for five turn times, and then
+ends. Whoever joins meanwhile finds an ordinary pause, and that count stops. At most 1,000 empty
+picnics are kept, and while that many are, any other ends at once. So does one whose last guest
+types `leave` or `quit`, paused or not.
 
 ## What's proved
 These proofs are about the rules of play and the numbers that they give. It's only tested that a
@@ -183,7 +188,8 @@ checked on every call, and breaking it would be such a panic.
   picnics of one to six.
 - That nothing else sent before the rain depends on the storm's hour. Random parties, and one scene
   on the whole server, are run twice with different storms and the same readings.
-- That a picnic ends only when its storm breaks or its last guest leaves.
+- That a picnic ends only when its storm breaks or it has no guests, and how long an empty one is
+  kept. Random comings, goings and drops on the whole server are compared with a model.
 - That a pause is announced, and ends when a player wakes or comes back. That a friend who leaves or
   falls silent holds up an awake player for one turn time at most, and a pause holds up a watcher
   for five. Both limits are checked on random comings and goings, and in scenes on the whole server.

@@ -2,6 +2,7 @@
 import unicode
 import ./game { clock }
 import ./kinds { Kind }
+import ./park
 import ./party
 import ./picnic
 import ./weather
@@ -26,6 +27,8 @@ pub fn rules() -> Text {
     your next turn waits for you, until one turn time after it began. No turn waits after leave or quit.
     While no player is both present and awake, the picnic is paused until one wakes or comes back.
     A pause that keeps a watcher waiting for {party.watched_pause_turns} turn times ends, and the picnic plays out to the rain.
+    If the last guest drops, the picnic stays paused for {park.empty_picnic_turns} turn times, and then ends.
+    It ends at once if they type leave or quit, or if {park.max_empty_picnics.with_commas()} empty picnics are already being kept.
 
       join PICNIC NAME       meet the friends who chose the same picnic
       start                  begin, with everyone who's there
@@ -61,7 +64,13 @@ pub fn hamper() -> Text {
 expect rules().contains("from 14:25 to 15:00")
 expect rules().contains("  get up  ")
 expect ["doze off", "  wake  ", "is paused", "5 turn times"].all(words => rules().contains(words))
-expect ["connection drops", "next turn waits"].all(words => rules().contains(words))
+
+expect [
+  "connection drops",
+  "next turn waits",
+  "paused for 5 turn times",
+  "1,000 empty picnics",
+].all(words => rules().contains(words))
 
 expect ["  pack up  ", "  plan  ", "At least", "If all pack up", "On your own"].all(
   words => rules().contains(words)

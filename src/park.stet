@@ -10,6 +10,10 @@ import ./weather { Weather }
 const max_outbox_size = 64 << 10  // A client that falls further behind than this is disconnected.
 const output_added = tasks.Notify.new()
 
+// A picnic whose last guest drops is kept for this many turn times, if there's a place for it.
+pub const empty_picnic_turns = 5
+pub const max_empty_picnics = 1000
+
 // What a client has yet to be sent. If `is_last` is set, its connection ends after that.
 pub data Outbox { text: Text = "", is_last: Bool = false }
 
@@ -20,6 +24,7 @@ pub shared port Shared = SharedState<Park>
 pub type Park {
   clients: Table<ClientId, Client> = Table(),
   parties: Table<Name, Party> = Table(),
+  emptied_at: Table<Name, MonotonicTime> = Table(),  // for each party that's kept with no guests
   arrivals: Int = 0,
   seed: Int?,  // If it's set, every picnic has the same weather.
 }
@@ -35,6 +40,7 @@ pub type Park {
 fn Park.visit_tables(edit self, edit visitor: Visitor) {
   @clients.visit(edit visitor)
   @parties.visit(edit visitor)
+  @emptied_at.visit(edit visitor)
 }
 
 pub fn new(seed: Int?) -> SharedState<Park> { shared_state.new(Park { seed }, Park.visit_tables) }
@@ -76,6 +82,7 @@ pub fn Park.run(edit self, edit tx: Tx, client: ClientId, command: Command) {
 fn Park.join(edit self, edit tx: Tx, client: ClientId, picnic: Name, name: Name) {
   if @clients.at(client).picnic is not none { fail Refused { why: "You're already at a picnic." } }
   @parties.get_or_insert(picnic, Party()).join(client, name)
+  @emptied_at.remove(picnic)
   @clients.at_to_edit(client).picnic = picnic
   @deliver(edit tx, picnic)
 }
@@ -85,7 +92,13 @@ fn Park.leave(edit self, edit tx: Tx, client: ClientId, has_dropped: Bool) {
   edit left = @parties.at_to_edit(picnic)
   if has_dropped { left.drop(client) } else { left.leave(client) }
   @deliver(edit tx, picnic)
-  if @parties.at(picnic).is_empty() { @parties.remove(picnic) }
+  if not @parties.at(picnic).is_empty() { return }
+
+  if has_dropped and @parties.at(picnic).is_playing() and @emptied_at.size() < max_empty_picnics {
+    @emptied_at.put(picnic, Clock.monotonic())
+  } else {
+    @parties.remove(picnic)
+  }
 }
 
 fn Park.ask(edit self, edit tx: Tx, client: ClientId, request: Request) {
@@ -96,9 +109,10 @@ fn Park.ask(edit self, edit tx: Tx, client: ClientId, request: Request) {
   @deliver(edit tx, picnic)
 }
 
-// Runs until it's canceled, ending each turn or pause that has lasted too long.
+// Runs until it's canceled, ending each turn, pause or empty picnic that has lasted too long.
 pub fn keep_time(turn_time: Duration) {
   while tasks.sleep(1s) is :woke {
+    shared_state.change(Shared, (state, _) => state.end_empty_picnics(turn_time))
     held_up = shared_state.read(
       Shared,
       state => state.parties.keys_where((_, each) => each.is_held_up(turn_time)),
@@ -113,6 +127,16 @@ pub fn keep_time(turn_time: Duration) {
         Log.line("couldn't end a turn or a pause: {why}")
       }
     }
+  }
+}
+
+fn Park.end_empty_picnics(edit self, turn_time: Duration) {
+  now = Clock.monotonic()
+  for picnic in @emptied_at.keys_where(
+    (_, since) => now - since >= turn_time * empty_picnic_turns
+  ) {
+    @emptied_at.remove(picnic)
+    @parties.remove(picnic)
   }
 }
 

@@ -66,6 +66,8 @@ pub fn Party.new() -> Party { Party { waiting_since: Clock.monotonic() } }
 
 pub fn Party.is_empty(self) -> Bool { @guests.is_empty() }
 
+pub fn Party.is_playing(self) -> Bool { @game is not none }
+
 pub fn Party.take_messages(edit self) -> List<Message> { replace(edit @unsent, []) }
 
 pub fn Party.join(edit self, client: ClientId, name: Name) {
