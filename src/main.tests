@@ -1418,3 +1418,35 @@ test "1,000 empty picnics are kept, and no more" with scenarios {
     expect is_kept("f") and not is_kept("a")
   })
 }
+
+test "a look shows what's closed, and who's packing up" with scenarios {
+  with_server(() => {
+    gather("hill", ["ann", "bob"])
+    play([
+      ("ann", "start\nlay blanket"),
+      ("bob", "lay chess on ann\nlay flask on ann"),
+      ("ann", "lay plate\npack up"),
+    ])
+    _ = receive("bob")
+    expect send("bob", "look") == """
+      14:00  Barometer: 1007 hPa, Fair. Rain at about 14:27, give or take 8 minutes.
+      14:02  On the grass:
+        ann's blanket   5 points  4 min to pack, closed
+          bob's chess  10 points  ann is packing it until 14:06
+          bob's flask   2 points  2 min to pack, closed
+          ann's plate    1 point  1 min to pack, closed
+      Packing up: ann.
+      Points: ann 6, bob 12. It's bob's turn.
+      Packing takes at least 4 min, to 14:06.
+
+      """
+    expect send("bob", "lay blanket\nlook")
+      .contains("4 min to pack, room for 4\nPacking up: ann.\n")
+
+    close("ann")
+    expect receive("bob") == "ann leaves.\n"
+    told = send("bob", "relax 20")
+    expect told.contains("ann has packed up.") and told.contains("14:23  Your turn, bob.")
+    expect not told.contains("Waiting") and not send("bob", "look").contains("Packing up")
+  })
+}
