@@ -1,4 +1,5 @@
 import random
+import ./kinds { Kind }
 import ./lawn { Lawn }
 import ./random_play { names, random_request }
 import ./weather { Weather }
@@ -121,4 +122,69 @@ test "friends who tie share a place, and the next place is skipped" {
   for seat in [1, 0] { _ = game.play(seat, :pack_next) }
   while game.picnic.turn() is some(seat) { _ = game.play(seat, :relax(60)) }
   expect results(game).ends_with("  1. ann, 2 points\n  1. bob, 2 points\n  3. cat, 0 points")
+}
+
+// Whether the thing belongs to one of these players, or rests on or needs one that's closed.
+fn is_closed(grass: Lawn, id: ThingId?, packing_up: Set<Seat>) -> Bool {
+  thing = grass.things[id else return false]
+  packing_up.has(thing.owner)
+    or is_closed(grass, thing.rests_on, packing_up)
+    or is_closed(grass, thing.needs, packing_up)
+}
+
+// Whether a lay on this thing is refused because of the thing itself.
+fn is_refused_as_base(grass: Lawn, seat: Seat, id: ThingId) -> Bool {
+  kind = Kind.all.first_where(kind => kind.base() == grass.things[id].kind) else return true
+  var trial = copy grass
+  need = grass.things.find_where(thing => thing.kind == kind.need() and thing.packing is none)
+  trial.lay(seat, kind, id, need) catch refusal {
+    return refusal is :no_room(base) | :closed(base, _) and base == id or refusal is :lacks_base(_)
+  }
+
+  false
+}
+
+test "a look offers room only where a lay would find it, and shows all that's closed" (seed: Int) {
+  var rng = random.new(seed), packing_up = Set<Seat>()
+
+  // The last player only relaxes, so his whole hamper is there to try lays with.
+  idler = Size(rng.between(1, 5))
+  var game = Game(names[..idler + 1], Weather(seed))
+  while game.picnic.turn() is some(seat) {
+    if game.is_mover_packing_up() {
+      if game.play_automatically()
+          == "{clock(game.picnic.lawn.now)}  {names[seat]} has packed up." {
+        packing_up.swap_remove(seat)
+      }
+    } else if seat != idler {
+      move_at_random(edit game, edit rng, seat)
+      if game.is_mover_packing_up() and game.picnic.turn() == seat { packing_up.add(seat) }
+    } else {
+      expect_true_look(game, idler, packing_up)
+      _ = game.play(idler, :relax(1))
+    }
+  }
+}
+
+fn expect_true_look(game: Game, idler: Seat, packing_up: Set<Seat>) {
+  grass = game.picnic.lawn
+  look = overview(game, none, is_paused: false)
+  lines = look.lines()
+  for id, thing in grass.things {
+    if thing.is_away(grass.now) { continue }
+    row = lines.first_where(line => line.trim().starts_with("{game.scene().label(id)} "))
+      else panic("a thing has no row")
+    if row.contains("room for") { expect not is_refused_as_base(grass, idler, id) }
+
+    closed = thing.packing is none and is_closed(grass, id, packing_up)
+    expect row.ends_with(", closed") == closed
+    expect row.contains("room for")
+      == (thing.packing is none and not closed and grass.room_on(id) > 0)
+  }
+
+  packers = names.filter(name => packing_up.any(seat => names[seat] == name))
+  expect look.contains("Packing up") == not packers.is_empty()
+  if not packers.is_empty() {
+    expect look.contains("\nPacking up: {packers.join(", ")}.\nPoints: ")
+  }
 }
