@@ -53,6 +53,7 @@
 - While you're packing up, your things and all that's in their way are closed. A lay on or with one
   is refused for that only if nothing else is wrong with it. The refusal names the base if both are
   closed, and of the players it's closed for, the one who's first in the circle.
+- A look names those who are packing up in the circle's order, on a line just above the points.
 - You may pack a friend's thing only if it's in the way of one of yours.
 - There are no passwords, and a place is claimed by its name. Anyone who knows a picnic's name can
   join it, start it, or take the place of a player who has left.

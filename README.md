@@ -74,7 +74,9 @@ are all away by then, whatever anyone does, unless the rain comes sooner.
 After `pack up`, each of your turns is played for you. You pack what plain `pack` would choose, or
 wait a minute if nothing's ready. Once your things are all away, you play on as usual. It can't be
 taken back, even by leaving. Meanwhile you're never timed, and your things and all that's in their
-way are closed: friends can still pack them, but can't lay anything on or with them.
+way are closed: friends can still pack them, but can't lay anything on or with them. A `look` names
+whoever is packing up, and says `closed` in place of any room by each such thing that nobody has
+begun to pack.
 
 `plan` shows whom you'd be relying on. It lists the moves of "if all pack up" that pack your things
 or those in their way, apart from packing that has begun. So it tells what would happen if nobody
@@ -195,6 +197,6 @@ checked on every call, and breaking it would be such a panic.
   for five. Both limits are checked on random comings and goings, and in scenes on the whole server.
 - The numbers in the hamper, reading commands, choosing whose base to use and which thing to pack
   next, and the text that players are sent. The points and the soaked list in that text are compared
-  with a minute-by-minute ledger.
+  with a minute-by-minute ledger, and the room that a look offers with the lays that are accepted.
 - The server: joining, leaving, dozing off, players who act at once, slow and flooding clients, and
   50 full picnics at a time.

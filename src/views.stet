@@ -84,6 +84,7 @@ fn describe(
   var text = "{reading}\n{clock(scene.lawn.now)}  "
   text += if rows.is_empty() { "The grass is bare.\n" } else { "On the grass:\n" }
   text += unicode.format_table(rows, [:left, :right])
+  text += who_is_packing_up(scene)
 
   standings = List.filled_by(scores.size, seat => "{scene.names[seat]} {scores[seat]}")
   text += "Points: {standings.join(", ")}."
@@ -122,8 +123,18 @@ fn remarks(scene: Scene, id: ThingId) -> List<Text> {
 
   var notes: List<Text> = ["{thing.kind.packing_time} min to pack"]
   if thing.needs is some(needed) { notes.push("needs {scene.label(needed)}") }
-  if grass.room_on(id) > 0 { notes.push("room for {grass.room_on(id)}") }
+  if grass.closed_for(id) is not none {
+    notes.push("closed")
+  } else if grass.room_on(id) > 0 {
+    notes.push("room for {grass.room_on(id)}")
+  }
+
   notes
+}
+
+fn who_is_packing_up(scene: Scene) -> Text {
+  names = scene.lawn.packing_up.keys().sorted().map(seat => scene.names[seat])
+  if names.is_empty() { "" } else { "Packing up: {names.join(", ")}.\n" }
 }
 
 fn obstacles(scene: Scene, seat: Seat) -> Text {
