@@ -1450,3 +1450,31 @@ test "a look shows what's closed, and who's packing up" with scenarios {
     expect not told.contains("Waiting") and not send("bob", "look").contains("Packing up")
   })
 }
+
+test "the game takes its own words, and nobody is called the" with scenarios {
+  with_server(() => {
+    gather("hill", ["ann"])
+    play([("ann", "start")])
+    for (line, news) in [
+      ("lay the blanket on the grass", "14:00  ann lays the blanket on the grass."),
+      ("lay the plate on the blanket", "14:01  ann lays the plate on ann's blanket."),
+      ("lay the knife on ann's blanket", "14:02  ann lays the knife on ann's blanket."),
+      (
+        "lay the cake on ann's plate, with ann's knife",
+        "14:03  ann lays the cake on ann's plate, with ann's knife.",
+      ),
+      ("lay the kite", "14:04  ann lays the kite on the grass."),
+      ("pack the kite", "14:05  ann packs ann's kite, until 14:08."),
+    ] {
+      expect send("ann", line).starts_with("{news}\n")
+    }
+
+    expect send("ann", "lay the chess on the grass")
+      == "Sorry. Lay the chess on a blanket that's staying out.\n"
+    expect send("ann", "lay the kite on the blanket")
+      == "Sorry. The kite goes on the grass. Type: lay kite\n"
+    expect send("ann", "look").contains("14:08  On the grass:")
+    expect send("newcomer", "join hill the")
+      .ends_with("Sorry. The game uses the word \"the\", so please choose another name.\n")
+  })
+}
