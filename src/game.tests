@@ -1,3 +1,6 @@
+import random
+import ./random_play { random_line }
+
 fn new_game() -> Game { Game(["ann", "bob"], Weather(1)) }
 
 // Makes the move for whoever's turn it is, and returns the news or the refusal.
@@ -135,4 +138,84 @@ test "while three friends relax, dan is told the time that he needs if they get 
 
   expect estimate.least_packing_time(game.picnic.lawn, 3) == 10
   expect estimate.least_packing_time(game.picnic.lawn, 3, Int.max_value()) == 10
+}
+
+// The line for a move that's in the news, such as "pack ann's kite" for "… packs ann's kite, …".
+fn typed_back(news: Str) -> Text? {
+  if news.cut_text(" lays ").1 is some(rest) { return "lay {rest.trim_suffix(".")}" }
+  "pack {(try news.cut_text(" packs ").1).cut(',').0}"
+}
+
+// Like `enter`, but for any line.
+fn Game.reply(edit self, line: Str) -> Text {
+  command = commands.parse(line) catch refused { return refused.why }
+  if command is :ask(:play(_)) { @enter(line) } else { "" }
+}
+
+// A game partway through, among friends of whom some have the game's own words for names.
+fn random_game(edit rng: random.Rng) -> Game {
+  var game = Game(["ann", "bob", "grass", "on", "up"], Weather.of(60, List.filled(13, 60)))
+  for _ in 0..rng.below(300) {
+    line = random_line(edit rng)
+    if line != "pack up" and game.picnic.lawn.now < 40 { _ = game.reply(line) }
+  }
+
+  game
+}
+
+test "the news of any lay or pack, typed as a command, makes that same move" (seed: Int) {
+  var rng = random.new(seed)
+  game = random_game(edit rng)
+  for _ in 0..40 {
+    var first = copy game, second = copy game
+    news = first.reply(random_line(edit rng))
+    expect second.reply(typed_back(news) else continue) == news and second == first
+  }
+}
+
+test "\"the\" before any thing, or a comma before \"with\", changes no move and no refusal" (
+  seed: Int,
+) {
+  var rng = random.new(seed)
+  game = random_game(edit rng)
+  for _ in 0..40 {
+    var words: List<Str> = [if rng.below(3) == 0 { "pack" } else { "lay" }]
+    for lead_in in ["", "on", "with"] {
+      if rng.below(3) == 0 { continue }
+      words.push(lead_in)
+      if rng.below(3) == 0 { words.push(["my", "bob", "ann's"][rng.below(3)]) }
+      if rng.below(5) > 0 { words.push(Kind.all[rng.below(Kind.all.size)].name) }
+    }
+
+    var wordy = ""
+    for at, word in words {
+      is_thing = Kind.from_name(word) is not none
+      wordy += if word == "with" and words[1..at].any(earlier => earlier != "") {
+        [" ", ", ", ",", " , "][rng.below(4)]
+      } else if is_thing and rng.below(2) == 0 {
+        " the "
+      } else {
+        " "
+      }
+
+      wordy += word
+    }
+
+    var first = copy game, second = copy game
+    expect first.reply(wordy) == second.reply(words.join(" ")) and first == second
+  }
+}
+
+test "a thing that needs a base is refused on the grass just as it is on a kite" (seed: Int) {
+  var rng = random.new(seed), game = random_game(edit rng)
+  _ = game.enter("lay kite")
+  kite = game.picnic.lawn.things.last_where(thing => thing.kind == :kite and thing.packing is none)
+    else return
+  wrong_base = "{game.names[kite.owner]}'s kite"
+  for kind in Kind.all.filter(kind => kind.base() is not none) {
+    for need in ["", " with bob"] {
+      expect game.reply("lay {kind.name} on the grass{need}")
+        == game.reply("lay {kind.name} on {wrong_base}{need}")
+    }
+  }
 }
