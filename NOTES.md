@@ -100,6 +100,9 @@
 - During a pause, a look says so in place of whose turn it is. So does the look that greets a player
   whose return ends the pause.
 - Commands and names ignore case. A name is 1 to 20 letters (a to z), digits or hyphens. A player
-  can't be called `my`, `with` or a thing in the hamper, since a move would misread that.
+  can't be called `my`, `the`, `with` or a thing in the hamper, since a move would misread that.
+- In `lay` and `pack`, `the` before a thing's name changes nothing, and nor does a comma before
+  `with`. A blanket or kite may be laid `on the grass`, and anything else that's laid there is refused
+  as for a wrong base. Without `the`, `grass` is a friend's name.
 - A connection is closed after a line of over 512 bytes, when it's 64 KB behind in reading, or after
   ten silent minutes outside a picnic. After a burst of 40 lines, it's slowed to ten a second.

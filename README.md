@@ -35,6 +35,9 @@ any of them types `start`.
 | `hamper`, `help` | see what each thing earns and takes, or the rules |
 | `say Is that a cloud?`, `leave`, `quit` | talk, leave the picnic, or hang up |
 
+You can also use the words of the news, as in `lay the cake on bob's plate, with ann's knife`,
+`lay the kite on the grass` or `pack the kite`.
+
 The picnic's clock moves only as people play. In each minute, everyone whose hands are free gets a
 turn. Here ann is alone, with `--seed 2`, and `>` marks what she types after `start`:
 

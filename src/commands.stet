@@ -4,6 +4,7 @@ import ./picnic { Minutes }
 import ./weather
 
 const max_name_size = 20
+const lay_usage = "Type: lay THING [on FRIEND] [with FRIEND]"
 
 // Everyone sees a name, so it mustn't be able to pass for a message.
 pub type Name = Text
@@ -13,7 +14,7 @@ pub type Name = Text
 pub data Mention { owner: Owner?, kind: Kind }
 pub type Owner = me | friend(Name)
 
-// A move as a player asks for it.
+// A move as a player asks for it. A lay with no `on` is on the grass.
 pub type Order =
   | lay(kind: Kind, on: Mention?, using: Mention?)
   | pack(Mention)
@@ -40,11 +41,10 @@ pub fn parse(line: Str) -> Command {
     ["get", "up"] => :ask(:get_up)
     ["look"] => :ask(:look)
     ["plan"] => :ask(:plan)
-    ["lay", kind, ..] => :ask(:play(parse_lay(parse_kind(kind), words[2..])))
-    ["lay"] => fail Refused { why: "Type: lay THING [on FRIEND] [with FRIEND]" }
+    ["lay", ..] => :ask(:play(parse_lay(without_filler(words[1..]))))
     ["pack"] => :ask(:play(:pack_next))
     ["pack", "up"] => :ask(:play(:pack_up))
-    ["pack", ..] => :ask(:play(:pack(parse_mention(words[1..], none))))
+    ["pack", ..] => :ask(:play(:pack(parse_mention(without_filler(words[1..]), none))))
     ["relax"] => :ask(:play(:relax(1)))
     ["relax", minutes] => :ask(:play(:relax(parse_minutes(minutes))))
     ["say", _, ..] => :ask(:say(parse_speech(line.trim()["say".size..].trim())))
@@ -65,7 +65,7 @@ fn parse_name(word: Str) -> Name {
 
 // In "lay cake on NAME", these words already mean something else.
 fn parse_guest_name(word: Str) -> Name {
-  if word is "my" | "with" or Kind.from_name(word) is not none {
+  if word is "my" | "the" | "with" or Kind.from_name(word) is not none {
     fail Refused { why: "The game uses the word \"{word}\", so please choose another name." }
   }
 
@@ -92,9 +92,25 @@ fn parse_minutes(word: Str) -> Minutes {
   fail Refused { why: "You can relax for 1 to {weather.latest_storm} minutes." }
 }
 
-// Reads what follows the kind in "lay cake on bob's plate with ann's knife".
-fn parse_lay(kind: Kind, words: [Str]) -> Order {
-  if kind.base() is none and words.first() == "on" {
+// Leaves out a comma before "with", and "the" before a thing's name, both of which the news has.
+fn without_filler(typed: [Str]) -> List<Text> {
+  text = "{typed.join(" ")} ".replace(", with ", " with ").replace(",with ", " with ")
+  var words = List<Text>()
+  for word in text.words() {
+    if words.last() == "the" and Kind.from_name(word) is not none { _ = words.pop() }
+    words.push(word)
+  }
+
+  words
+}
+
+// Reads what follows "lay" in "lay cake on bob's plate with ann's knife".
+fn parse_lay(words: [Text]) -> Order {
+  kind = parse_kind(words.first() else fail Refused { why: lay_usage })
+  split = words.find_where(word => word == "with") else words.size
+  place = words[1..split]
+  is_on_grass = place is ["on", "the", "grass"]
+  if kind.base() is none and place.first() == "on" and not is_on_grass {
     fail Refused { why: "The {kind.name} goes on the grass. Type: lay {kind.name}" }
   }
 
@@ -102,25 +118,23 @@ fn parse_lay(kind: Kind, words: [Str]) -> Order {
     fail Refused { why: "You need nothing to go with the {kind.name}. Type: lay {kind.name}" }
   }
 
-  split = words.find_where(word => word == "with") else words.size
   :lay(
     kind,
-    parse_phrase(words[..split], "on", kind.base()),
+    if is_on_grass { none } else { parse_phrase(place, "on", kind.base()) },
     parse_phrase(words[split..], "with", kind.need()),
   )
 }
 
-fn parse_phrase(words: [Str], preposition: Str, implied: Kind?) -> Mention? {
-  first = try words.first()
-  if first != preposition {
-    fail Refused { why: "Type: lay THING [on FRIEND] [with FRIEND]" }
-  }
+// A phrase that's left out stands for anyone's thing of the implied kind.
+fn parse_phrase(words: [Text], preposition: Str, implied: Kind?) -> Mention? {
+  first = words.first() else return implied.map(kind => Mention { owner: none, kind })
+  if first != preposition { fail Refused { why: lay_usage } }
 
   parse_mention(words[1..], implied)
 }
 
 // Reads "plate", "my plate" or "bob's plate", or just "bob" where the kind is implied.
-fn parse_mention(words: [Str], implied: Kind?) -> Mention {
+fn parse_mention(words: [Text], implied: Kind?) -> Mention {
   match words {
     [word] if implied is some(kind) and Kind.from_name(word) is none => Mention {
       owner: parse_owner(word),

@@ -16,7 +16,7 @@ test "a friend's thing can be named in full or by its owner" {
 }
 
 test "a friend can't take a name that a move would misread, though a picnic can" {
-  word = each("my", "with", "cake")
+  word = each("my", "the", "with", "cake")
   expect parse("join hill {word}") fails Refused { .. }
   expect parse("join {word} myra") == :join(word, "myra")
 }
@@ -41,6 +41,11 @@ test "a line that isn't a command is refused" {
     "lay cake on",
     "lay cake under bob",
     "lay kite on bob",
+    "lay",
+    "lay the",
+    "lay kite on the grass please",
+    "pack the",
+    "pack the up",
     "pack bob's big cake",
     "say",
     "say hi\r14:05  The storm breaks!",
@@ -64,6 +69,10 @@ test "naming a base or a need that a thing doesn't take is refused with a line t
   (preposition, taken) = each(("on", kind.base()), ("with", kind.need()))
   line = "lay {kind.name} {preposition} {each("ann", "ann's plate", "grass", "the grass")}"
   if taken is not none { return }
+  if line.ends_with(" on the grass") {
+    expect parse(line) == parse("lay {kind.name}")
+    return
+  }
 
   why = {
     _ = parse(line)

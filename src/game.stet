@@ -71,12 +71,7 @@ fn Game.make_move(edit self, seat: Seat, move: Move) -> Text fails Refused {
 
 fn Scene.resolve(self, seat: Seat, order: Order) -> Move {
   match order {
-    :lay(kind, on, using) => :lay(
-      kind,
-      @choose_support(seat, on else kind.base().map(base => Mention { owner: none, kind: base })),
-      @choose_support(seat, using
-        else kind.need().map(need => Mention { owner: none, kind: need })),
-    )
+    :lay(kind, on, using) => :lay(kind, @choose_support(seat, on), @choose_support(seat, using))
     :pack(mention) => :pack(@find(seat, mention.owner else :me, mention.kind))
     :pack_next => :pack(estimate.most_urgent(@lawn, seat)
       else fail Refused { why: "There's nothing that you can pack right now." })
