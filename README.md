@@ -169,6 +169,14 @@ It's also only tested that each time and score is printed in the right place.
   when the server next checks. It's only tested that the wait is counted from the right moment, and
   that the server does check.
 
+**Drops** (src/party.stet)
+- If you drop while awake and not packing up, the game doesn't change. If you have a turn to come
+  before the rain, no command, arrival, leaving or drop then makes a move for you while you're away,
+  and nor does your own return. Only the server's check of the time does, once your turn or a watched
+  pause has run out.
+- It's only tested that a connection's ending counts as a drop, that the time is counted from the
+  right moment, and that the wait does end.
+
 **The storm** (src/weather.stet, picnic.stet, party.stet, park.stet and secrecy.stet)
 - While a picnic is on, no command, disconnection or timeout changes its storm's hour or its
   forecasts. The clock never passes the storm, and no forecast is out by more than 8 minutes.
@@ -195,9 +203,13 @@ checked on every call, and breaking it would be such a panic.
   on the whole server, are run twice with different storms and the same readings.
 - That a picnic ends only when its storm breaks or it has no guests, and how long an empty one is
   kept. Random comings, goings and drops on the whole server are compared with a model.
-- That a pause is announced, and ends when a player wakes or comes back. That a friend who leaves or
-  falls silent holds up an awake player for one turn time at most, and a pause holds up a watcher
-  for five. Both limits are checked on random comings and goings, and in scenes on the whole server.
+- That a pause is announced, and ends when a player wakes or comes back. That a friend who leaves,
+  drops or falls silent holds up an awake player for one turn time at most, and a pause holds up a
+  watcher for five. Both limits are checked on random comings and goings, and in scenes on the whole
+  server.
+- That no move, look or plan costs anyone their connection. A tangled picnic is played on the whole
+  server, and the search is run on drawn ones with half of a connection's memory.
+- That the news of any lay or pack, typed as a command, makes that same move.
 - The numbers in the hamper, reading commands, choosing whose base to use and which thing to pack
   next, and the text that players are sent. The points and the soaked list in that text are compared
   with a minute-by-minute ledger, and the room that a look offers with the lays that are accepted.

@@ -3,7 +3,7 @@ import ./commands { Mention, Name, Order, Owner, Refused }
 import ./estimate
 import ./kinds { Kind }
 import ./lawn { Lawn, Refusal, Seat, ThingId }
-import ./picnic { Move, OutOfTurn, Picnic, automatic_move, has_same_weather }
+import ./picnic { Move, OutOfTurn, Picnic, automatic_move, has_same_weather, leaves_alone }
 import ./weather { Weather }
 
 pub type Game { pub readonly names: List<Name>, pub readonly picnic: Picnic }
@@ -30,6 +30,8 @@ pub fn Scene.label(self, id: ThingId) -> Text {
 
 // Makes the player's move, and returns the news of it.
 pub fn Game.play(edit self, seat: Seat, order: Order) -> Text fails Refused {
+  claim every other: Seat { other == seat or leaves_alone(old @picnic, @picnic, other) }
+
   if @picnic.turn() != seat { fail Refused { why: "It isn't your turn." } }
 
   @make_move(seat, @scene().resolve(seat, order))
@@ -43,6 +45,10 @@ pub fn Game.get_up(edit self, seat: Seat) -> Text fails Refused {
 
 // Moves for the player whose turn it is. If they can only wait for a minute, that isn't news.
 pub fn Game.play_automatically(edit self) -> Text? {
+  claim every other: Seat {
+    (old @picnic).turn() == other or leaves_alone(old @picnic, @picnic, other)
+  }
+
   seat = @picnic.turn() else panic("it's raining")
   move = automatic_move(@picnic.lawn, seat)
   news = @make_move(seat, move) catch refused {

@@ -2,7 +2,7 @@
 import ./commands { Name, Order, Refused, Request }
 import ./game { Game, clock }
 import ./lawn { Seat }
-import ./picnic { has_same_weather }
+import ./picnic { has_same_weather, has_turn_left, leaves_alone }
 import ./views
 import ./weather { Weather }
 
@@ -30,6 +30,14 @@ pub type Party {
   // Whatever leaves a game with no player present and awake leaves that game just as it was.
   claim every pub method except [end_overdue_wait] { waits_for_players(old self, self) }
 
+  // Nothing that a guest does makes a move for a player who has dropped, or ends the wait for them.
+  claim every pub method except [end_overdue_wait] { keeps_turns(old self, self) }
+  claim every i, one in @guests {
+    every j, other in @guests {
+      if one.name == other.name { i == j }
+    }
+  }
+
 // Whether a game that was on, and still is, has the weather that it had.
 pub spec fn keeps_weather(before: Party, later: Party) -> Bool {
   if before.game is some(was) and later.game is some(current) {
@@ -53,6 +61,61 @@ spec fn is_pause_overdue(party: Party, turn_time: Duration) -> Bool {
     and is_unattended(current, party.guests)
     and (any guest in party.guests { not current.names.has(guest.name) })
     and any Clock.monotonic() returned now { now - party.waiting_since >= turn_time * 5 }
+}
+
+// Whether this player has dropped, and has a turn before the rain that's to wait for them.
+spec fn is_owed_turn(party: Party, seat: Seat) -> Bool {
+  party.game is some(current)
+    and has_turn_left(current.picnic, seat)
+    and not current.picnic.lawn.packing_up.has(seat)
+    and seat < current.names.size
+    and party.awaited.has(current.names[seat])
+    and not is_present(party, seat)
+}
+
+spec fn is_present(party: Party, seat: Seat) -> Bool {
+  party.game is some(current)
+    and any guest in party.guests { current.names.get(seat) == guest.name }
+}
+
+// Whether a player who was owed a turn has made no move, and is either still owed it or back.
+spec fn keeps_turn(before: Party, later: Party, seat: Seat) -> Bool {
+  if is_owed_turn(before, seat) and before.game is some(was) {
+    later.game is some(current)
+      and identical(current.names, was.names)
+      and leaves_alone(was.picnic, current.picnic, seat)
+      and (is_owed_turn(later, seat) or is_present(later, seat))
+  }
+}
+
+spec fn keeps_turns(before: Party, later: Party) -> Bool {
+  every seat: Seat { keeps_turn(before, later, seat) }
+}
+
+// Whether no move was made for any player who's awaited or awake, unless they're packing up.
+spec fn spares_players(before: Party, later: Party) -> Bool {
+  identical(later.guests, before.guests) and every seat: Seat {
+    if before.game is some(was)
+        and was.names.get(seat) is some(name)
+        and has_turn_left(was.picnic, seat)
+        and not was.picnic.lawn.packing_up.has(seat)
+        and (before.awaited.has(name)
+          or any guest in before.guests { guest.name == name and not guest.is_dozing }) {
+      later.game is some(current)
+        and identical(current.names, was.names)
+        and identical(later.awaited, before.awaited)
+        and leaves_alone(was.picnic, current.picnic, seat)
+    }
+  }
+}
+
+// Whether it's this player's turn, outside a pause, and the time that was read is past its end.
+spec fn is_turn_overdue(party: Party, seat: Seat, turn_time: Duration) -> Bool {
+  party.game is some(current)
+    and not is_unattended(current, party.guests)
+    and current.picnic.turn() is some(turn)
+    and current.names.get(turn) == current.names.get(seat)
+    and any Clock.monotonic() returned now { now - party.waiting_since >= turn_time }
 }
 
 spec fn has_same_people(before: Party, later: Party) -> Bool {
@@ -107,6 +170,18 @@ pub fn Party.leave(edit self, client: ClientId) {
 
 // The guest's connection has ended without `leave` or `quit`.
 pub fn Party.drop(edit self, client: ClientId) {
+  // A player who's awake and isn't packing up is owed their next turn, and the game is untouched.
+  claim every seat: Seat {
+    if old @game is some(was)
+        and (old @guests).first_where(guest => guest.client == client) is some(guest)
+        and not guest.is_dozing
+        and was.names.find(guest.name) == seat
+        and not was.picnic.lawn.packing_up.has(seat) {
+      identical(@game, old @game)
+        and if has_turn_left(was.picnic, seat) { is_owed_turn(self, seat) }
+    }
+  }
+
   name = @name_of(client)
   if @is_attentive(name)
       and @game is some(current)
@@ -231,6 +306,8 @@ fn Party.pause_or_play_without(edit self, name: Name) {
 fn Party.announce_wait(edit self, name: Name) { @announce("Waiting for {name} to reconnect.") }
 
 fn Party.resume(edit self) {
+  claim spares_players(old self, self)
+
   @announce("The picnic goes on.")
   @call_next_player()
 }
@@ -244,8 +321,11 @@ fn Party.is_turn_automatic(self) -> Bool {
 
 // Makes the automatic moves. Then says whose turn it is, or ends the game.
 fn Party.call_next_player(edit self) {
+  claim spares_players(old self, self)
+
   while @is_turn_automatic() {
-    invariant has_same_people(old self, self)
+    invariant has_same_people(old self, self) and identical(@awaited, old @awaited)
+    invariant spares_players(old self, self)
 
     @move_automatically()
   }
@@ -275,6 +355,7 @@ fn Party.call_next_player(edit self) {
 
 fn Party.move_automatically(edit self) {
   claim has_same_people(old self, self)
+  claim if (old self).is_turn_automatic() { spares_players(old self, self) }
 
   edit current = @game else panic("no game")
   began = current.picnic.lawn.now
@@ -303,6 +384,13 @@ pub fn Party.end_overdue_wait(edit self, turn_time: Duration) {
     @game is none
   } else {
     waits_for_players(old self, self)
+  }
+
+  // A player who has dropped loses a turn only when it, or a watched pause, has run out of time.
+  claim every seat: Seat {
+    keeps_turn(old self, self, seat)
+      or is_turn_overdue(old self, seat, turn_time)
+      or is_pause_overdue(old self, turn_time)
   }
 
   if not @is_held_up(turn_time) { return }

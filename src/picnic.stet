@@ -37,6 +37,21 @@ pub spec fn has_same_weather(before: Picnic, later: Picnic) -> Bool {
   identical(later.weather, before.weather)
 }
 
+// Whether the player's next turn comes before the rain.
+pub spec fn has_turn_left(picnic: Picnic, seat: Seat) -> Bool {
+  picnic.lawn.free_at.get(seat) is some(minute)
+    and max(minute, picnic.lawn.now) < picnic.weather.storm
+}
+
+// Whether a player who had a turn to come still has that same turn, and so has made no move.
+pub spec fn leaves_alone(before: Picnic, later: Picnic, seat: Seat) -> Bool {
+  if has_turn_left(before, seat) {
+    has_turn_left(later, seat)
+      and later.lawn.free_at.get(seat) == before.lawn.free_at.get(seat)
+      and later.lawn.packing_up.has(seat) == before.lawn.packing_up.has(seat)
+  }
+}
+
 // Whether two picnics are both dry, with the same lawn and the same readings so far. Their storms
 // and their later readings may differ.
 pub spec fn differ_only_in_the_future(one: Picnic, other: Picnic) -> Bool {
@@ -125,6 +140,7 @@ pub fn Picnic.play(edit self, seat: Seat, move: Move) {
 
   // The clock stops at the first minute in which anyone is free, and never skips a turn.
   claim @lawn.now == old @lawn.now or every minute in @lawn.free_at { minute >= @lawn.now }
+  claim every other: Seat { other == seat or leaves_alone(old self, self, other) }
 
   if @turn() != seat { fail OutOfTurn {} }
 
