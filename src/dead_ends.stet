@@ -28,10 +28,6 @@ spec fn spells(key: [u8], backlog: Backlog) -> Bool {
     }
 }
 
-proof fn spells_one_backlog(key: [u8], one: Backlog, other: Backlog) {
-  claim if spells(key, one) and spells(key, other) { one == other }
-}
-
 pub fn DeadEnds.new() -> DeadEnds {
   claim every backlog: Backlog { not holds(result, backlog) }
 
@@ -51,12 +47,6 @@ pub fn DeadEnds.add(edit self, backlog: Backlog) {
   }
 
   key = key_of(backlog) else return
-  prove every other: Backlog {
-    if spells(key, other) { other == backlog }
-  } by {
-    spells_one_backlog(key, other, backlog)
-  }
-
   bytes = @bytes + key.size + key_overhead
   if bytes <= max_bytes and @keys.put(key) { @bytes = bytes }
 }

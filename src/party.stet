@@ -161,6 +161,13 @@ pub fn Party.join(edit self, client: ClientId, name: Name) {
 }
 
 pub fn Party.leave(edit self, client: ClientId) {
+  claim if (old @guests).first_where(guest => guest.client == client) is some(gone) {
+    (every guest in @guests { guest.name != gone.name })
+      and if (old @awaited).has(gone.name) {
+        identical(@game, old @game) and identical(@awaited, old @awaited)
+      }
+  }
+
   name = @name_of(client)
   was_paused = @is_paused()
   @guests.retain(guest => guest.client != client)
