@@ -37,8 +37,9 @@
 - The least packing time assumes that everyone helps as well as the rules allow, even a friend who's
   packing up and so has no choice of moves. So by rule 2, it assumes that whoever is relaxing gets
   up at once, even if they've left. That goes for the least time at the end of a `plan` too.
-- The search for that time gives up after a few hundredths of a second. So on rare occasions the
-  time is too low, but never too high, and it's told in the same words as ever.
+- The search for that time gives up after a few hundredths of a second. So the time may be too low,
+  but never too high, and it's told in the same words as ever. That's rare, unless many friends pile
+  their things on one host.
 - In "if all pack up" and "on your own", nobody gets up, so whatever anyone has begun runs its
   course. Neither stops at the storm. They're shown together, and only if either is later than the
   least time.
@@ -105,4 +106,5 @@
   `with`. A blanket or kite may be laid `on the grass`, and anything else that's laid there is refused
   as for a wrong base. Without `the`, `grass` is a friend's name.
 - A connection is closed after a line of over 512 bytes, when it's 64 KB behind in reading, or after
-  ten silent minutes outside a picnic. After a burst of 40 lines, it's slowed to ten a second.
+  ten silent minutes outside a picnic. One that has stopped reading may keep its place for a minute.
+  After a burst of 40 lines, a connection is slowed to ten a second.

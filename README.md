@@ -195,7 +195,8 @@ checked on every call, and breaking it would be such a panic.
   relax, it's compared with a search that never gives up.
 - How far too low the time is when the search does give up. In 600,000 times on full picnics of
   four to six players, about 1 in 7,000 was lower than a search with 80 times the effort found,
-  each by one minute.
+  each by one minute. When six friends all pile on one host, the host's was a minute low in 34 of
+  600 picnics.
 - That `plan` is just what happens if all pack up and nobody gets up, and that "on your own" is just
   when you finish if nobody helps. Both are compared with what players are then told, on random
   picnics of one to six.
