@@ -95,16 +95,16 @@
 - A pause begins before any move is made for the player who has just dozed off or left. When it
   ends, moves are made for anyone absent or dozing, up to a turn that waits for a dropped player.
   The next player has a whole turn time, even if that turn was already waiting before the pause.
-- A pause with guests but no watcher has no limit. Once a picnic has been both paused and watched for five turn
-  times without a break, it plays out to the rain, and waits for nobody. Only the end of the pause,
-  or the last watcher's leaving, starts that count afresh.
+- A pause with guests but no watcher has no limit. Once a picnic has been both paused and watched
+  for five turn times without a break, it plays out to the rain, and waits for nobody. Only the end
+  of the pause, or the last watcher's leaving, starts that count afresh.
 - During a pause, a look says so in place of whose turn it is. So does the look that greets a player
   whose return ends the pause.
 - Commands and names ignore case. A name is 1 to 20 letters (a to z), digits or hyphens. A player
   can't be called `my`, `the`, `with` or a thing in the hamper, since a move would misread that.
 - In `lay` and `pack`, `the` before a thing's name changes nothing, and nor does a comma before
-  `with`. A blanket or kite may be laid `on the grass`, and anything else that's laid there is refused
-  as for a wrong base. Without `the`, `grass` is a friend's name.
+  `with`. A blanket or kite may be laid `on the grass`, and anything else that's laid there is
+  refused as for a wrong base. Without `the`, `grass` is a friend's name.
 - A connection is closed after a line of over 512 bytes, when it's 64 KB behind in reading, or after
   ten silent minutes outside a picnic. One that has stopped reading may keep its place for a minute.
   After a burst of 40 lines, a connection is slowed to ten a second.

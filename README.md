@@ -108,9 +108,9 @@ When no player is both present and awake, the picnic pauses at once. The clock s
 nobody packs, earns or gets a reading, though guests can still join, leave, talk and look. It goes
 on when a player wakes or comes back. A player who's packing up counts as awake if they're present.
 
-A pause with guests but no watcher has no limit. Once a picnic has been both paused and watched for five turn
-times without a break (ten minutes by default), it plays out to the rain, so that the watcher can
-play in the next. No turn then waits for anyone who has dropped.
+A pause with guests but no watcher has no limit. Once a picnic has been both paused and watched for
+five turn times without a break (ten minutes by default), it plays out to the rain, so that the
+watcher can play in the next. No turn then waits for anyone who has dropped.
 
 If the last guest of a picnic that has started drops, it stays paused for five turn times, and then
 ends. Whoever joins meanwhile finds an ordinary pause, and that count stops. At most 1,000 empty
@@ -172,8 +172,8 @@ It's also only tested that each time and score is printed in the right place.
 **Drops** (src/party.stet)
 - If you drop while awake and not packing up, the game doesn't change. If you have a turn to come
   before the rain, no command, arrival, leaving or drop then makes a move for you while you're away,
-  and nor does your own return. Only the server's check of the time does, once your turn or a watched
-  pause has run out.
+  and nor does your own return. Only the server's check of the time does, once your turn or a
+  watched pause has run out.
 - It's only tested that a connection's ending counts as a drop, that the time is counted from the
   right moment, and that the wait does end.
 
