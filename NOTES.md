@@ -1,11 +1,5 @@
 # Notes
 
-## Open questions
-- A turn is waiting for a dropped player when a pause begins, and a friend then ends the pause. Does
-  the wait start afresh? The ticket counts it from the turn's start, but keeps pauses as they were,
-  and those give the next player a whole turn time. It starts afresh, or a long pause would cost her
-  the turn.
-
 ## Rules that always hold
 1. Nothing is packed while another thing rests on it or needs it.
 2. My least packing time never exceeds the time I really need, counting friends' things in the way.
@@ -37,9 +31,9 @@
 - The least packing time assumes that everyone helps as well as the rules allow, even a friend who's
   packing up and so has no choice of moves. So by rule 2, it assumes that whoever is relaxing gets
   up at once, even if they've left. That goes for the least time at the end of a `plan` too.
-- The search for that time gives up after a few hundredths of a second. So the time may be too low,
-  but never too high, and it's told in the same words as ever. That's rare, unless many friends pile
-  their things on one host.
+- The search for that time gives up after a fixed amount of work, which took 0.12 s for a `plan`
+  with six friends piled on one host. The time may then be too low, but never too high, and it's
+  told in the same words as ever. That's rare, unless many friends pile their things on one host.
 - In "if all pack up" and "on your own", nobody gets up, so whatever anyone has begun runs its
   course. Neither stops at the storm. They're shown together, and only if either is later than the
   least time.

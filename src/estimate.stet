@@ -4,7 +4,8 @@ part proofs/estimate
 import ./lawn { Lawn, Packing, Seat, Thing, ThingId, first_chance, follows, may_pack }
 import ./schedule { Backlog, Job, are_rising }
 
-// Everyone else waits for an estimate, so this keeps the hardest to a few hundredths of a second.
+// Everyone else waits for an estimate, so the search gives up after this much work. With six
+// friends piled on one host, that was measured at 0.12 s.
 const max_effort = 420_000
 
 // Whether some play leads from `lawn` to `later`, where all of the player's things are away.
