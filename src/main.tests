@@ -1478,3 +1478,143 @@ test "the game takes its own words, and nobody is called the" with scenarios {
       .ends_with("Sorry. The game uses the word \"the\", so please choose another name.\n")
   })
 }
+
+test "the barometer falls from Fair to Stormy as the rain nears" with scenarios {
+  with_server(() => {
+    gather("hill", ["ann"])
+    play([("ann", "start")])
+    expect send("ann", "relax 27") == """
+      14:00  ann relaxes until 14:27.
+      14:05  Barometer: 1007 hPa, Fair. Rain at about 14:32, give or take 8 minutes.
+      14:10  Barometer: 1002 hPa, Fair. Rain at about 14:32, give or take 8 minutes.
+      14:15  Barometer: 993 hPa, Change. Rain at about 14:28, give or take 8 minutes.
+      14:20  Barometer: 991 hPa, Rain. Rain at about 14:31, give or take 8 minutes.
+      14:25  Barometer: 982 hPa, Stormy. Rain at about 14:27, give or take 8 minutes.
+      14:27  Your turn, ann. You have 0 points. You have nothing to pack.
+
+      """
+  })
+}
+
+test "the barometer says when the rain is overdue, and when it's far off" with scenarios {
+  (seed, news) = each(
+    (
+      11,
+      "14:30  Barometer: 980 hPa, Stormy. Rain is overdue, and will be here by 14:38.\n"
+        + "14:33  The storm breaks!\n",
+    ),
+    (1, "14:05  Barometer: 1024 hPa, Very Dry. Rain at about 14:49, give or take 8 minutes.\n"),
+  )
+  with_seed(seed, () => {
+    gather("hill", ["ann"])
+    expect send("ann", "start\nrelax 60").contains(news)
+  })
+}
+
+test "a first look shows bare grass" with scenarios {
+  with_server(() => {
+    gather("hill", ["ann"])
+    play([("ann", "start")])
+    expect send("ann", "look") == """
+      14:00  Barometer: 1007 hPa, Fair. Rain at about 14:27, give or take 8 minutes.
+      14:00  The grass is bare.
+      Points: ann 0. It's ann's turn.
+      You have nothing to pack.
+
+      """
+  })
+}
+
+test "nobody packs what a friend is packing, or lays a cup with a blanket" with scenarios {
+  with_server(() => {
+    gather("hill", ["ann", "bob"])
+    play([("ann", "start\nlay blanket"), ("bob", "lay chess on ann\npack chess")])
+    _ = receive("ann")
+    expect send("ann", "pack bob's chess") == "Sorry. Someone is already packing bob's chess.\n"
+    play([("ann", "lay flask")])
+    expect send("ann", "lay cup with my blanket")
+      == "Sorry. Lay the cup with a flask that's staying out.\n"
+  })
+}
+
+test "a curly apostrophe is read, and a line that can't be is refused with advice" with scenarios {
+  with_server(() => {
+    gather("hill", ["ann"])
+    play([("ann", "start\nlay blanket\nlay plate")])
+    expect send("ann", "pack ann’s plate")
+      .starts_with("14:02  ann packs ann's plate, until 14:03.\n")
+    expect send("ann", "relax 0") == "Sorry. You can relax for 1 to 60 minutes.\n"
+    expect send("ann", "dance") == "Sorry. I don't know that command. Type: help\n"
+    expect send("ann", "lay piano")
+      == "Sorry. A hamper holds only these: "
+        + "blanket, plate, knife, cake, candles, flask, cup, chess, kite.\n"
+  })
+}
+
+test "when two players drop, the next turn of each waits for a turn time" with scenarios {
+  with_server(() => {
+    gather("hill", ["ann", "bob", "cat"])
+    play([("ann", "start\nlay blanket")])
+    for name in ["bob", "cat"] { _ = receive(name) }
+    close("ann")
+    expect receive("bob") == "ann leaves.\n"
+    close("bob")
+    expect receive("cat") == "ann leaves.\nbob leaves.\n14:00  Waiting for bob to reconnect.\n"
+    wait(118s)
+    expect receive("cat") == ""
+    wait(3s)
+    expect receive("cat") == "14:00  Your turn, cat. You have 0 points. You have nothing to pack.\n"
+
+    expect send("cat", "relax 5") == "14:00  cat relaxes until 14:05.\n{waiting_for_ann}"
+    wait(118s)
+    expect receive("cat") == ""
+    wait(3s)
+    expect news_for("cat") == [
+      "14:01  ann packs ann's blanket, until 14:05.",
+      "14:05  Your turn, cat. You have 0 points. You have nothing to pack.",
+    ]
+  })
+}
+
+test "no turn waits for a player who drops, comes back and then types leave" with scenarios {
+  with_server(() => {
+    gather("hill", ["ann", "bob"])
+    play([("ann", "start\nlay blanket")])
+    close("ann")
+    play([("ann", "join hill ann\nleave")])
+    expect receive("bob").ends_with("ann leaves.\nann arrives.\nann leaves.\n")
+    expect news_for("bob", "relax 10") == [
+      "14:00  bob relaxes until 14:10.",
+      "14:01  ann packs ann's blanket, until 14:05.",
+      "14:10  Your turn, bob. You have 0 points. You have nothing to pack.",
+    ]
+  })
+}
+
+test "a picnic ends when its last guest quits, even if a dropped player's turn is to come"
+    with scenarios {
+  with_server(() => {
+    gather("hill", ["ann", "bob"])
+    play([("ann", "start\nlay blanket")])
+    close("ann")
+    play([("bob", "quit")])
+    expect send("ann", "join hill ann").ends_with("Welcome, ann. Here now: ann.\n{not_started}")
+  })
+}
+
+test "neither the storm nor the next picnic waits for a dropped player with no turn left"
+    with scenarios {
+  with_server(() => {
+    gather("hill", ["ann", "bob"])
+    play([("ann", "start\nrelax 60")])
+    close("ann")
+    told = send("bob", "relax 60")
+    expect told.contains("14:28  The storm breaks!") and not told.contains("Waiting")
+    expect send("ann", "join hill ann\nstart").ends_with("14:00  It's bob's turn.\n")
+    play([("bob", "relax")])
+    expect news_for("ann") == [
+      "14:00  bob relaxes until 14:01.",
+      "14:00  Your turn, ann. You have 0 points. You have nothing to pack.",
+    ]
+  })
+}
