@@ -1,0 +1,140 @@
+// Drives a party's game: it takes each move, makes those that are automatic, and calls the next
+// player, or pauses if there's nobody to call.
+part of party
+
+fn Party.start(edit self, next_weather: Weather) {
+  if @game is not none { fail Refused { why: "The picnic has already started." } }
+
+  for edit guest in @guests { guest.is_dozing = false }
+  begun = Game(@guests.map(guest => guest.name), next_weather)
+  @tell_everyone("The picnic begins, with {begun.names.join(", ")}.")
+  @tell_everyone(views.barometer(begun, 0))
+  @game = begun
+  @call_next_player()
+}
+
+fn Party.play(edit self, client: ClientId, order: Order) {
+  seat = @seat_if_awake(client)
+  edit current = @game else panic("no game")
+  began = current.picnic.lawn.now
+  news = current.play(seat, order)
+  @tell_everyone(news)
+  @report_readings(began)
+  @call_next_player()
+}
+
+// The current turn goes on, so nobody is called and its timer keeps running.
+fn Party.get_up(edit self, client: ClientId) {
+  seat = @seat_if_awake(client)
+  edit current = @game else panic("no game")
+  news = current.get_up(seat)
+  @tell_everyone(news)
+}
+
+// Makes the automatic moves. Then says whose turn it is, or ends the game.
+fn Party.call_next_player(edit self) {
+  claim spares_players(old self, self)
+
+  while @is_turn_automatic() {
+    invariant has_same_people(old self, self) and identical(@awaited, old @awaited)
+    invariant spares_players(old self, self)
+
+    @move_automatically()
+  }
+
+  current = @game else panic("no game")
+  seat = current.picnic.turn() else {
+    @tell_everyone("{views.results(current)}\nFor another picnic, type: start")
+    @game = none
+    @awaited.clear()
+    return
+  }
+
+  @waiting_since = Clock.monotonic()
+  name = current.names[seat]
+  if @is_mover_awaited() { return @announce_wait(name) }
+
+  for guest in @guests {
+    text = if guest.name == name {
+      views.prompt(current, seat)
+    } else {
+      "{clock(current.picnic.lawn.now)}  It's {name}'s turn."
+    }
+
+    @unsent.push(Message { to: guest.client, text })
+  }
+}
+
+// Whether the next move is made for its player, who has left, has dozed off or is packing up.
+fn Party.is_turn_automatic(self) -> Bool {
+  current = @game else return false
+  if @is_mover_awaited() { return false }
+  current.is_mover_packing_up() or (@mover() is some(name) and not @is_attentive(name))
+}
+
+fn Party.move_automatically(edit self) {
+  claim has_same_people(old self, self)
+  claim if (old self).is_turn_automatic() { spares_players(old self, self) }
+
+  edit current = @game else panic("no game")
+  began = current.picnic.lawn.now
+  if current.play_automatically() is some(news) { @tell_everyone(news) }
+  @report_readings(began)
+}
+
+// Tells everyone of the readings that came after this minute, and before the rain.
+fn Party.report_readings(edit self, since: Int) {
+  current = @game else panic("no game")
+  var readings = List<Text>()
+  now = current.picnic.lawn.now
+  last_dry_minute = if current.picnic.is_raining() { now - 1 } else { now }
+  for minute in since + 1..=last_dry_minute {
+    if minute % weather.minutes_between_readings == 0 {
+      readings.push(views.barometer(current, minute))
+    }
+  }
+
+  for reading in readings { @tell_everyone(reading) }
+}
+
+// This guest has just left, dropped or dozed off.
+fn Party.pause_or_play_without(edit self, name: Name) {
+  if @is_paused() {
+    @waiting_since = Clock.monotonic()
+    @announce("The picnic is paused until a player wakes or comes back.")
+  } else if @mover() == name {
+    if @is_mover_awaited() { @announce_wait(name) } else { @call_next_player() }
+  }
+}
+
+fn Party.resume(edit self) {
+  claim spares_players(old self, self)
+
+  @announce("The picnic goes on.")
+  @call_next_player()
+}
+
+fn Party.announce_wait(edit self, name: Name) { @announce("Waiting for {name} to reconnect.") }
+
+// Tells everyone, with the picnic's time.
+fn Party.announce(edit self, news: Str) {
+  current = @game else panic("no game")
+  @tell_everyone("{clock(current.picnic.lawn.now)}  {news}")
+}
+
+// The name of the player whose turn it is.
+fn Party.mover(self) -> Name? {
+  current = try @game
+  current.names[try current.picnic.turn()]
+}
+
+fn Party.is_mover_awaited(self) -> Bool { @mover() is some(name) and @awaited.has(name) }
+
+fn Party.is_attentive(self, name: Name) -> Bool {
+  @guests.any(guest => guest.name == name and not guest.is_dozing)
+}
+
+fn Party.is_paused(self) -> Bool {
+  current = @game else return false
+  not @guests.any(guest => not guest.is_dozing and current.names.has(guest.name))
+}
