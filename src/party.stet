@@ -142,30 +142,29 @@ fn Party.seat_of(self, client: ClientId) -> Seat {
 
 fn Party.show_plan(edit self, client: ClientId) {
   seat = @seat_of(client)
-  current = @game else panic("no game")
-  @tell(client, views.plan(current.scene(), seat))
+  @tell(client, views.plan(under_way(@game).scene(), seat))
 }
 
 fn Party.seat_if_awake(self, client: ClientId) -> Seat {
   seat = @seat_of(client)
-  guest = @guests.first_where(guest => guest.client == client) else panic("not a guest")
-  if guest.is_dozing { fail Refused { why: "You're dozing. Type: wake" } }
+  if guest_of(@guests, client).is_dozing { fail Refused { why: "You're dozing. Type: wake" } }
   seat
 }
 
 fn Party.wake(edit self, client: ClientId) {
   was_paused = @is_paused()
-  edit guest = @guests.first_where(guest => guest.client == client) else panic("not a guest")
+  edit guest = guest_of(edit @guests, client)
   if not guest.is_dozing { fail Refused { why: "You're already awake." } }
   guest.is_dozing = false
   @tell_everyone("{@name_of(client)} wakes up.")
   if was_paused and not @is_paused() { @resume() }
 }
 
-fn Party.name_of(self, client: ClientId) -> Name {
-  guest = @guests.first_where(guest => guest.client == client) else panic("not a guest")
-  guest.name
+fn guest_of(guests: [Guest], client: ClientId) -> edit Guest {
+  guests.first_where(guest => guest.client == client) else panic("not a guest")
 }
+
+fn Party.name_of(self, client: ClientId) -> Name { guest_of(@guests, client).name }
 
 fn Party.tell(edit self, client: ClientId, text: Str) { @unsent.push(Message { to: client, text }) }
 

@@ -15,7 +15,7 @@ fn Party.start(edit self, next_weather: Weather) {
 
 fn Party.play(edit self, client: ClientId, order: Order) {
   seat = @seat_if_awake(client)
-  edit current = @game else panic("no game")
+  edit current = under_way(edit @game)
   began = current.picnic.lawn.now
   news = current.play(seat, order)
   @tell_everyone(news)
@@ -26,8 +26,7 @@ fn Party.play(edit self, client: ClientId, order: Order) {
 // The current turn goes on, so nobody is called and its timer keeps running.
 fn Party.get_up(edit self, client: ClientId) {
   seat = @seat_if_awake(client)
-  edit current = @game else panic("no game")
-  news = current.get_up(seat)
+  news = under_way(edit @game).get_up(seat)
   @tell_everyone(news)
 }
 
@@ -42,7 +41,7 @@ fn Party.call_next_player(edit self) {
     @move_automatically()
   }
 
-  current = @game else panic("no game")
+  current = under_way(@game)
   seat = current.picnic.turn() else {
     @tell_everyone("{views.results(current)}\nFor another picnic, type: start")
     @game = none
@@ -76,7 +75,7 @@ fn Party.move_automatically(edit self) {
   claim has_same_people(old self, self)
   claim if (old self).is_turn_automatic() { spares_players(old self, self) }
 
-  edit current = @game else panic("no game")
+  edit current = under_way(edit @game)
   began = current.picnic.lawn.now
   if current.play_automatically() is some(news) { @tell_everyone(news) }
   @report_readings(began)
@@ -84,7 +83,7 @@ fn Party.move_automatically(edit self) {
 
 // Tells everyone of the readings that came after this minute, and before the rain.
 fn Party.report_readings(edit self, since: Int) {
-  current = @game else panic("no game")
+  current = under_way(@game)
   var readings = List<Text>()
   now = current.picnic.lawn.now
   last_dry_minute = if current.picnic.is_raining() { now - 1 } else { now }
@@ -118,9 +117,11 @@ fn Party.announce_wait(edit self, name: Name) { @announce("Waiting for {name} to
 
 // Tells everyone, with the picnic's time.
 fn Party.announce(edit self, news: Str) {
-  current = @game else panic("no game")
-  @tell_everyone("{clock(current.picnic.lawn.now)}  {news}")
+  @tell_everyone("{clock(under_way(@game).picnic.lawn.now)}  {news}")
 }
+
+// A party's game, for callers that know that one is on.
+fn under_way(game: Game?) -> edit Game { game else panic("no game") }
 
 // The name of the player whose turn it is.
 fn Party.mover(self) -> Name? {
