@@ -113,11 +113,11 @@ fn Park.ask(edit self, edit tx: Tx, client: ClientId, request: Request) {
 pub fn keep_time(turn_time: Duration) {
   while tasks.sleep(1s) is :woke {
     shared_state.change(Shared, (state, _) => state.end_empty_picnics(turn_time))
-    held_up = shared_state.read(
+    overdue = shared_state.read(
       Shared,
-      state => state.parties.keys_where((_, each) => each.is_held_up(turn_time)),
+      state => state.parties.keys_where((_, each) => each.is_overdue(turn_time)),
     )
-    for picnic in held_up {
+    for picnic in overdue {
       tasks.isolated(
         () => shared_state.change(
           Shared,

@@ -18,7 +18,8 @@ data Guest { client: ClientId, name: Name, is_dozing: Bool = false }
 pub type Party {
   guests: List<Guest> = [],
   game: Game? = none,            // It's dropped when the rain comes, so that another can start.
-  waiting_since: MonotonicTime,  // when the current turn or pause began to keep someone waiting
+  turn_since: MonotonicTime,     // when the current turn began to keep someone waiting
+  watched_since: MonotonicTime,  // when the current pause began to keep a watcher waiting
   awaited: Set<Name> = Set(),    // the players who have dropped, and whose next turn waits for them
   unsent: List<Message> = [],
 }
@@ -39,7 +40,10 @@ pub type Party {
     }
   }
 
-pub fn Party.new() -> Party { Party { waiting_since: Clock.monotonic() } }
+pub fn Party.new() -> Party {
+  now = Clock.monotonic()
+  Party { turn_since: now, watched_since: now }
+}
 
 pub fn Party.is_empty(self) -> Bool { @guests.is_empty() }
 
@@ -59,7 +63,7 @@ pub fn Party.join(edit self, client: ClientId, name: Name) {
   if places.size > max_guests { fail Refused { why: "That picnic is full." } }
 
   was_paused = @is_paused()
-  if not @is_anyone_waiting() { @waiting_since = Clock.monotonic() }
+  @start_timer_for_newcomer()
   first_look = if @game is none { "When everyone's here, type: start" } else { @overview(name) }
   @tell_everyone("{name} arrives.")
   @guests.push(Guest { client, name })

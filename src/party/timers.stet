@@ -3,6 +3,17 @@ part of party
 
 pub const watched_pause_turns = 5  // A pause may keep watchers waiting for this many turn times.
 
+fn Party.start_turn_timer(edit self) { @turn_since = Clock.monotonic() }
+
+fn Party.start_pause_timer(edit self) { @watched_since = Clock.monotonic() }
+
+// Time in which nobody was waiting doesn't count. So if the guest who's about to arrive will be the
+// first to wait, for a lone player or in a pause, the count starts now.
+fn Party.start_timer_for_newcomer(edit self) {
+  if @is_anyone_waiting() { return }
+  if @is_paused() { @start_pause_timer() } else { @start_turn_timer() }
+}
+
 // A player who's alone keeps nobody waiting, and nor does a pause with no watcher.
 fn Party.is_anyone_waiting(self) -> Bool {
   current = @game else return false
@@ -13,9 +24,15 @@ fn Party.is_anyone_waiting(self) -> Bool {
   }
 }
 
-pub fn Party.is_held_up(self, turn_time: Duration) -> Bool {
-  limit = if @is_paused() { turn_time * watched_pause_turns } else { turn_time }
-  Clock.monotonic() - @waiting_since >= limit and @is_anyone_waiting()
+// Whether the current turn or pause has kept someone waiting for as long as it may.
+pub fn Party.is_overdue(self, turn_time: Duration) -> Bool {
+  (since, limit) = if @is_paused() {
+    (@watched_since, turn_time * watched_pause_turns)
+  } else {
+    (@turn_since, turn_time)
+  }
+
+  Clock.monotonic() - since >= limit and @is_anyone_waiting()
 }
 
 pub fn Party.end_overdue_wait(edit self, turn_time: Duration) {
@@ -33,15 +50,25 @@ pub fn Party.end_overdue_wait(edit self, turn_time: Duration) {
       or is_pause_overdue(old self, turn_time)
   }
 
-  if not @is_held_up(turn_time) { return }
-  if @is_paused() {
-    @awaited.clear()
-    return @resume()
-  }
+  if not @is_overdue(turn_time) { return }
+  if @is_paused() { return @play_out_to_the_rain() }
 
   name = @mover() else panic("a game is dropped once it's raining")
-  if @awaited.swap_remove(name) { return @call_next_player() }
+  if @awaited.has(name) { @stop_waiting_for(name) } else { @put_to_sleep(name) }
+}
 
+// No player is present and awake, so with nobody awaited, every move that's left is automatic.
+fn Party.play_out_to_the_rain(edit self) {
+  @awaited.clear()
+  @resume()
+}
+
+fn Party.stop_waiting_for(edit self, name: Name) {
+  @awaited.swap_remove(name)
+  @call_next_player()
+}
+
+fn Party.put_to_sleep(edit self, name: Name) {
   edit guest = @guests.first_where(guest => guest.name == name) else panic("no mover")
   guest.is_dozing = true
   @tell_everyone("{name} dozes off, and will pack in their sleep until they type: wake")

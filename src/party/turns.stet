@@ -49,7 +49,7 @@ fn Party.call_next_player(edit self) {
     return
   }
 
-  @waiting_since = Clock.monotonic()
+  @start_turn_timer()
   name = current.names[seat]
   if @is_mover_awaited() { return @announce_wait(name) }
 
@@ -99,7 +99,7 @@ fn Party.report_readings(edit self, since: Int) {
 // This guest has just left, dropped or dozed off.
 fn Party.pause_or_play_without(edit self, name: Name) {
   if @is_paused() {
-    @waiting_since = Clock.monotonic()
+    @start_pause_timer()
     @announce("The picnic is paused until a player wakes or comes back.")
   } else if @mover() == name {
     if @is_mover_awaited() { @announce_wait(name) } else { @call_next_player() }

@@ -23,7 +23,7 @@ spec fn is_pause_overdue(party: Party, turn_time: Duration) -> Bool {
   party.game is some(current)
     and is_unattended(current, party.guests)
     and (any guest in party.guests { not current.names.has(guest.name) })
-    and any Clock.monotonic() returned now { now - party.waiting_since >= turn_time * 5 }
+    and any Clock.monotonic() returned now { now - party.watched_since >= turn_time * 5 }
 }
 
 // Whether this player has dropped, and has a turn before the rain that's to wait for them.
@@ -78,7 +78,7 @@ spec fn is_turn_overdue(party: Party, seat: Seat, turn_time: Duration) -> Bool {
     and not is_unattended(current, party.guests)
     and current.picnic.turn() is some(turn)
     and current.names.get(turn) == current.names.get(seat)
-    and any Clock.monotonic() returned now { now - party.waiting_since >= turn_time }
+    and any Clock.monotonic() returned now { now - party.turn_since >= turn_time }
 }
 
 spec fn has_same_people(before: Party, later: Party) -> Bool {
