@@ -79,17 +79,9 @@ pub fn Party.join(edit self, client: ClientId, name: Name) {
 }
 
 pub fn Party.leave(edit self, client: ClientId) {
-  claim if (old @guests).first_where(guest => guest.client == client) is some(gone) {
-    (every guest in @guests { guest.name != gone.name })
-      and if (old @awaited).has(gone.name) {
-        identical(@game, old @game) and identical(@awaited, old @awaited)
-      }
-  }
-
   name = @name_of(client)
   was_paused = @is_paused()
-  @guests.retain(guest => guest.client != client)
-  @tell_everyone("{name} leaves.")
+  @see_off(client)
   if not was_paused { @pause_or_play_without(name) }
 }
 
@@ -108,14 +100,20 @@ pub fn Party.drop(edit self, client: ClientId) {
   }
 
   name = @name_of(client)
-  if @is_attentive(name)
-      and @game is some(current)
-      and current.names.find(name) is some(seat)
-      and not current.picnic.lawn.packing_up.has(seat) {
-    @awaited.add(name)
+  if not @makes_own_moves(name) { return @leave(client) }
+
+  @see_off(client)
+  @pause_or_wait_for(name)
+}
+
+fn Party.see_off(edit self, client: ClientId) {
+  claim if (old @guests).first_where(guest => guest.client == client) is some(gone) {
+    every guest in @guests { guest.name != gone.name }
   }
 
-  @leave(client)
+  name = @name_of(client)
+  @guests.retain(guest => guest.client != client)
+  @tell_everyone("{name} leaves.")
 }
 
 // `next_weather` is used only if the request starts a game.

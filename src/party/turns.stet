@@ -96,14 +96,26 @@ fn Party.report_readings(edit self, since: Int) {
   for reading in readings { @tell_everyone(reading) }
 }
 
-// This guest has just left, dropped or dozed off.
+// This guest has just left or dozed off, so any moves of theirs are now made for them.
 fn Party.pause_or_play_without(edit self, name: Name) {
-  if @is_paused() {
-    @start_pause_timer()
-    @announce("The picnic is paused until a player wakes or comes back.")
-  } else if @mover() == name {
-    if @is_mover_awaited() { @announce_wait(name) } else { @call_next_player() }
+  if @is_paused() { @pause() } else if @mover() == name { @call_next_player() }
+}
+
+// This player has just dropped, so their next turn waits. If that's the current one, its timer
+// keeps running.
+fn Party.pause_or_wait_for(edit self, name: Name) {
+  claim identical(@game, old @game)
+  claim every other: Name {
+    @awaited.has(other) == (other == name or (old @awaited).has(other))
   }
+
+  @awaited.add(name)
+  if @is_paused() { @pause() } else if @mover() == name { @announce_wait(name) }
+}
+
+fn Party.pause(edit self) {
+  @start_pause_timer()
+  @announce("The picnic is paused until a player wakes or comes back.")
 }
 
 fn Party.resume(edit self) {
@@ -133,6 +145,14 @@ fn Party.is_mover_awaited(self) -> Bool { @mover() is some(name) and @awaited.ha
 
 fn Party.is_attentive(self, name: Name) -> Bool {
   @guests.any(guest => guest.name == name and not guest.is_dozing)
+}
+
+// Whether this guest is a player who's awake and isn't packing up.
+fn Party.makes_own_moves(self, name: Name) -> Bool {
+  @is_attentive(name)
+    and @game is some(current)
+    and current.names.find(name) is some(seat)
+    and not current.picnic.lawn.packing_up.has(seat)
 }
 
 fn Party.is_paused(self) -> Bool {
