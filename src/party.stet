@@ -17,7 +17,7 @@ data Guest { client: ClientId, name: Name, is_dozing: Bool = false }
 
 pub type Party {
   guests: List<Guest> = [],
-  game: Game? = none,            // It's dropped when the rain comes, so that another can start.
+  game: Game? = none,            // It's cleared when the rain comes, so that another can start.
   turn_since: MonotonicTime,     // when the current turn began to keep someone waiting
   watched_since: MonotonicTime,  // when the current pause began to keep a watcher waiting
   awaited: Set<Name> = Set(),    // the players who have dropped, and whose next turn waits for them

@@ -53,7 +53,7 @@ pub fn Party.end_overdue_wait(edit self, turn_time: Duration) {
   if not @is_overdue(turn_time) { return }
   if @is_paused() { return @play_out_to_the_rain() }
 
-  name = @mover() else panic("a game is dropped once it's raining")
+  name = @mover() else panic("a game ends once it's raining")
   if @awaited.has(name) { @stop_waiting_for(name) } else { @put_to_sleep(name) }
 }
 

@@ -41,15 +41,9 @@ fn Party.call_next_player(edit self) {
     @move_automatically()
   }
 
-  current = under_way(@game)
-  seat = current.picnic.turn() else {
-    @tell_everyone("{views.results(current)}\nFor another picnic, type: start")
-    @game = none
-    @awaited.clear()
-    return
-  }
-
+  seat = under_way(@game).picnic.turn() else return @end_game()
   @start_turn_timer()
+  current = under_way(@game)
   name = current.names[seat]
   if @is_mover_awaited() { return @announce_wait(name) }
 
@@ -62,6 +56,12 @@ fn Party.call_next_player(edit self) {
 
     @unsent.push(Message { to: guest.client, text })
   }
+}
+
+fn Party.end_game(edit self) {
+  @tell_everyone("{views.results(under_way(@game))}\nFor another picnic, type: start")
+  @game = none
+  @awaited.clear()
 }
 
 // Whether the next move is made for its player, who has left, has dozed off or is packing up.
