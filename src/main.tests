@@ -33,14 +33,15 @@ fn play(moves: [(Str, Str)]) {
   for (name, line) in moves { expect not send(name, line).contains("Sorry.") }
 }
 
+const not_started = "When everyone's here, type: start\n"
+
 test "friends see each other come and go, and other picnics don't" with scenarios {
   with_server(() => {
     gather("hill", ["ann"])
     gather("lake", ["cat"])
     expect receive("bob").starts_with("Before the Rain.")
     expect send("bob", "join hill ann") == "Sorry. Someone at that picnic is already called ann.\n"
-    expect send("bob", "join hill bob\r")
-      == "Welcome, bob. Here now: ann, bob.\nWhen everyone's here, type: start\n"
+    expect send("bob", "join hill bob\r") == "Welcome, bob. Here now: ann, bob.\n{not_started}"
     expect send("bob", "join lake bob") == "Sorry. You're already at a picnic.\n"
     close("bob")
     expect receive("ann") == "bob arrives.\nbob leaves.\n"
@@ -365,7 +366,8 @@ test "talk reaches only the speaker's picnic, and a friend can move to another" 
   })
 }
 
-test "a player who drops out packs, and can come back to their place" with scenarios {
+test "a dropped player packs once the wait for him runs out, and can come back to his place"
+    with scenarios {
   with_server(() => {
     gather("hill", ["ann", "bob"])
     play([("ann", "start\nlay blanket"), ("bob", "lay chess")])
@@ -419,7 +421,7 @@ test "a player who's alone is never hurried, and the last to leave ends the picn
     gather("hill", ["bob"])
     wait(100s)
     play([("ann", "lay kite"), ("bob", "leave"), ("ann", "leave")])
-    expect send("ann", "join hill ann").ends_with("When everyone's here, type: start\n")
+    expect send("ann", "join hill ann").ends_with(not_started)
   })
 }
 
@@ -431,10 +433,13 @@ fn pauses_at(time: Str) -> Text {
   "{time}  The picnic is paused until a player wakes or comes back.\n"
 }
 
-// ann plays alone until 14:02, and then wes comes to watch.
-fn watch_ann_think() {
+// ann starts a picnic by herself, and lays these out a minute apart.
+fn ann_plays_alone(kinds: [Str]) {
   gather("hill", ["ann"])
-  play([("ann", "start\nlay blanket\nlay chess")])
+  play([("ann", "start\n" + kinds.map(kind => "lay {kind}").join("\n"))])
+}
+
+fn wes_comes_to_watch() {
   gather("hill", ["wes"])
   expect receive("ann") == "wes arrives.\n"
 }
@@ -456,18 +461,17 @@ fn take_a_break() {
   }
 }
 
-// ann plays alone until 14:01. Then wes comes to watch, and her connection drops.
-fn watch_ann_drop_out() {
-  gather("hill", ["ann"])
-  play([("ann", "start\nlay blanket")])
-  gather("hill", ["wes"])
+fn ann_drops_while_watched() {
+  ann_plays_alone(["blanket"])
+  wes_comes_to_watch()
   close("ann")
   expect receive("wes") == "ann leaves.\n" + pauses_at("14:01")
 }
 
 test "a lone player who dozes off while she's watched finds her picnic as it was" with scenarios {
   with_server(() => {
-    watch_ann_think()
+    ann_plays_alone(["blanket", "chess"])
+    wes_comes_to_watch()
     wait(121s)
     for name in ["ann", "wes"] {
       expect receive(name) == dozes_off("ann") + pauses_at("14:02")
@@ -506,9 +510,9 @@ test "friends who both take a break find their picnic as it was" with scenarios 
   })
 }
 
-test "a lone player who drops out while she's watched can come back to her place" with scenarios {
+test "a lone player who drops while she's watched can come back to her place" with scenarios {
   with_server(() => {
-    watch_ann_drop_out()
+    ann_drops_while_watched()
     expect send("wes", "look").ends_with("Points: ann 1. The picnic is paused.\n")
     wait(5m)
     reply = send("ann", "join hill ann")
@@ -536,7 +540,8 @@ test "a look says that the picnic is paused, until everyone is told that it goes
 
 test "a pause that's watched for ten minutes plays out to the rain" with scenarios {
   with_server(() => {
-    watch_ann_think()
+    ann_plays_alone(["blanket", "chess"])
+    wes_comes_to_watch()
     wait(121s + 9m)
     expect send("wes", "look").contains("14:02  On the grass:")
     wait(57s)
@@ -605,15 +610,15 @@ test "there's no pause while a player is awake, or once everyone has left" with 
 
       """
     play([("ann", "leave")])
-    expect send("ann", "join hill ann").ends_with("When everyone's here, type: start\n")
+    expect send("ann", "join hill ann").ends_with(not_started)
   })
 }
 
 test "a paused picnic ends when its last guest leaves" with scenarios {
   with_server(() => {
-    watch_ann_drop_out()
+    ann_drops_while_watched()
     play([("wes", "leave")])
-    expect send("ann", "join hill ann").ends_with("When everyone's here, type: start\n")
+    expect send("ann", "join hill ann").ends_with(not_started)
   })
 }
 
@@ -723,8 +728,7 @@ test "a player who's packing up isn't timed, and keeps the picnic going while a 
 
 test "a lone player packs up with one command, and then plays on" with scenarios {
   with_server(() => {
-    gather("hill", ["ann"])
-    play([("ann", "start\nlay blanket\nlay chess")])
+    ann_plays_alone(["blanket", "chess"])
     expect news_for("ann", "pack up") == [
       "14:02  ann starts packing up.",
       "14:02  ann packs ann's chess, until 14:06.",
@@ -783,7 +787,7 @@ test "nothing more can get in the way of a player who's packing up" with scenari
   })
 }
 
-test "her things stay closed when a player who's packing up drops out" with scenarios {
+test "her things stay closed when a player who's packing up drops" with scenarios {
   with_server(() => {
     ann_packs_up()
     close("ann")
@@ -793,7 +797,7 @@ test "her things stay closed when a player who's packing up drops out" with scen
   })
 }
 
-test "dropping out closes nothing" with scenarios {
+test "dropping closes nothing" with scenarios {
   with_server(() => {
     crowd_anns_blanket()
     close("ann")
@@ -861,7 +865,7 @@ fn ann_relaxes(minutes: Int = 20) {
 const ann_gets_up = "14:05  ann gets up.\n"
 const no_relax = "Sorry. You have no relax to cut short.\n"
 
-const anns_prompt =
+const anns_prompt_at_1406 =
   "14:06  Your turn, ann. You have 6 points. Packing takes at least 4 min, to 14:10."
 
 test "everyone is told that a player gets up, and she's called in the next minute" with scenarios {
@@ -872,7 +876,7 @@ test "everyone is told that a player gets up, and she's called in the next minut
     expect send("ann", "get up") == ann_gets_up
     for name in ["bob", "wes"] { expect receive(name) == ann_gets_up }
     play([("bob", "relax 10")])
-    expect news_for("ann") == ["14:05  bob relaxes until 14:15.", anns_prompt]
+    expect news_for("ann") == ["14:05  bob relaxes until 14:15.", anns_prompt_at_1406]
   })
 }
 
@@ -926,7 +930,7 @@ test "a relax that ends next minute can't be cut short, and one that ends a minu
     ann_relaxes(minutes)
     expect send("ann", "get up") == reply
     play([("bob", "relax 10")])
-    expect news_for("ann").last() == anns_prompt
+    expect news_for("ann").last() == anns_prompt_at_1406
   })
 }
 
@@ -941,7 +945,7 @@ test "getting up gives the player whose turn it is no more time" with scenarios 
     // The timer checks once a second.
     wait(1100ms)
     news = dozes_off("bob") + "14:05  bob packs bob's kite, until 14:08.\n"
-    expect receive("ann") == "{news}{anns_prompt}\n"
+    expect receive("ann") == "{news}{anns_prompt_at_1406}\n"
     expect send("bob", "get up")
       == "{news}14:06  It's ann's turn.\nSorry. You're dozing. Type: wake\n"
   })
@@ -964,7 +968,7 @@ test "a player who leaves while relaxing may get up after rejoining" with scenar
     ann_relaxes()
     expect send("ann", "leave\njoin hill ann\nget up").ends_with(ann_gets_up)
     play([("bob", "relax 20")])
-    expect news_for("ann").last() == anns_prompt
+    expect news_for("ann").last() == anns_prompt_at_1406
   })
 }
 
@@ -1141,18 +1145,18 @@ test "a move that brings on a friend's tangled turn is made as it was typed" wit
 const waiting_for_ann = "14:01  Waiting for ann to reconnect.\n"
 const ann_packs_blanket = "14:01  ann packs ann's blanket, until 14:05.\n"
 
-const anns_first_prompt =
+const anns_prompt_at_1401 =
   "14:01  Your turn, ann. You have 1 point. Packing takes at least 4 min, to 14:05.\n"
 
 // ann lays her blanket, and bob relaxes until after the storm. Her turn at 14:01 has just begun.
-fn leave_ann_to_play() {
+fn reach_anns_second_turn() {
   gather("hill", ["ann", "bob"])
   play([("ann", "start\nlay blanket"), ("bob", "relax 30")])
-  expect receive("ann").ends_with(anns_first_prompt)
+  expect receive("ann").ends_with(anns_prompt_at_1401)
 }
 
 fn ann_drops_on_her_turn() {
-  leave_ann_to_play()
+  reach_anns_second_turn()
   close("ann")
   expect receive("bob") == "ann leaves.\n{waiting_for_ann}"
 }
@@ -1165,7 +1169,7 @@ test "a player who drops on her turn finds it waiting, with no more time than it
     reply = send("ann", "join hill ann")
     expect reply.contains("Welcome, ann.")
     expect reply.ends_with(
-      "It's ann's turn.\nPacking takes at least 4 min, to 14:05.\n{anns_first_prompt}"
+      "It's ann's turn.\nPacking takes at least 4 min, to 14:05.\n{anns_prompt_at_1401}"
     )
     wait(57s)
     expect receive("bob") == "ann arrives.\n"
@@ -1188,7 +1192,7 @@ test "if she doesn't come back within her turn time, her moves are made for her"
 test "no turn waits for a player who types leave or quit" with scenarios {
   line = each("leave", "quit")
   with_server(() => {
-    leave_ann_to_play()
+    reach_anns_second_turn()
     play([("ann", line)])
     told = receive("bob")
     expect told.starts_with("ann leaves.\n{ann_packs_blanket}")
@@ -1216,12 +1220,12 @@ test "of the turns of a player who drops during a friend's, only the next waits"
 
 test "dropping again and again buys no more time" with scenarios {
   with_server(() => {
-    leave_ann_to_play()
+    reach_anns_second_turn()
     for _ in 0..3 {
       wait(35s)
       close("ann")
       expect receive("bob") == "ann leaves.\n{waiting_for_ann}"
-      expect send("ann", "join hill ann").ends_with(anns_first_prompt)
+      expect send("ann", "join hill ann").ends_with(anns_prompt_at_1401)
       expect receive("bob") == "ann arrives.\n"
     }
 
@@ -1264,7 +1268,7 @@ test "a pause stops the wait for a dropped player, which starts afresh if a frie
 
 test "a watched pause plays out without waiting for a dropped player" with scenarios {
   with_server(() => {
-    watch_ann_drop_out()
+    ann_drops_while_watched()
     wait(601s)
     told = receive("wes")
     expect told.starts_with("14:01  The picnic goes on.\n{ann_packs_blanket}")
@@ -1281,26 +1285,19 @@ test "a player who comes back as a friend's move brings on her turn is called on
     lines = [("ann", "join hill ann"), ("bob", "relax 30")]
     replies = simulate(only: [], () => tasks.map(lines, ((name, line)) => send(name, line)))
     told = replies[0] + receive("ann")
-    expect told.ends_with(anns_first_prompt) and told.count("Your turn") == 1
+    expect told.ends_with(anns_prompt_at_1401) and told.count("Your turn") == 1
   })
-}
-
-const not_started = "When everyone's here, type: start\n"
-
-fn ann_drops_alone() {
-  gather("hill", ["ann"])
-  play([("ann", "start\nlay blanket")])
-  close("ann")
 }
 
 test "a lone player who drops finds her picnic as she left it" with scenarios {
   away = each(0s, 9m, 599s)
   with_server(() => {
-    ann_drops_alone()
+    ann_plays_alone(["blanket"])
+    close("ann")
     wait(away)
     expect send("ann", "join hill ann").ends_with(
       "Points: ann 1. The picnic is paused.\nPacking takes at least 4 min, to 14:05.\n"
-        + "14:01  The picnic goes on.\n{anns_first_prompt}"
+        + "14:01  The picnic goes on.\n{anns_prompt_at_1401}"
     )
     wait(1h)
     expect send("ann", "pack").starts_with(ann_packs_blanket)
@@ -1310,7 +1307,8 @@ test "a lone player who drops finds her picnic as she left it" with scenarios {
 test "an empty picnic ends after ten minutes" with scenarios {
   away = each(602s, 11m)
   with_server(() => {
-    ann_drops_alone()
+    ann_plays_alone(["blanket"])
+    close("ann")
     wait(away)
     expect send("ann", "join hill ann").ends_with(not_started)
   })
@@ -1327,7 +1325,8 @@ test "a picnic ends at once if its last guest types leave or quit" with scenario
 
 test "a newcomer to an empty picnic watches it, and it plays out ten minutes later" with scenarios {
   with_server(() => {
-    ann_drops_alone()
+    ann_plays_alone(["blanket"])
+    close("ann")
     wait(9m)
     expect send("wes", "join hill wes").ends_with("Points: ann 1. The picnic is paused.\n")
     wait(598s)
@@ -1539,8 +1538,7 @@ test "nobody packs what a friend is packing, or lays a cup with a blanket" with 
 
 test "a curly apostrophe is read, and a line that can't be is refused with advice" with scenarios {
   with_server(() => {
-    gather("hill", ["ann"])
-    play([("ann", "start\nlay blanket\nlay plate")])
+    ann_plays_alone(["blanket", "plate"])
     expect send("ann", "pack ann’s plate")
       .starts_with("14:02  ann packs ann's plate, until 14:03.\n")
     expect send("ann", "relax 0") == "Sorry. You can relax for 1 to 60 minutes.\n"
