@@ -1,26 +1,42 @@
-// These tests run the real main on a simulated network and clock.
+// A scene is a test that runs the real main on a simulated network and clock. This has the helpers
+// that drive one, and scenes/ has a file for each subject.
 import random
 import tasks
 import server/scenarios { checkpoint, close, send_sigterm, wait, write_bytes }
 import ./weather { Weather }
-
-fn with_seed(seed: Int, scenario: fn()) {
-  scenarios.run(main, settings: ["--listen", "127.0.0.1:8090", "--seed", "{seed}"], scenario)
+import ./scenes/setups {
+  ann_drops_while_watched, ann_packs_blanket, ann_packs_up, ann_plays_alone, anns_prompt_at_1401,
+  anns_times, bobs_times, closed, crowd_anns_blanket, dozes_off, not_started, pauses_at,
+  reach_anns_second_turn, take_a_break, waiting_for_ann, wes_comes_to_watch,
 }
 
+pub fn with_flags(flags: [Str], scenario: fn()) {
+  scenarios.run(main, settings: ["--listen", "127.0.0.1:8090"] + flags, scenario)
+}
+
+pub fn with_seed(seed: Int, scenario: fn()) { with_flags(["--seed", "{seed}"], scenario) }
+
 // With this seed, the storm always comes at 14:28.
-fn with_server(scenario: fn()) { with_seed(2, scenario) }
+pub fn with_server(scenario: fn()) { with_seed(2, scenario) }
 
 // Returns what has arrived on the named connection, which the first call opens.
-fn receive(connection: Str) -> Text { write_bytes(connection, "", 200ms).bytes().utf8_lossy() }
+pub fn receive(connection: Str) -> Text { write_bytes(connection, "", 200ms).bytes().utf8_lossy() }
 
 // Sends a line, and returns all that has arrived since the last look.
-fn send(connection: Str, line: Str) -> Text {
+pub fn send(connection: Str, line: Str) -> Text {
   write_bytes(connection, "{line}\n", 200ms).bytes().utf8_lossy()
 }
 
+// What has arrived for the named connection, without the barometer or the calls to other players.
+pub fn news_for(name: Str, line: Str = "") -> List<Text> {
+  send(name, line)
+    .lines()
+    .filter(told => not told.contains("Barometer:") and not told.ends_with("'s turn."))
+    .map(told => Text(told))
+}
+
 // Seats each friend at the picnic, on a connection with their name, and skips the greetings.
-fn gather(picnic: Str, names: [Str]) {
+pub fn gather(picnic: Str, names: [Str]) {
   for name in names {
     expect send(name, "join {picnic} {name}").contains("Welcome, {name}.")
   }
@@ -29,11 +45,9 @@ fn gather(picnic: Str, names: [Str]) {
 }
 
 // Makes each move in order, and expects none to be refused.
-fn play(moves: [(Str, Str)]) {
+pub fn play(moves: [(Str, Str)]) {
   for (name, line) in moves { expect not send(name, line).contains("Sorry.") }
 }
-
-const not_started = "When everyone's here, type: start\n"
 
 test "friends see each other come and go, and other picnics don't" with scenarios {
   with_server(() => {
@@ -127,7 +141,7 @@ fn reading_seen_by(name: Str) -> Text {
 }
 
 test "with no --seed, nothing that anyone does draws the weather again" with scenarios {
-  scenarios.run(main, settings: ["--listen", "127.0.0.1:8090"], () => {
+  with_flags([], () => {
     gather("hill", ["ann", "bob", "cat"])
     play([("ann", "start")])
     reading = reading_seen_by("ann")
@@ -250,21 +264,6 @@ test "a look shows what depends on what, and a packing time that counts a friend
       """
   })
 }
-
-// ann and bob play until 14:02, when her blanket holds her chess, and his chess and flask.
-fn crowd_anns_blanket() {
-  gather("hill", ["ann", "bob"])
-  play([("ann", "start\nlay blanket"), ("bob", "lay chess on ann\nlay flask on ann")])
-  expect send("ann", "lay chess")
-    .ends_with("14:02  Your turn, ann. You have 9 points. {anns_times}")
-  expect receive("bob").ends_with("14:02  It's ann's turn.\n")
-}
-
-const anns_times =
-  "Packing takes at least 10 min, to 14:12. If all pack up: 14:14. On your own: 14:16.\n"
-
-const bobs_times =
-  "Packing takes at least 4 min, to 14:06. If all pack up: 14:06. On your own: 14:08.\n"
 
 test "a prompt and a look add two more times when either is later than the least" with scenarios {
   with_server(() => {
@@ -423,49 +422,6 @@ test "a player who's alone is never hurried, and the last to leave ends the picn
     play([("ann", "lay kite"), ("bob", "leave"), ("ann", "leave")])
     expect send("ann", "join hill ann").ends_with(not_started)
   })
-}
-
-fn dozes_off(name: Str) -> Text {
-  "{name} dozes off, and will pack in their sleep until they type: wake\n"
-}
-
-fn pauses_at(time: Str) -> Text {
-  "{time}  The picnic is paused until a player wakes or comes back.\n"
-}
-
-// ann starts a picnic by herself, and lays these out a minute apart.
-fn ann_plays_alone(kinds: [Str]) {
-  gather("hill", ["ann"])
-  play([("ann", "start\n" + kinds.map(kind => "lay {kind}").join("\n"))])
-}
-
-fn wes_comes_to_watch() {
-  gather("hill", ["wes"])
-  expect receive("ann") == "wes arrives.\n"
-}
-
-// ann and bob play until 14:01, and then fall silent until both have dozed off.
-fn take_a_break() {
-  gather("hill", ["ann", "bob"])
-  play([("ann", "start\nlay blanket"), ("bob", "lay chess on ann")])
-  _ = receive("ann")
-  wait(121s)
-  for name in ["ann", "bob"] {
-    expect receive(name)
-      .starts_with(dozes_off("bob") + "14:01  bob packs bob's chess, until 14:05.\n")
-  }
-
-  wait(121s)
-  for name in ["ann", "bob"] {
-    expect receive(name) == dozes_off("ann") + pauses_at("14:01")
-  }
-}
-
-fn ann_drops_while_watched() {
-  ann_plays_alone(["blanket"])
-  wes_comes_to_watch()
-  close("ann")
-  expect receive("wes") == "ann leaves.\n" + pauses_at("14:01")
 }
 
 test "a lone player who dozes off while she's watched finds her picnic as it was" with scenarios {
@@ -639,23 +595,6 @@ test "in a pause, guests may talk, come and go, but not move or start" with scen
   })
 }
 
-// What has arrived for the named connection, without the barometer or the calls to other players.
-fn news_for(name: Str, line: Str = "") -> List<Text> {
-  send(name, line)
-    .lines()
-    .filter(told => not told.contains("Barometer:") and not told.ends_with("'s turn."))
-    .map(told => Text(told))
-}
-
-// Has ann start to pack up her crowded blanket. It's then bob's turn.
-fn ann_packs_up() {
-  crowd_anns_blanket()
-  news: List<Text> = ["14:02  ann starts packing up.", "14:02  ann packs bob's chess, until 14:06."]
-  expect news_for("ann", "pack up") == news
-  expect news_for("bob")
-    == news + ["14:02  Your turn, bob. You have 12 points. Packing takes at least 4 min, to 14:06."]
-}
-
 test "friends who both pack up are each called again once their things are away" with scenarios {
   with_server(() => {
     ann_packs_up()
@@ -755,10 +694,6 @@ test "a pause stops packing up, which goes on when its player comes back" with s
       "14:14  Your turn, ann. You have 33 points. You have nothing to pack.",
     ]
   })
-}
-
-fn closed(label: Str) -> Text {
-  "Sorry. ann is packing up, so nothing more can go on or with {label}.\n"
 }
 
 test "nothing more can get in the way of a player who's packing up" with scenarios {
@@ -935,8 +870,7 @@ test "a relax that ends next minute can't be cut short, and one that ends a minu
 }
 
 test "getting up gives the player whose turn it is no more time" with scenarios {
-  settings = ["--listen", "127.0.0.1:8090", "--seed", "2", "--turn-time", "4s"]
-  scenarios.run(main, settings: settings, () => {
+  with_flags(["--seed", "2", "--turn-time", "4s"], () => {
     ann_relaxes()
     wait(2600ms)  // Each send or receive takes 200 ms, so it's then 3 s into bob's turn.
     expect send("ann", "get up") == ann_gets_up
@@ -1140,19 +1074,6 @@ test "a move that brings on a friend's tangled turn is made as it was typed" wit
         + "If all pack up: 14:22. On your own: 14:48.\n"
     )
   })
-}
-
-const waiting_for_ann = "14:01  Waiting for ann to reconnect.\n"
-const ann_packs_blanket = "14:01  ann packs ann's blanket, until 14:05.\n"
-
-const anns_prompt_at_1401 =
-  "14:01  Your turn, ann. You have 1 point. Packing takes at least 4 min, to 14:05.\n"
-
-// ann lays her blanket, and bob relaxes until after the storm. Her turn at 14:01 has just begun.
-fn reach_anns_second_turn() {
-  gather("hill", ["ann", "bob"])
-  play([("ann", "start\nlay blanket"), ("bob", "relax 30")])
-  expect receive("ann").ends_with(anns_prompt_at_1401)
 }
 
 fn ann_drops_on_her_turn() {
