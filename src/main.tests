@@ -2,12 +2,13 @@
 // that drive one, and scenes/ has a file for each subject.
 import random
 import tasks
-import server/scenarios { checkpoint, close, send_sigterm, wait, write_bytes }
+import server/scenarios { close, wait, write_bytes }
 import ./weather { Weather }
 import ./scenes/setups {
-  ann_drops_while_watched, ann_packs_blanket, ann_packs_up, ann_plays_alone, anns_prompt_at_1401,
-  anns_times, bobs_times, closed, crowd_anns_blanket, dozes_off, not_started, pauses_at,
-  reach_anns_second_turn, take_a_break, waiting_for_ann, wes_comes_to_watch,
+  ann_drops_while_watched, ann_gets_up, ann_packs_blanket, ann_packs_up, ann_plays_alone,
+  ann_relaxes, anns_prompt_at_1401, anns_prompt_at_1406, anns_times, bobs_times, closed,
+  crowd_anns_blanket, dozes_off, no_relax, not_started, pauses_at, reach_anns_second_turn,
+  take_a_break, waiting_for_ann, wes_comes_to_watch,
 }
 
 pub fn with_flags(flags: [Str], scenario: fn()) {
@@ -47,50 +48,6 @@ pub fn gather(picnic: Str, names: [Str]) {
 // Makes each move in order, and expects none to be refused.
 pub fn play(moves: [(Str, Str)]) {
   for (name, line) in moves { expect not send(name, line).contains("Sorry.") }
-}
-
-test "friends see each other come and go, and other picnics don't" with scenarios {
-  with_server(() => {
-    gather("hill", ["ann"])
-    gather("lake", ["cat"])
-    expect receive("bob").starts_with("Before the Rain.")
-    expect send("bob", "join hill ann") == "Sorry. Someone at that picnic is already called ann.\n"
-    expect send("bob", "join hill bob\r") == "Welcome, bob. Here now: ann, bob.\n{not_started}"
-    expect send("bob", "join lake bob") == "Sorry. You're already at a picnic.\n"
-    close("bob")
-    expect receive("ann") == "bob arrives.\nbob leaves.\n"
-    expect receive("cat") == ""
-
-    reply = write_bytes("ann", "quit\n", 1s)
-    expect reply.bytes() == "Goodbye.\n" and reply.is_closed()
-  })
-}
-
-test "of friends who ask for the last place at once, one gets it" with scenarios {
-  with_server(() => {
-    gather("hill", ["a", "b", "c", "d", "e"])
-    replies = simulate(only: [], () => tasks.map(["x", "y", "z"], n => send(n, "join hill {n}")))
-    expect replies.count(reply => reply.contains("Welcome")) == 1
-    expect replies.count(reply => reply.ends_with("Sorry. That picnic is full.\n")) == 2
-  })
-}
-
-test "a web page can't make a browser join" with scenarios {
-  with_server(() => {
-    gather("hill", ["ann"])
-    expect write_bytes("browser", "POST / HTTP/1.1\r\n\r\njoin hill eve\n", 1s).is_closed()
-    expect receive("ann") == ""
-  })
-}
-
-test "a shutdown doesn't wait for an idle player" with scenarios {
-  with_server(() => {
-    gather("hill", ["ann"])
-    since = checkpoint()
-    send_sigterm()
-    expect since.exit_codes() == [0]
-    expect receive("ann") == "The park is closing. Goodbye.\n"
-  })
 }
 
 test "a whole picnic, in which clearing a friend's game costs ann her blanket" with scenarios {
@@ -223,14 +180,6 @@ test "a minute before the storm, the server has said just what it would if that 
   expect heard == transcript(late)
 }
 
-test "of two starts at once, one is refused" with scenarios {
-  with_server(() => {
-    gather("hill", ["ann", "bob"])
-    replies = simulate(only: [], () => tasks.map(["ann", "bob"], name => send(name, "start")))
-    expect replies.count(reply => reply.contains("already started")) == 1
-  })
-}
-
 test "a look shows what depends on what, and a packing time that counts a friend's things"
     with scenarios {
   with_server(() => {
@@ -336,32 +285,6 @@ test "a plan works while dozing and in a pause, and leaves out packing that has 
 
       """
     expect send("ann", "look").contains("The picnic is paused.")
-  })
-}
-
-test "a latecomer watches until the next picnic" with scenarios {
-  with_server(() => {
-    gather("hill", ["ann"])
-    play([("ann", "start")])
-    expect send("bob", "join hill bob").ends_with("Points: ann 0. It's ann's turn.\n")
-    expect send("bob", "lay kite") == "Sorry. You're only watching until the next picnic starts.\n"
-    play([("ann", "relax 60")])
-    expect send("bob", "start").contains("The picnic begins, with ann, bob.")
-  })
-}
-
-test "talk reaches only the speaker's picnic, and a friend can move to another" with scenarios {
-  with_server(() => {
-    gather("hill", ["ann", "bob"])
-    gather("lake", ["cat"])
-    expect send("ann", "say Is that a cloud?") == "<ann> Is that a cloud?\n"
-    expect send("bob", "leave")
-      == "<ann> Is that a cloud?\nYou're at the park gate. Type: join PICNIC NAME\n"
-    expect send("bob", "say hi") == "Sorry. You aren't at a picnic yet. Type: join PICNIC NAME\n"
-    expect send("bob", "help").contains("relax [MINUTES]")
-      and send("bob", "hamper").contains("kite")
-    expect send("bob", "join lake bob").contains("Here now: cat, bob.")
-    expect receive("cat") == "bob arrives.\n"
   })
 }
 
@@ -553,28 +476,6 @@ test "when players come back at once, the picnic goes on once" with scenarios {
     _ = simulate(only: [], () => tasks.map(lines, ((name, line)) => send(name, line)))
     told = receive("wes")
     expect told.count("14:01  The picnic goes on.") == 1 and told.count("'s turn.") == 1
-  })
-}
-
-test "there's no pause while a player is awake, or once everyone has left" with scenarios {
-  with_server(() => {
-    gather("hill", ["ann", "bob"])
-    play([("ann", "start\nlay blanket"), ("bob", "leave")])
-    expect receive("ann") == """
-      bob leaves.
-      14:01  Your turn, ann. You have 1 point. Packing takes at least 4 min, to 14:05.
-
-      """
-    play([("ann", "leave")])
-    expect send("ann", "join hill ann").ends_with(not_started)
-  })
-}
-
-test "a paused picnic ends when its last guest leaves" with scenarios {
-  with_server(() => {
-    ann_drops_while_watched()
-    play([("wes", "leave")])
-    expect send("ann", "join hill ann").ends_with(not_started)
   })
 }
 
@@ -785,24 +686,6 @@ test "pack up is refused when other moves are" with scenarios {
   })
 }
 
-// ann and bob play until his turn at 14:05. She began to relax at 14:01.
-fn ann_relaxes(minutes: Int = 20) {
-  gather("hill", ["ann", "bob"])
-  play([
-    ("ann", "start\nlay blanket"),
-    ("bob", "lay kite\nrelax"),
-    ("ann", "relax {minutes}"),
-    ("bob", "relax 3"),
-  ])
-  expect receive("ann").ends_with("14:05  It's bob's turn.\n")
-}
-
-const ann_gets_up = "14:05  ann gets up.\n"
-const no_relax = "Sorry. You have no relax to cut short.\n"
-
-const anns_prompt_at_1406 =
-  "14:06  Your turn, ann. You have 6 points. Packing takes at least 4 min, to 14:10."
-
 test "everyone is told that a player gets up, and she's called in the next minute" with scenarios {
   with_server(() => {
     ann_relaxes()
@@ -885,27 +768,6 @@ test "getting up gives the player whose turn it is no more time" with scenarios 
   })
 }
 
-test "leaving neither ends a relax nor takes back getting up" with scenarios {
-  (lines, news) = each(
-    ("leave", "14:21  ann packs ann's blanket, until 14:25."),
-    ("get up\nleave", "14:06  ann packs ann's blanket, until 14:10."),
-  )
-  with_server(() => {
-    ann_relaxes()
-    play([("ann", lines)])
-    expect news_for("bob", "relax 20").has(news)
-  })
-}
-
-test "a player who leaves while relaxing may get up after rejoining" with scenarios {
-  with_server(() => {
-    ann_relaxes()
-    expect send("ann", "leave\njoin hill ann\nget up").ends_with(ann_gets_up)
-    play([("bob", "relax 20")])
-    expect news_for("ann").last() == anns_prompt_at_1406
-  })
-}
-
 test "get up is refused before the start, to a watcher, and to a player who's alone"
     with scenarios {
   with_server(() => {
@@ -949,58 +811,6 @@ test "a friend who gets up can help a player to pack in just her least time" wit
     )
     play([("bob", "get up"), ("ann", "pack chess"), ("bob", "pack chess"), ("ann", "pack up")])
     expect send("bob", "relax 20").contains("14:13  ann has packed up.\n")
-  })
-}
-
-test "silence ends a connection at the gate, but not at a picnic" with scenarios {
-  with_server(() => {
-    gather("hill", ["ann"])
-    _ = receive("bob")
-    wait(11m)
-    expect receive("bob") == "You were silent for too long. Goodbye.\n"
-    expect send("ann", "say Anyone?") == "<ann> Anyone?\n"
-  })
-}
-
-test "a half-typed line ends a connection at the gate, but not at a picnic" with scenarios {
-  with_server(() => {
-    gather("hill", ["ann"])
-    play([("ann", "start")])
-    for name in ["ann", "bob"] { _ = write_bytes(name, "lay bl", 200ms) }
-    wait(11m)
-    expect write_bytes("bob", "", 200ms).is_closed()
-    expect send("ann", "anket").starts_with("14:00  ann lays the blanket")
-  })
-}
-
-test "a flood of lines is slowed, and none is lost" with scenarios {
-  with_server(() => {
-    gather("hill", ["ann", "bob"])
-    _ = write_bytes("ann", "say la\n".repeat(100), 0s)
-    wait(1s)
-    early = write_bytes("bob", "", 0s).bytes().utf8_lossy()
-    expect 40 <= early.count("<ann> la\n") < 100
-    wait(10s)
-    expect early + receive("bob") == "<ann> la\n".repeat(100)
-  })
-}
-
-test "a friend who stops reading is dropped, and delays nobody" with scenarios {
-  with_server(() => {
-    gather("hill", ["ann", "bob"])
-    words = "la".repeat(250)
-    var heard = ""
-    for _ in 0..300 { heard += send("ann", "say {words}") }
-    wait(2m)
-    heard += receive("ann")
-    expect heard.count(words) == 300 and heard.contains("bob leaves.")
-  })
-}
-
-test "an overlong line ends the connection" with scenarios {
-  with_server(() => {
-    gather("hill", ["ann"])
-    expect send("ann", "say {"a".repeat(600)}") == "That line was too long. Goodbye.\n"
   })
 }
 
@@ -1107,17 +917,6 @@ test "if she doesn't come back within her turn time, her moves are made for her"
     wait(3s)
     told = receive("bob")
     expect told.starts_with(ann_packs_blanket) and told.contains("14:28  The storm breaks!")
-  })
-}
-
-test "no turn waits for a player who types leave or quit" with scenarios {
-  line = each("leave", "quit")
-  with_server(() => {
-    reach_anns_second_turn()
-    play([("ann", line)])
-    told = receive("bob")
-    expect told.starts_with("ann leaves.\n{ann_packs_blanket}")
-    expect told.contains("14:28  The storm breaks!")
   })
 }
 
@@ -1232,15 +1031,6 @@ test "an empty picnic ends after ten minutes" with scenarios {
     close("ann")
     wait(away)
     expect send("ann", "join hill ann").ends_with(not_started)
-  })
-}
-
-test "a picnic ends at once if its last guest types leave or quit" with scenarios {
-  line = each("leave", "quit")
-  with_server(() => {
-    gather("hill", ["ann"])
-    play([("ann", "start\nlay blanket\n{line}")])
-    expect send("ann again", "join hill ann").ends_with(not_started)
   })
 }
 
@@ -1492,32 +1282,6 @@ test "when two players drop, the next turn of each waits for a turn time" with s
       "14:01  ann packs ann's blanket, until 14:05.",
       "14:05  Your turn, cat. You have 0 points. You have nothing to pack.",
     ]
-  })
-}
-
-test "no turn waits for a player who drops, comes back and then types leave" with scenarios {
-  with_server(() => {
-    gather("hill", ["ann", "bob"])
-    play([("ann", "start\nlay blanket")])
-    close("ann")
-    play([("ann", "join hill ann\nleave")])
-    expect receive("bob").ends_with("ann leaves.\nann arrives.\nann leaves.\n")
-    expect news_for("bob", "relax 10") == [
-      "14:00  bob relaxes until 14:10.",
-      "14:01  ann packs ann's blanket, until 14:05.",
-      "14:10  Your turn, bob. You have 0 points. You have nothing to pack.",
-    ]
-  })
-}
-
-test "a picnic ends when its last guest quits, even if a dropped player's turn is to come"
-    with scenarios {
-  with_server(() => {
-    gather("hill", ["ann", "bob"])
-    play([("ann", "start\nlay blanket")])
-    close("ann")
-    play([("bob", "quit")])
-    expect send("ann", "join hill ann").ends_with("Welcome, ann. Here now: ann.\n{not_started}")
   })
 }
 

@@ -16,6 +16,12 @@ pub const ann_packs_blanket = "14:01  ann packs ann's blanket, until 14:05.\n"
 pub const anns_prompt_at_1401 =
   "14:01  Your turn, ann. You have 1 point. Packing takes at least 4 min, to 14:05.\n"
 
+pub const anns_prompt_at_1406 =
+  "14:06  Your turn, ann. You have 6 points. Packing takes at least 4 min, to 14:10."
+
+pub const ann_gets_up = "14:05  ann gets up.\n"
+pub const no_relax = "Sorry. You have no relax to cut short.\n"
+
 pub fn dozes_off(name: Str) -> Text {
   "{name} dozes off, and will pack in their sleep until they type: wake\n"
 }
@@ -86,4 +92,16 @@ pub fn ann_packs_up() {
   expect news_for("ann", "pack up") == news
   expect news_for("bob")
     == news + ["14:02  Your turn, bob. You have 12 points. Packing takes at least 4 min, to 14:06."]
+}
+
+// ann and bob play until his turn at 14:05. She began to relax at 14:01.
+pub fn ann_relaxes(minutes: Int = 20) {
+  gather("hill", ["ann", "bob"])
+  play([
+    ("ann", "start\nlay blanket"),
+    ("bob", "lay kite\nrelax"),
+    ("ann", "relax {minutes}"),
+    ("bob", "relax 3"),
+  ])
+  expect receive("ann").ends_with("14:05  It's bob's turn.\n")
 }
