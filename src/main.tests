@@ -1,14 +1,12 @@
 // A scene is a test that runs the real main on a simulated network and clock. This has the helpers
 // that drive one, and scenes/ has a file for each subject.
-import random
 import tasks
 import server/scenarios { close, wait, write_bytes }
 import ./weather { Weather }
 import ./scenes/setups {
-  ann_drops_while_watched, ann_gets_up, ann_packs_blanket, ann_packs_up, ann_plays_alone,
-  ann_relaxes, anns_prompt_at_1401, anns_prompt_at_1406, anns_times, bobs_times, closed,
-  crowd_anns_blanket, dozes_off, no_relax, not_started, pauses_at, reach_anns_second_turn,
-  take_a_break, waiting_for_ann, wes_comes_to_watch,
+  ann_gets_up, ann_packs_up, ann_plays_alone, ann_relaxes, anns_prompt_at_1406, anns_times,
+  bobs_times, closed, crowd_anns_blanket, dozes_off, no_relax, not_started, pauses_at, take_a_break,
+  wes_comes_to_watch,
 }
 
 pub fn with_flags(flags: [Str], scenario: fn()) {
@@ -288,25 +286,6 @@ test "a plan works while dozing and in a pause, and leaves out packing that has 
   })
 }
 
-test "a dropped player packs once the wait for him runs out, and can come back to his place"
-    with scenarios {
-  with_server(() => {
-    gather("hill", ["ann", "bob"])
-    play([("ann", "start\nlay blanket"), ("bob", "lay chess")])
-    _ = receive("ann")
-    close("bob")
-    expect receive("ann") == "bob leaves.\n14:01  Waiting for bob to reconnect.\n"
-    wait(121s)
-    expect receive("ann").starts_with("14:01  bob packs bob's chess, until 14:05.\n")
-
-    gather("hill", ["c", "d", "e", "f"])
-    expect send("g", "join hill g").ends_with("Sorry. That picnic is full.\n")
-    play([("ann", "relax 6")])
-    expect send("bob", "join hill bob").contains("Points: ann 8, bob 5.")
-    play([("ann", "relax 60"), ("bob", "lay kite")])
-  })
-}
-
 test "a silent player keeps the others waiting only once, and can wake up" with scenarios {
   with_server(() => {
     gather("hill", ["ann", "bob"])
@@ -386,21 +365,6 @@ test "friends who both take a break find their picnic as it was" with scenarios 
       14:05  Your turn, bob. You have 5 points. You have nothing to pack.
 
       """
-  })
-}
-
-test "a lone player who drops while she's watched can come back to her place" with scenarios {
-  with_server(() => {
-    ann_drops_while_watched()
-    expect send("wes", "look").ends_with("Points: ann 1. The picnic is paused.\n")
-    wait(5m)
-    reply = send("ann", "join hill ann")
-    expect reply.contains("Welcome, ann.") and reply.contains("14:01  On the grass:")
-    expect reply.ends_with("""
-      14:01  The picnic goes on.
-      14:01  Your turn, ann. You have 1 point. Packing takes at least 4 min, to 14:05.
-
-      """)
   })
 }
 
@@ -620,28 +584,6 @@ test "nothing more can get in the way of a player who's packing up" with scenari
       "14:16  ann has packed up.",
       "14:16  Your turn, ann. You have 43 points. You have nothing to pack.",
     ]
-  })
-}
-
-test "her things stay closed when a player who's packing up drops" with scenarios {
-  with_server(() => {
-    ann_packs_up()
-    close("ann")
-    expect receive("bob") == "ann leaves.\n"
-    expect send("bob", "lay plate on ann") == closed("ann's blanket")
-    expect send("bob", "relax 20").contains("14:16  ann has packed up.\n")
-  })
-}
-
-test "dropping closes nothing" with scenarios {
-  with_server(() => {
-    crowd_anns_blanket()
-    close("ann")
-    expect receive("bob") == "ann leaves.\n14:02  Waiting for ann to reconnect.\n"
-    wait(121s)
-    expect receive("bob").starts_with("14:02  ann packs bob's chess, until 14:06.\n")
-    expect send("bob", "lay plate on ann")
-      .starts_with("14:02  bob lays the plate on ann's blanket.\n")
   })
 }
 
@@ -886,249 +828,6 @@ test "a move that brings on a friend's tangled turn is made as it was typed" wit
   })
 }
 
-fn ann_drops_on_her_turn() {
-  reach_anns_second_turn()
-  close("ann")
-  expect receive("bob") == "ann leaves.\n{waiting_for_ann}"
-}
-
-test "a player who drops on her turn finds it waiting, with no more time than it had"
-    with scenarios {
-  with_server(() => {
-    ann_drops_on_her_turn()
-    wait(1m)
-    reply = send("ann", "join hill ann")
-    expect reply.contains("Welcome, ann.")
-    expect reply.ends_with(
-      "It's ann's turn.\nPacking takes at least 4 min, to 14:05.\n{anns_prompt_at_1401}"
-    )
-    wait(57s)
-    expect receive("bob") == "ann arrives.\n"
-    wait(4s)
-    expect receive("bob").starts_with(dozes_off("ann") + ann_packs_blanket)
-  })
-}
-
-test "if she doesn't come back within her turn time, her moves are made for her" with scenarios {
-  with_server(() => {
-    ann_drops_on_her_turn()
-    wait(118s)
-    expect receive("bob") == ""
-    wait(3s)
-    told = receive("bob")
-    expect told.starts_with(ann_packs_blanket) and told.contains("14:28  The storm breaks!")
-  })
-}
-
-test "of the turns of a player who drops during a friend's, only the next waits" with scenarios {
-  with_server(() => {
-    gather("hill", ["ann", "bob"])
-    play([("ann", "start\nlay blanket")])
-    _ = receive("bob")
-    close("ann")
-    expect receive("bob") == "ann leaves.\n"
-    expect send("bob", "relax").contains("14:01  Your turn, bob.")
-    wait(1m)
-    expect send("bob", "relax") == "14:01  bob relaxes until 14:02.\n{waiting_for_ann}"
-    wait(118s)
-    expect receive("bob") == ""
-    wait(3s)
-    expect receive("bob").starts_with("{ann_packs_blanket}14:02  Your turn, bob.")
-    expect send("bob", "relax 10").contains("14:12  Your turn, bob.")
-  })
-}
-
-test "dropping again and again buys no more time" with scenarios {
-  with_server(() => {
-    reach_anns_second_turn()
-    for _ in 0..3 {
-      wait(35s)
-      close("ann")
-      expect receive("bob") == "ann leaves.\n{waiting_for_ann}"
-      expect send("ann", "join hill ann").ends_with(anns_prompt_at_1401)
-      expect receive("bob") == "ann arrives.\n"
-    }
-
-    close("ann")
-    gather("hill", ["wes"])
-    wait(10s)
-    expect receive("bob") == "ann leaves.\n{waiting_for_ann}wes arrives.\n"
-    wait(4s)
-    expect receive("bob").starts_with(ann_packs_blanket)
-  })
-}
-
-test "no turn waits for a player who drops while she's dozing" with scenarios {
-  with_server(() => {
-    gather("hill", ["ann", "bob"])
-    play([("ann", "start")])
-    wait(121s)
-    close("ann")
-    expect receive("bob").ends_with("ann leaves.\n")
-    expect send("bob", "relax 10").contains("14:10  Your turn, bob.")
-  })
-}
-
-test "a pause stops the wait for a dropped player, which starts afresh if a friend ends it"
-    with scenarios {
-  with_server(() => {
-    ann_drops_on_her_turn()
-    gather("hill", ["wes"])
-    wait(1m)
-    close("bob")
-    wait(9m)
-    expect receive("wes") == "bob leaves.\n" + pauses_at("14:01")
-    expect send("bob", "join hill bob").ends_with("14:01  The picnic goes on.\n{waiting_for_ann}")
-    wait(118s)
-    expect receive("bob") == ""
-    wait(3s)
-    expect receive("bob").starts_with(ann_packs_blanket)
-  })
-}
-
-test "a watched pause plays out without waiting for a dropped player" with scenarios {
-  with_server(() => {
-    ann_drops_while_watched()
-    wait(601s)
-    told = receive("wes")
-    expect told.starts_with("14:01  The picnic goes on.\n{ann_packs_blanket}")
-    expect told.contains("14:28  The storm breaks!")
-  })
-}
-
-test "a player who comes back as a friend's move brings on her turn is called once" with scenarios {
-  with_server(() => {
-    gather("hill", ["ann", "bob"])
-    play([("ann", "start\nlay blanket")])
-    close("ann")
-    expect receive("bob").ends_with("ann leaves.\n")
-    lines = [("ann", "join hill ann"), ("bob", "relax 30")]
-    replies = simulate(only: [], () => tasks.map(lines, ((name, line)) => send(name, line)))
-    told = replies[0] + receive("ann")
-    expect told.ends_with(anns_prompt_at_1401) and told.count("Your turn") == 1
-  })
-}
-
-test "a lone player who drops finds her picnic as she left it" with scenarios {
-  away = each(0s, 9m, 599s)
-  with_server(() => {
-    ann_plays_alone(["blanket"])
-    close("ann")
-    wait(away)
-    expect send("ann", "join hill ann").ends_with(
-      "Points: ann 1. The picnic is paused.\nPacking takes at least 4 min, to 14:05.\n"
-        + "14:01  The picnic goes on.\n{anns_prompt_at_1401}"
-    )
-    wait(1h)
-    expect send("ann", "pack").starts_with(ann_packs_blanket)
-  })
-}
-
-test "an empty picnic ends after ten minutes" with scenarios {
-  away = each(602s, 11m)
-  with_server(() => {
-    ann_plays_alone(["blanket"])
-    close("ann")
-    wait(away)
-    expect send("ann", "join hill ann").ends_with(not_started)
-  })
-}
-
-test "a newcomer to an empty picnic watches it, and it plays out ten minutes later" with scenarios {
-  with_server(() => {
-    ann_plays_alone(["blanket"])
-    close("ann")
-    wait(9m)
-    expect send("wes", "join hill wes").ends_with("Points: ann 1. The picnic is paused.\n")
-    wait(598s)
-    expect receive("wes") == ""
-    wait(3s)
-    told = receive("wes")
-    expect told.starts_with("14:01  The picnic goes on.\n{ann_packs_blanket}")
-    expect told.contains("14:28  The storm breaks!") and told.contains("1. ann, 1 point\n")
-  })
-}
-
-// The model of whether one picnic is on. It follows the rules in NOTES.md, and knows only what its
-// guests are told.
-type Register {
-  picnic: Text,
-  guests: Set<Text> = Set(),
-  is_on: Bool = false,
-  empty_minutes: Int = 0,
-}
-
-fn Register.act(edit self, name: Str, line: Str?) {
-  connection = "{name} at {@picnic}"
-  if @guests.add(name) {
-    expect send(connection, "join {@picnic} {name}").ends_with(not_started) == not @is_on
-    @empty_minutes = 0
-  } else if line == "start" {
-    expect send(connection, "start").contains("already started") == @is_on
-    @is_on = true
-  } else {
-    if line is some(farewell) { _ = send(connection, farewell) }
-    close(connection)
-    @guests.swap_remove(name)
-    if @guests.is_empty() and line is not none { @is_on = false }
-  }
-}
-
-fn Register.catch_up(edit self, minutes: Int) {
-  if @guests.is_empty() { @empty_minutes += minutes }
-  if @empty_minutes >= 10 { @is_on = false }
-  for name in @guests.keys() {
-    if receive("{name} at {@picnic}").contains("The storm breaks!") { @is_on = false }
-  }
-}
-
-test "however guests come, go and drop, a picnic is kept for just as long as it should be" (
-  seed: Int,
-) with scenarios {
-  set_time_limit(120s)
-  with_server(() => {
-    var rng = random.new(seed)
-    var registers = [Register { picnic: "hill" }, Register { picnic: "lake" }]
-    lines: List<Str?> = ["start", "start", "leave", "quit", none, none, none]
-    for _ in 0..80 {
-      // These add up to 8 or 12, so the seconds that the other steps take don't matter.
-      minutes = if rng.below(4) == 0 { 4 } else { 0 }
-      wait(1m * minutes)
-      for edit register in registers { register.catch_up(minutes) }
-      registers[rng.below(2)].act(["ann", "bob"][rng.below(2)], lines[rng.below(lines.size)])
-    }
-  })
-}
-
-// Starts the picnic alone, and drops.
-fn abandon(picnic: Str) {
-  expect send(picnic, "join {picnic} ann\nstart").contains("The picnic begins")
-  close(picnic)
-}
-
-fn is_kept(picnic: Str) -> Bool {
-  send(picnic, "join {picnic} ann").contains("The picnic goes on")
-}
-
-test "1,000 empty picnics are kept, and no more" with scenarios {
-  set_time_limit(120s)
-  with_server(() => {
-    for number in 1..=1001 { abandon("picnic-{number}") }
-    expect not is_kept("picnic-1001")
-    expect is_kept("picnic-1") and is_kept("picnic-1000")
-
-    // Those two have guests again, and so make room for two more.
-    for picnic in ["a", "b", "c"] { abandon(picnic) }
-    expect not is_kept("c")
-    abandon("d")
-    expect is_kept("b") and not is_kept("d")
-
-    wait(11m)
-    for picnic in ["e", "f"] { abandon(picnic) }
-    expect is_kept("f") and not is_kept("a")
-  })
-}
-
 test "a look shows what's closed, and who's packing up" with scenarios {
   with_server(() => {
     gather("hill", ["ann", "bob"])
@@ -1257,47 +956,5 @@ test "a curly apostrophe is read, and a line that can't be is refused with advic
     expect send("ann", "lay piano")
       == "Sorry. A hamper holds only these: "
         + "blanket, plate, knife, cake, candles, flask, cup, chess, kite.\n"
-  })
-}
-
-test "when two players drop, the next turn of each waits for a turn time" with scenarios {
-  with_server(() => {
-    gather("hill", ["ann", "bob", "cat"])
-    play([("ann", "start\nlay blanket")])
-    for name in ["bob", "cat"] { _ = receive(name) }
-    close("ann")
-    expect receive("bob") == "ann leaves.\n"
-    close("bob")
-    expect receive("cat") == "ann leaves.\nbob leaves.\n14:00  Waiting for bob to reconnect.\n"
-    wait(118s)
-    expect receive("cat") == ""
-    wait(3s)
-    expect receive("cat") == "14:00  Your turn, cat. You have 0 points. You have nothing to pack.\n"
-
-    expect send("cat", "relax 5") == "14:00  cat relaxes until 14:05.\n{waiting_for_ann}"
-    wait(118s)
-    expect receive("cat") == ""
-    wait(3s)
-    expect news_for("cat") == [
-      "14:01  ann packs ann's blanket, until 14:05.",
-      "14:05  Your turn, cat. You have 0 points. You have nothing to pack.",
-    ]
-  })
-}
-
-test "neither the storm nor the next picnic waits for a dropped player with no turn left"
-    with scenarios {
-  with_server(() => {
-    gather("hill", ["ann", "bob"])
-    play([("ann", "start\nrelax 60")])
-    close("ann")
-    told = send("bob", "relax 60")
-    expect told.contains("14:28  The storm breaks!") and not told.contains("Waiting")
-    expect send("ann", "join hill ann\nstart").ends_with("14:00  It's bob's turn.\n")
-    play([("bob", "relax")])
-    expect news_for("ann") == [
-      "14:00  bob relaxes until 14:01.",
-      "14:00  Your turn, ann. You have 0 points. You have nothing to pack.",
-    ]
   })
 }
