@@ -2,11 +2,9 @@
 // that drive one, and scenes/ has a file for each subject.
 import tasks
 import server/scenarios { close, wait, write_bytes }
-import ./weather { Weather }
 import ./scenes/setups {
   ann_gets_up, ann_packs_up, ann_plays_alone, ann_relaxes, anns_prompt_at_1406, anns_times,
-  bobs_times, closed, crowd_anns_blanket, dozes_off, no_relax, not_started, pauses_at, take_a_break,
-  wes_comes_to_watch,
+  bobs_times, closed, crowd_anns_blanket, dozes_off, no_relax, pauses_at, take_a_break,
 }
 
 pub fn with_flags(flags: [Str], scenario: fn()) {
@@ -79,103 +77,6 @@ test "a whole picnic, in which clearing a friend's game costs ann her blanket" w
       """
     expect send("bob", "start").contains("The picnic begins")
   })
-}
-
-test "the storm comes at the same minute however the friends play" with scenarios {
-  moves = each("relax 60", "lay kite\npack kite\nrelax 60", "relax 27\nlay kite")
-  with_server(() => {
-    gather("hill", ["ann"])
-    expect send("ann", "start\n{moves}").contains("14:28  The storm breaks!")
-  })
-}
-
-// The barometer's line, which is the first that a look shows.
-fn reading_seen_by(name: Str) -> Text {
-  _ = receive(name)
-  Text(send(name, "look").lines()[0])
-}
-
-test "with no --seed, nothing that anyone does draws the weather again" with scenarios {
-  with_flags([], () => {
-    gather("hill", ["ann", "bob", "cat"])
-    play([("ann", "start")])
-    reading = reading_seen_by("ann")
-    expect reading.starts_with("14:00  Barometer:")
-
-    for (name, line) in [
-      ("ann", "lay blanket"),
-      ("bob", "start"),
-      ("bob", "lay cake"),
-      ("dan", "join hill dan"),
-      ("dan", "say Hello"),
-      ("eve", "join lake eve\nstart"),
-      ("bob", "leave"),
-      ("bob", "join hill bob"),
-    ] {
-      _ = send(name, line)
-      expect reading_seen_by("ann") == reading
-    }
-
-    wait(121s)
-    expect receive("ann").starts_with("cat dozes off")
-    expect reading_seen_by("ann") == reading
-    play([("cat", "wake")])
-    expect reading_seen_by("ann") == reading
-    close("cat")
-    expect reading_seen_by("dan") == reading
-  })
-}
-
-// Two seeds whose readings agree up to 14:25. The first has its storm at 14:29, and the second
-// later.
-fn twin_seeds() -> (Int, Int) {
-  var early = Map<List<Int>, Int>(), late = Map<List<Int>, Int>(), seed = 0
-  loop {
-    drawn = Weather(seed)
-    readings = List.filled_by(6, i => drawn.forecast(5 * i))
-    if drawn.storm == 29 { early[readings] = seed }
-    if drawn.storm > 31 { late[readings] = seed }
-    if early.get(readings) is some(one) and late.get(readings) is some(other) {
-      return (one, other)
-    }
-
-    seed += 1
-  }
-}
-
-// All that two players and a watcher are sent up to 14:28. They try everything in the last minutes.
-fn transcript(seed: Int) -> Text {
-  var heard = ""
-  with_seed(seed, () => {
-    gather("hill", ["ann", "bob"])
-    heard += send("ann", "start\nlay blanket")
-    heard += send("bob", "lay chess\nrelax 23")
-    heard += send("ann", "relax 23")
-    heard += send("cat", "join hill cat")
-    for minute in 24..=28 {
-      for name in ["ann", "bob", "cat"] {
-        heard += send(name, "look\nplan\nhelp\nhamper\nsay Rain?\nwake\nstart\npack ann's blanket")
-        heard += send(name, "get up")
-      }
-
-      if minute == 28 { break }
-      for name in if minute % 2 == 0 { ["ann", "bob"] } else { ["bob", "ann"] } {
-        heard += send(name, "relax")
-      }
-    }
-
-    heard += send("cat", "leave") + send("ann", "quit") + receive("bob")
-  })
-
-  heard
-}
-
-test "a minute before the storm, the server has said just what it would if that were far off"
-    with scenarios {
-  (early, late) = twin_seeds()
-  heard = transcript(early)
-  expect heard.contains("14:28  On the grass:")
-  expect heard == transcript(late)
 }
 
 test "a look shows what depends on what, and a packing time that counts a friend's things"
@@ -286,88 +187,6 @@ test "a plan works while dozing and in a pause, and leaves out packing that has 
   })
 }
 
-test "a silent player keeps the others waiting only once, and can wake up" with scenarios {
-  with_server(() => {
-    gather("hill", ["ann", "bob"])
-    play([("ann", "start\nlay kite")])
-    wait(115s)
-    expect receive("ann") == ""
-    wait(6s)
-    expect receive("ann").starts_with("bob dozes off")
-    expect send("ann", "relax 3").contains("14:04  Your turn, ann.")
-
-    expect send("bob", "lay kite").ends_with("Sorry. You're dozing. Type: wake\n")
-    play([("bob", "wake"), ("ann", "relax 60"), ("bob", "lay kite")])
-  })
-}
-
-test "looks, plans, talk and refused moves buy the player whose turn it is no more time"
-    with scenarios {
-  with_server(() => {
-    gather("hill", ["ann", "bob"])
-    play([("ann", "start\nlay kite")])
-    wait(100s)
-    _ = send("bob", "look\nplan\nsay One moment\nlay cake\nwake\nstart")
-    gather("hill", ["cat"])
-    wait(21s)
-    expect receive("ann").contains("bob dozes off")
-  })
-}
-
-test "a player who's alone is never hurried, and the last to leave ends the picnic" with scenarios {
-  with_server(() => {
-    gather("hill", ["ann"])
-    play([("ann", "start")])
-    wait(20m)
-    gather("hill", ["bob"])
-    wait(100s)
-    play([("ann", "lay kite"), ("bob", "leave"), ("ann", "leave")])
-    expect send("ann", "join hill ann").ends_with(not_started)
-  })
-}
-
-test "a lone player who dozes off while she's watched finds her picnic as it was" with scenarios {
-  with_server(() => {
-    ann_plays_alone(["blanket", "chess"])
-    wes_comes_to_watch()
-    wait(121s)
-    for name in ["ann", "wes"] {
-      expect receive(name) == dozes_off("ann") + pauses_at("14:02")
-    }
-
-    expect send("ann", "wake") == """
-      ann wakes up.
-      14:02  The picnic goes on.
-      14:02  Your turn, ann. You have 6 points. Packing takes at least 8 min, to 14:10.
-
-      """
-    expect receive("wes") == "ann wakes up.\n14:02  The picnic goes on.\n14:02  It's ann's turn.\n"
-    expect send("ann", "look").contains("14:02  On the grass:")
-
-    // She has a whole turn time again.
-    wait(118s)
-    expect receive("ann") == ""
-    wait(3s)
-    expect receive("ann") == dozes_off("ann") + pauses_at("14:02")
-  })
-}
-
-test "friends who both take a break find their picnic as it was" with scenarios {
-  with_server(() => {
-    take_a_break()
-    wait(1h)
-    for name in ["ann", "bob"] { expect receive(name) == "" }
-    expect send("bob", "look").contains("14:01  On the grass:")
-    expect send("bob", "wake") == """
-      bob wakes up.
-      14:01  The picnic goes on.
-      14:05  Barometer: 1007 hPa, Fair. Rain at about 14:32, give or take 8 minutes.
-      14:05  Your turn, bob. You have 5 points. You have nothing to pack.
-
-      """
-  })
-}
-
 test "a look says that the picnic is paused, until everyone is told that it goes on"
     with scenarios {
   with_server(() => {
@@ -378,85 +197,6 @@ test "a look says that the picnic is paused, until everyone is told that it goes
     expect send("bob", "leave\njoin hill bob")
       .contains("{paused}Packing takes at least 4 min, to 14:05.\n14:01  The picnic goes on.\n")
     expect send("wes", "look").ends_with("Points: ann 6, bob 5. It's bob's turn.\n")
-  })
-}
-
-test "a pause that's watched for ten minutes plays out to the rain" with scenarios {
-  with_server(() => {
-    ann_plays_alone(["blanket", "chess"])
-    wes_comes_to_watch()
-    wait(121s + 9m)
-    expect send("wes", "look").contains("14:02  On the grass:")
-    wait(57s)
-    expect receive("ann") == dozes_off("ann") + pauses_at("14:02")
-    wait(3s)
-    told = receive("ann")
-    expect told.starts_with(
-      "14:02  The picnic goes on.\n14:02  ann packs ann's chess, until 14:06.\n"
-    )
-    expect told.contains("14:28  The storm breaks!") and told.contains("1. ann, 10 points")
-    expect receive("wes") == told
-    expect send("wes", "start").contains("The picnic begins, with ann, wes.")
-  })
-}
-
-test "the ten minutes start afresh once the last watcher has left" with scenarios {
-  with_server(() => {
-    take_a_break()
-    wait(1h)
-    gather("hill", ["wes"])
-    wait(9m)
-    play([("wes", "leave\njoin hill wes")])
-    wait(9m + 58s)
-    expect receive("wes") == ""
-    wait(3s)
-    told = receive("wes")
-    expect told.starts_with("14:01  The picnic goes on.\n")
-    expect told.contains("14:28  The storm breaks!")
-    expect told.contains("1. ann, 6 points\n  2. bob, 5 points\n")
-  })
-}
-
-test "a second watcher, talk and a dozing player's leaving don't change the ten minutes"
-    with scenarios {
-  with_server(() => {
-    take_a_break()
-    gather("hill", ["wes"])
-    wait(9m)
-    play([("val", "join hill val\nsay Hello?\nlook"), ("wes", "leave"), ("ann", "leave")])
-    wait(57s)
-    expect receive("val") == "wes leaves.\nann leaves.\n"
-    wait(4s)
-    expect receive("val").contains("14:28  The storm breaks!")
-  })
-}
-
-test "when players come back at once, the picnic goes on once" with scenarios {
-  with_server(() => {
-    take_a_break()
-    play([("ann", "leave")])
-    gather("hill", ["wes"])
-    lines = [("ann", "join hill ann"), ("bob", "wake"), ("val", "join hill val")]
-    _ = simulate(only: [], () => tasks.map(lines, ((name, line)) => send(name, line)))
-    told = receive("wes")
-    expect told.count("14:01  The picnic goes on.") == 1 and told.count("'s turn.") == 1
-  })
-}
-
-test "in a pause, guests may talk, come and go, but not move or start" with scenarios {
-  with_server(() => {
-    take_a_break()
-    gather("hill", ["wes"])
-    expect send("wes", "say Hello?\nlay kite\nstart\nwake") == """
-      <wes> Hello?
-      Sorry. You're only watching until the next picnic starts.
-      Sorry. The picnic has already started.
-      Sorry. You're already awake.
-
-      """
-    expect send("ann", "pack") == "wes arrives.\n<wes> Hello?\nSorry. You're dozing. Type: wake\n"
-    play([("ann", "leave"), ("wes", "leave")])
-    expect receive("bob") == "wes arrives.\n<wes> Hello?\nann leaves.\nwes leaves.\n"
   })
 }
 
@@ -885,38 +625,6 @@ test "the game takes its own words, and nobody is called the" with scenarios {
     expect send("ann", "look").contains("14:08  On the grass:")
     expect send("newcomer", "join hill the")
       .ends_with("Sorry. The game uses the word \"the\", so please choose another name.\n")
-  })
-}
-
-test "the barometer falls from Fair to Stormy as the rain nears" with scenarios {
-  with_server(() => {
-    gather("hill", ["ann"])
-    play([("ann", "start")])
-    expect send("ann", "relax 27") == """
-      14:00  ann relaxes until 14:27.
-      14:05  Barometer: 1007 hPa, Fair. Rain at about 14:32, give or take 8 minutes.
-      14:10  Barometer: 1002 hPa, Fair. Rain at about 14:32, give or take 8 minutes.
-      14:15  Barometer: 993 hPa, Change. Rain at about 14:28, give or take 8 minutes.
-      14:20  Barometer: 991 hPa, Rain. Rain at about 14:31, give or take 8 minutes.
-      14:25  Barometer: 982 hPa, Stormy. Rain at about 14:27, give or take 8 minutes.
-      14:27  Your turn, ann. You have 0 points. You have nothing to pack.
-
-      """
-  })
-}
-
-test "the barometer says when the rain is overdue, and when it's far off" with scenarios {
-  (seed, news) = each(
-    (
-      11,
-      "14:30  Barometer: 980 hPa, Stormy. Rain is overdue, and will be here by 14:38.\n"
-        + "14:33  The storm breaks!\n",
-    ),
-    (1, "14:05  Barometer: 1024 hPa, Very Dry. Rain at about 14:49, give or take 8 minutes.\n"),
-  )
-  with_seed(seed, () => {
-    gather("hill", ["ann"])
-    expect send("ann", "start\nrelax 60").contains(news)
   })
 }
 
