@@ -1,11 +1,7 @@
 // A scene is a test that runs the real main on a simulated network and clock. This has the helpers
 // that drive one, and scenes/ has a file for each subject.
-import tasks
-import server/scenarios { close, wait, write_bytes }
-import ./scenes/setups {
-  ann_gets_up, ann_packs_up, ann_plays_alone, ann_relaxes, anns_prompt_at_1406, anns_times,
-  bobs_times, closed, crowd_anns_blanket, dozes_off, no_relax, pauses_at, take_a_break,
-}
+import server/scenarios { close, write_bytes }
+import ./scenes/setups { ann_plays_alone, anns_times, bobs_times, crowd_anns_blanket, take_a_break }
 
 pub fn with_flags(flags: [Str], scenario: fn()) {
   scenarios.run(main, settings: ["--listen", "127.0.0.1:8090"] + flags, scenario)
@@ -197,302 +193,6 @@ test "a look says that the picnic is paused, until everyone is told that it goes
     expect send("bob", "leave\njoin hill bob")
       .contains("{paused}Packing takes at least 4 min, to 14:05.\n14:01  The picnic goes on.\n")
     expect send("wes", "look").ends_with("Points: ann 6, bob 5. It's bob's turn.\n")
-  })
-}
-
-test "friends who both pack up are each called again once their things are away" with scenarios {
-  with_server(() => {
-    ann_packs_up()
-    news = """
-      14:02  bob starts packing up.
-      14:02  bob packs bob's flask, until 14:04.
-      14:05  Barometer: 1007 hPa, Fair. Rain at about 14:32, give or take 8 minutes.
-      14:06  ann packs ann's chess, until 14:10.
-      14:06  bob has packed up.
-      """
-    expect send("bob", "pack up")
-      == "{news}\n14:06  Your turn, bob. You have 12 points. You have nothing to pack.\n"
-    expect receive("ann") == "{news}\n14:06  It's bob's turn.\n"
-    expect send("bob", "pack up") == "Sorry. You have nothing to pack.\n"
-    expect send("bob", "plan") == "You have nothing to pack.\n"
-
-    play([("bob", "relax 20")])
-    expect news_for("ann") == [
-      "14:06  bob relaxes until 14:26.",
-      "14:10  ann packs ann's blanket, until 14:14.",
-      "14:14  ann has packed up.",
-      "14:14  Your turn, ann. You have 33 points. You have nothing to pack.",
-    ]
-  })
-}
-
-test "the rain cuts packing up short, and the next picnic starts afresh" with scenarios {
-  with_server(() => {
-    crowd_anns_blanket()
-    play([("ann", "relax 14"), ("bob", "relax\nrelax 30")])
-    expect receive("ann").ends_with(
-      "14:16  Your turn, ann. You have 107 points. Packing takes at least 10 min, to 14:26. "
-        + "If all pack up: 14:30. On your own: 14:30.\n"
-    )
-    expect news_for("ann", "pack up") == [
-      "14:16  ann starts packing up.",
-      "14:16  ann packs bob's chess, until 14:20.",
-      "14:20  ann packs ann's chess, until 14:24.",
-      "14:24  ann packs bob's flask, until 14:26.",
-      "14:26  ann packs ann's blanket, until 14:30.",
-      "14:28  The storm breaks!",
-      "Soaked:",
-      "  ann's blanket, which loses its 65 points and 5 more",
-      "Scores:",
-      "  1. bob, 126 points",
-      "  2. ann, 71 points",
-      "For another picnic, type: start",
-    ]
-    expect not send("ann", "start").contains("packed up")
-  })
-}
-
-test "a player who's packing up isn't timed, and keeps the picnic going while a friend dozes"
-    with scenarios {
-  with_server(() => {
-    ann_packs_up()
-    wait(121s)
-    news: List<Text> = [
-      "bob dozes off, and will pack in their sleep until they type: wake",
-      "14:02  bob packs bob's flask, until 14:04.",
-      "14:06  ann packs ann's chess, until 14:10.",
-      "14:10  ann packs ann's blanket, until 14:14.",
-      "14:14  ann has packed up.",
-    ]
-    expect news_for("bob") == news
-    expect news_for("ann")
-      == news + ["14:14  Your turn, ann. You have 33 points. You have nothing to pack."]
-  })
-}
-
-test "a lone player packs up with one command, and then plays on" with scenarios {
-  with_server(() => {
-    ann_plays_alone(["blanket", "chess"])
-    expect news_for("ann", "pack up") == [
-      "14:02  ann starts packing up.",
-      "14:02  ann packs ann's chess, until 14:06.",
-      "14:06  ann packs ann's blanket, until 14:10.",
-      "14:10  ann has packed up.",
-      "14:10  Your turn, ann. You have 10 points. You have nothing to pack.",
-    ]
-    expect send("ann", "lay blanket").contains("14:11  Your turn, ann.")
-  })
-}
-
-test "a pause stops packing up, which goes on when its player comes back" with scenarios {
-  with_server(() => {
-    ann_packs_up()
-    play([("wes", "join hill wes"), ("ann", "leave")])
-    wait(5m)
-    expect receive("bob") == "wes arrives.\nann leaves.\n" + dozes_off("bob") + pauses_at("14:02")
-    expect news_for("ann", "join hill ann").last_items(6) == [
-      "14:02  The picnic goes on.",
-      "14:02  bob packs bob's flask, until 14:04.",
-      "14:06  ann packs ann's chess, until 14:10.",
-      "14:10  ann packs ann's blanket, until 14:14.",
-      "14:14  ann has packed up.",
-      "14:14  Your turn, ann. You have 33 points. You have nothing to pack.",
-    ]
-  })
-}
-
-test "nothing more can get in the way of a player who's packing up" with scenarios {
-  with_server(() => {
-    ann_packs_up()
-    for line in ["lay plate on ann", "lay plate"] {
-      expect send("bob", line) == closed("ann's blanket")
-    }
-
-    expect send("bob", "lay blanket").ends_with(
-      "14:03  Your turn, bob. You have 15 points. Packing takes at least 5 min, to 14:08. "
-        + "If all pack up: 14:09. On your own: 14:09.\n"
-    )
-    expect send("bob", "lay cup") == closed("bob's flask")
-    expect send("bob", "lay plate").starts_with("14:03  bob lays the plate on bob's blanket.\n")
-    _ = receive("ann")
-    play([("bob", "relax 20")])
-    expect news_for("ann") == [
-      "14:04  bob relaxes until 14:24.",
-      "14:06  ann packs ann's chess, until 14:10.",
-      "14:10  ann packs bob's flask, until 14:12.",
-      "14:12  ann packs ann's blanket, until 14:16.",
-      "14:16  ann has packed up.",
-      "14:16  Your turn, ann. You have 43 points. You have nothing to pack.",
-    ]
-  })
-}
-
-test "a lay that names no owner passes over a closed blanket" with scenarios {
-  with_server(() => {
-    gather("hill", ["ann", "bob", "cat"])
-    play([
-      ("ann", "start\nlay blanket"),
-      ("bob", "lay blanket"),
-      ("cat", "lay chess on ann"),
-      ("bob", "relax 10"),
-      ("cat", "relax"),
-      ("ann", "pack up"),
-    ])
-    for name in ["ann", "bob", "cat"] { _ = receive(name) }
-    laid = "14:02  cat lays the plate on bob's blanket.\n"
-    expect send("cat", "lay plate").starts_with(laid)
-    for name in ["ann", "bob"] { expect receive(name).starts_with(laid) }
-  })
-}
-
-test "a lay that's typed as a friend packs up doesn't get in her way" with scenarios {
-  with_server(() => {
-    crowd_anns_blanket()
-    lines = [("ann", "pack up"), ("bob", "lay plate on ann")]
-    replies = simulate(only: [], () => tasks.map(lines, ((name, line)) => send(name, line)))
-    expect replies[1].contains("Sorry. ")
-    expect send("bob", "relax 20").contains("14:16  ann has packed up.\n")
-  })
-}
-
-test "pack up is refused when other moves are" with scenarios {
-  with_server(() => {
-    gather("lake", ["cat"])
-    expect send("cat", "pack up") == "Sorry. The picnic hasn't started. Type: start\n"
-    crowd_anns_blanket()
-    expect send("bob", "pack up") == "Sorry. It isn't your turn.\n"
-    gather("hill", ["wes"])
-    expect send("wes", "pack up") == "Sorry. You're only watching until the next picnic starts.\n"
-    wait(121s)
-    expect send("ann", "pack up").ends_with("Sorry. You're dozing. Type: wake\n")
-  })
-}
-
-test "everyone is told that a player gets up, and she's called in the next minute" with scenarios {
-  with_server(() => {
-    ann_relaxes()
-    gather("hill", ["wes"])
-    for name in ["ann", "bob"] { expect receive(name) == "wes arrives.\n" }
-    expect send("ann", "get up") == ann_gets_up
-    for name in ["bob", "wes"] { expect receive(name) == ann_gets_up }
-    play([("bob", "relax 10")])
-    expect news_for("ann") == ["14:05  bob relaxes until 14:15.", anns_prompt_at_1406]
-  })
-}
-
-test "a player who gets up has her usual place in the order, and may relax and get up again"
-    with scenarios {
-  with_server(() => {
-    ann_relaxes()
-    expect send("bob", "relax").contains("14:06  Your turn, bob.")
-    expect send("ann", "get up").ends_with("14:06  ann gets up.\n")
-    expect send("bob", "relax").contains("14:07  Your turn, bob.")
-    play([("bob", "lay blanket")])
-    expect receive("ann").contains("14:07  Your turn, ann. You have 7 points.")
-    play([("ann", "relax 10")])
-    expect receive("bob").contains("14:08  Your turn, bob.")
-    expect send("ann", "get up") == "14:08  ann gets up.\n"
-    expect receive("bob") == "14:08  ann gets up.\n"
-    play([("bob", "relax 5")])
-    expect receive("ann").contains("14:09  Your turn, ann.")
-  })
-}
-
-test "nobody gets up on their own turn, twice, or from packing" with scenarios {
-  with_server(() => {
-    ann_relaxes()
-    expect send("bob", "get up") == no_relax
-    expect send("ann", "get up\nget up") == ann_gets_up + no_relax
-    play([("bob", "relax"), ("ann", "pack blanket")])
-    expect send("ann", "get up") == no_relax
-    play([("bob", "relax 10")])
-    expect news_for("ann") == [
-      "14:06  bob relaxes until 14:16.",
-      "14:10  Your turn, ann. You have 6 points. You have nothing to pack.",
-    ]
-  })
-}
-
-test "nobody gets up from laying or from packing up" with scenarios {
-  with_server(() => {
-    gather("lake", ["cat", "dan"])
-    play([("cat", "start\nlay kite")])
-    expect send("cat", "get up") == no_relax
-    ann_packs_up()
-    expect send("ann", "get up") == no_relax
-  })
-}
-
-test "a relax that ends next minute can't be cut short, and one that ends a minute later can"
-    with scenarios {
-  (minutes, reply) = each((5, no_relax), (6, ann_gets_up))
-  with_server(() => {
-    ann_relaxes(minutes)
-    expect send("ann", "get up") == reply
-    play([("bob", "relax 10")])
-    expect news_for("ann").last() == anns_prompt_at_1406
-  })
-}
-
-test "getting up gives the player whose turn it is no more time" with scenarios {
-  with_flags(["--seed", "2", "--turn-time", "4s"], () => {
-    ann_relaxes()
-    wait(2600ms)  // Each send or receive takes 200 ms, so it's then 3 s into bob's turn.
-    expect send("ann", "get up") == ann_gets_up
-    expect write_bytes("bob", "", 700ms).bytes() == ann_gets_up
-
-    // The timer checks once a second.
-    wait(1100ms)
-    news = dozes_off("bob") + "14:05  bob packs bob's kite, until 14:08.\n"
-    expect receive("ann") == "{news}{anns_prompt_at_1406}\n"
-    expect send("bob", "get up")
-      == "{news}14:06  It's ann's turn.\nSorry. You're dozing. Type: wake\n"
-  })
-}
-
-test "get up is refused before the start, to a watcher, and to a player who's alone"
-    with scenarios {
-  with_server(() => {
-    gather("hill", ["ann"])
-    expect send("ann", "get up") == "Sorry. The picnic hasn't started. Type: start\n"
-    expect send("ann", "start\nlay blanket\nrelax 10").contains("14:11  Your turn, ann.")
-    expect send("ann", "get up") == no_relax
-    gather("hill", ["wes"])
-    expect send("wes", "get up") == "Sorry. You're only watching until the next picnic starts.\n"
-  })
-}
-
-test "friends who get up as the turn ends are each called in the minute after they got up"
-    with scenarios {
-  with_server(() => {
-    gather("hill", ["ann", "bob", "cat"])
-    play([("ann", "start\nrelax 20"), ("bob", "relax 20")])
-    gather("hill", ["wes"])
-    lines = [("ann", "get up"), ("bob", "get up"), ("cat", "relax")]
-    _ = simulate(only: [], () => tasks.map(lines, ((name, line)) => send(name, line)))
-    var told = receive("wes")
-    for name in ["bob", "cat", "ann", "cat", "ann", "bob"] {
-      _ = send(name, "relax 60")  // It's refused if it isn't their turn.
-      told += receive("wes")
-    }
-
-    for name in ["ann", "bob"] {
-      minute = if told.contains("14:00  {name} gets up.") { 1 } else { 2 }
-      expect told.count("{name} gets up.") == 1 and told.count("  {name} relaxes") == 1
-      expect told.contains("14:0{minute}  {name} relaxes")
-    }
-  })
-}
-
-test "a friend who gets up can help a player to pack in just her least time" with scenarios {
-  with_server(() => {
-    crowd_anns_blanket()
-    play([("ann", "relax"), ("bob", "relax\nrelax 30")])
-    expect receive("ann").ends_with(
-      "Packing takes at least 10 min, to 14:13. If all pack up: 14:17. On your own: 14:17.\n"
-    )
-    play([("bob", "get up"), ("ann", "pack chess"), ("bob", "pack chess"), ("ann", "pack up")])
-    expect send("bob", "relax 20").contains("14:13  ann has packed up.\n")
   })
 }
 
