@@ -2,25 +2,52 @@ import random
 import tasks
 import ./random_play { names, random_request }
 
-// Has one friend do something at random. It's often the one whose turn it is, so that games end.
-fn Party.act(edit self, edit rng: random.Rng, next_weather: Weather) {
-  anyone = rng.below(names.size)
-  at = if rng.below(2) == 0 {
-    anyone
-  } else {
-    @mover().map(name => names.find(name) else anyone) else anyone
+type Deed = leave | drop | wake | start | talk | time_out | type_anything
+
+// How a random party behaves. Each step is one of `deeds`, so a deed that's listed twice is twice
+// as likely. If `favors_mover` is set, the one whose turn it is acts often, so that games end.
+data Habits { friends: Size, favors_mover: Bool, deeds: List<Deed> }
+
+const keen_players = Habits {
+  friends: names.size,
+  favors_mover: true,
+  deeds: [Deed.leave, :time_out, :talk, :drop] + List.filled(146, Deed.type_anything),
+}
+
+const restless_guests = Habits {
+  friends: 4,
+  favors_mover: false,
+  deeds: [:leave, :leave, :wake, :start, :drop, :drop, :type_anything, :type_anything],
+}
+
+// Has one friend do something at random, or join if they aren't there. The last guest never goes.
+// Returns the guest whose connection dropped, if that's what happened.
+fn Party.act(edit self, edit rng: random.Rng, habits: Habits, next_weather: Weather) -> Guest? {
+  var at = rng.below(habits.friends)
+  if habits.favors_mover and rng.below(2) == 1 and @mover() is some(name) {
+    at = names.find(name) else panic("a stranger is playing")
   }
 
   client = ClientId(at)
-  if not @guests.any(guest => guest.client == client) { return @join(client, names[at]) }
-
-  match rng.below(150) {
-    0 if @guests.size > 1 => @leave(client)
-    1 => @end_overdue_wait(0s)
-    2 => @answer(client, :say("Is that a cloud?"), next_weather)
-    3 if @guests.size > 1 => @drop(client)
-    else => @answer(client, random_request(edit rng), next_weather)
+  guest = copy @guests.first_where(guest => guest.client == client) else {
+    @join(client, names[at])
+    return none
   }
+
+  match habits.deeds[rng.below(habits.deeds.size)] {
+    :leave if @guests.size > 1 => @leave(client)
+    :drop if @guests.size > 1 => {
+      @drop(client)
+      return guest
+    }
+    :wake => @answer(client, :wake, next_weather)
+    :start => @answer(client, :start, next_weather)
+    :talk => @answer(client, :say("Is that a cloud?"), next_weather)
+    :time_out => @end_overdue_wait(0s)
+    :type_anything | :leave | :drop => @answer(client, random_request(edit rng), next_weather)
+  }
+
+  none
 }
 
 // Whether a message that begins with the storm or a reading has the one that this weather has.
@@ -48,7 +75,7 @@ test "whatever friends do, only an awake or dropped player holds up another, and
     // As in the server, each request comes with fresh weather, and only a start may use it.
     fresh = Weather(rng.below(1 << 40))
     var draft = copy party
-    draft.act(edit rng, fresh) catch _ { continue }
+    _ = draft.act(edit rng, keen_players, fresh) catch _ { continue }
     messages = draft.take_messages()
     if messages.any(message => message.text.starts_with("The picnic begins")) {
       expect drawn is none
@@ -91,7 +118,7 @@ fn twin_weathers(edit rng: random.Rng) -> (Weather, Weather) {
 // Takes a random step, and returns all that anyone is sent, which may be a refusal.
 fn Party.step(edit self, edit rng: random.Rng, next_weather: Weather) -> List<Text> {
   var draft = copy self
-  draft.act(edit rng, next_weather) catch refused { return [refused.why] }
+  _ = draft.act(edit rng, keen_players, next_weather) catch refused { return [refused.why] }
   sent = draft.take_messages().map(message => "to {Int(message.to)}: {message.text}")
   self = draft
   sent
@@ -125,30 +152,6 @@ test "each reading is announced once, and none from the storm's own minute on" {
   readings = party.take_messages().filter(message => message.text.contains("Barometer:"))
   expect readings.map(message => Text(message.text.first_bytes(5)))
     == List.filled_by(last_reading / 5 + 1, i => clock(5 * i))
-}
-
-// Has one of four friends do something at random, with far more coming and going than in `act`.
-// Returns the guest whose connection dropped, if that's what happened.
-fn Party.come_or_go(edit self, edit rng: random.Rng) -> Guest? {
-  at = rng.below(4)
-  client = ClientId(at)
-  guest = copy @guests.first_where(guest => guest.client == client) else {
-    @join(client, names[at])
-    return none
-  }
-
-  match rng.below(8) {
-    0 | 1 if @guests.size > 1 => @leave(client)
-    2 => @answer(client, :wake, Weather(2))
-    3 => @answer(client, :start, Weather(2))
-    4 | 5 if @guests.size > 1 => {
-      @drop(client)
-      return guest
-    }
-    else => @answer(client, random_request(edit rng), Weather(2))
-  }
-
-  none
 }
 
 type Phase = idle | alone | timed | waiting | paused | watched_pause
@@ -190,7 +193,7 @@ test "however friends come, go and drop, a turn lasts two minutes and a watched 
     was = phase_of(earlier.game, earlier.guests, owed)
     minutes = if rng.below(3) == 0 { 0 } else { 1 }
     if minutes == 0 {
-      dropped = party.come_or_go(edit rng) catch _ {
+      dropped = party.act(edit rng, restless_guests, Weather(2)) catch _ {
         party = copy earlier
         none
       }
