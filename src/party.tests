@@ -1,6 +1,6 @@
 import random
 import tasks
-import ./random_play { names, random_request }
+import ./random_play { allowed_move, names, random_move, random_request }
 
 type Deed = leave | drop | wake | start | talk | time_out | type_anything
 
@@ -269,18 +269,13 @@ fn Party.ask(edit self, seat: Seat, request: Request) -> List<Text>? {
 
 fn Party.turn(self) -> Seat? { (try @game).picnic.turn() }
 
-fn Party.now(self) -> Int { @game?.picnic.lawn.now else panic("no game") }
+fn Party.now(self) -> Int { under_way(@game).picnic.lawn.now }
 
-// Any move but `pack up`. Most are lays, so that the picnic gets crowded. A friend may get up
-// first.
-fn Party.move_at_random(edit self, edit rng: random.Rng, seat: Seat) -> List<Text> {
+// Makes a move that tends to crowd the picnic. A friend may get up first.
+fn Party.crowd(edit self, edit rng: random.Rng, seat: Seat) -> List<Text> {
   if rng.below(4) == 0 { _ = @ask(rng.below(@guests.size), :get_up) }
-  loop {
-    request = random_request(edit rng)
-    if request is not :play(_) or request is :play(:pack_up) { continue }
-    if request is :play(:relax(_) | :pack_next) and rng.below(4) > 0 { continue }
-    if @ask(seat, request) is some(lines) { return lines }
-  }
+  order = allowed_move(under_way(@game), edit rng, :mostly_lays)
+  @ask(seat, :play(order)) else panic("the party refused a move that its game allows")
 }
 
 // A picnic of up to six that has been played at random for a while, or none if the rain came.
@@ -289,7 +284,7 @@ fn crowded_party(edit rng: random.Rng) -> Party? {
   until = rng.between(1, 20)
   while party.turn() is some(seat) {
     if party.now() >= until and rng.below(3) == 0 { return party }
-    _ = party.move_at_random(edit rng, seat)
+    _ = party.crowd(edit rng, seat)
   }
 
   none
@@ -321,7 +316,7 @@ test "whatever friends do, a player who packs up is done by their own time" (see
       promises[names[seat]] = minute
       party.ask(seat, :play(:pack_up)) else panic("pack up was refused")
     } else {
-      party.move_at_random(edit rng, seat)
+      party.crowd(edit rng, seat)
     }
 
     for line in lines {
@@ -356,7 +351,7 @@ test "if all pack up and nobody gets up, each plan is just what happens until th
   set_time_limit(120s)
   var rng = random.new(seed)
   var party = crowded_party(edit rng) else return
-  start = copy party.game else panic("no game")
+  start = copy under_way(party.game)
   plans = List.filled_by(start.names.size, seat => party.ask(seat, :plan) else panic("refused"))
 
   // A friend with nothing out has nothing to pack, and relaxes for as long as they like.
@@ -424,9 +419,8 @@ test "getting up brings one relaxing player's turn forward, and changes nothing 
     now = diary.now()
     expect party.now() == now and diary.turn() == mover
     if rng.below(2) == 0 {
-      request = random_request(edit rng)
-      if request is not :play(_) or request is :play(:pack_up) { continue }
-      if party.ask(mover, request) is some(lines) { diary.note_move(mover, lines[0]) }
+      order = random_move(edit rng, :no_packing_up) else continue
+      if party.ask(mover, :play(order)) is some(lines) { diary.note_move(mover, lines[0]) }
       continue
     }
 

@@ -1,6 +1,7 @@
 // Helpers for tests that play at random.
 import random
-import ./commands { Name, Request }
+import ./commands { Name, Order, Request }
+import ./game { Game }
 import ./kinds { Kind }
 
 pub const names: List<Name> = ["ann", "bob", "cat", "dan", "eve", "fay", "gus"]
@@ -29,5 +30,29 @@ pub fn random_request(edit rng: random.Rng) -> Request {
   loop {
     command = commands.parse(random_line(edit rng)) catch _ { continue }
     if command is :ask(request) { return request }
+  }
+}
+
+// Which moves are wanted. `mostly_lays` has no `pack up` either, and makes a picnic crowded.
+pub type Mix = any_move | no_packing_up | mostly_lays
+
+// Draws one request, and returns it if it's a wanted move. The game may still refuse it.
+pub fn random_move(edit rng: random.Rng, mix: Mix) -> Order? {
+  :play(order) = random_request(edit rng) else return none
+  match (mix, order) {
+    (:no_packing_up | :mostly_lays, :pack_up) => none
+    (:mostly_lays, :relax(_) | :pack_next) if rng.below(4) > 0 => none
+    else => order
+  }
+}
+
+// A random move that the player whose turn it is may make.
+pub fn allowed_move(game: Game, edit rng: random.Rng, mix: Mix) -> Order {
+  seat = game.picnic.turn() else panic("it's raining")
+  var trial = copy game
+  loop {
+    order = random_move(edit rng, mix) else continue
+    _ = trial.play(seat, order) catch _ { continue }
+    return order
   }
 }

@@ -1,7 +1,7 @@
 import random
 import ./kinds { Kind }
 import ./lawn { Lawn }
-import ./random_play { names, random_request }
+import ./random_play { allowed_move, names }
 import ./weather { Weather }
 
 // The model of the scores. It hands out points a minute at a time, and shares no code with them.
@@ -96,7 +96,7 @@ test "the points, packing times and soaked things that players are told are the 
     if game.is_mover_packing_up() {
       _ = game.play_automatically()
     } else if grass.now < packs_from {
-      move_at_random(edit game, edit rng, seat)
+      _ = game.play(seat, allowed_move(game, edit rng, :any_move))
     } else {
       _ = game.play(seat, :pack_next) catch _ { game.play(seat, :relax(1)) }
     }
@@ -105,14 +105,6 @@ test "the points, packing times and soaked things that players are told are the 
   }
 
   expect results(game) == ledger.results(game.picnic.lawn, Weather(seed).storm).join("\n")
-}
-
-fn move_at_random(edit game: Game, edit rng: random.Rng, seat: Seat) {
-  loop {
-    :play(order) = random_request(edit rng) else continue
-    _ = game.play(seat, order) catch _ { continue }
-    return
-  }
 }
 
 test "friends who tie share a place, and the next place is skipped" {
@@ -157,7 +149,7 @@ test "a look offers room only where a lay would find it, and shows all that's cl
         packing_up.swap_remove(seat)
       }
     } else if seat != idler {
-      move_at_random(edit game, edit rng, seat)
+      _ = game.play(seat, allowed_move(game, edit rng, :any_move))
       if game.is_mover_packing_up() and game.picnic.turn() == seat { packing_up.add(seat) }
     } else {
       expect_true_look(game, idler, packing_up)
