@@ -1,5 +1,6 @@
 import random
 import ./random_play { random_line }
+import ./weather { storm_at }
 
 fn new_game() -> Game { Game(["ann", "bob"], Weather(1)) }
 
@@ -154,7 +155,7 @@ fn Game.reply(edit self, line: Str) -> Text {
 
 // A game partway through, among friends of whom some have the game's own words for names.
 fn random_game(edit rng: random.Rng) -> Game {
-  var game = Game(["ann", "bob", "grass", "on", "up"], Weather.of(60, List.filled(13, 60)))
+  var game = Game(["ann", "bob", "grass", "on", "up"], storm_at(60))
   for _ in 0..rng.below(300) {
     line = random_line(edit rng)
     if line != "pack up" and game.picnic.lawn.now < 40 { _ = game.reply(line) }

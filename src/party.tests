@@ -1,6 +1,7 @@
 import random
 import tasks
 import ./random_play { allowed_move, names, random_move, random_request }
+import ./weather { storm_at }
 
 type Deed = leave | drop | wake | start | talk | time_out | type_anything
 
@@ -142,7 +143,7 @@ test "until the rain, nothing that anyone is sent depends on the storm's hour" (
 
 test "each reading is announced once, and none from the storm's own minute on" {
   (storm, last_reading) = each((29, 25), (30, 25), (31, 30), (60, 55))
-  weather = Weather.of(storm, List.filled(13, storm))
+  weather = storm_at(storm)
   var party = Party()
   party.join(ClientId(0), "ann")
   party.answer(ClientId(0), :start, weather)
@@ -254,7 +255,7 @@ test "however friends come, go and drop, a turn lasts two minutes and a watched 
 fn party_of(players: Size, storm: Int) -> Party {
   var party = Party()
   for at in 0..players { party.join(ClientId(at), names[at]) }
-  party.answer(ClientId(0), :start, Weather.of(storm, List.filled(13, storm)))
+  party.answer(ClientId(0), :start, storm_at(storm))
   party
 }
 

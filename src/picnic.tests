@@ -1,11 +1,7 @@
+import ./weather { storm_at }
+
 const ann = 0
 const bob = 1
-
-fn storm_at(minute: Int) -> Weather {
-  var seed = 0
-  while Weather(seed).storm != minute { seed += 1 }
-  Weather(seed)
-}
 
 test "the first move of each minute passes around the circle, and the busy are skipped" {
   var picnic = Picnic(3, storm_at(30)), turns = List<(Int, Int)>()
