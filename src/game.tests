@@ -4,10 +4,17 @@ import ./weather { storm_at }
 
 fn new_game() -> Game { Game(["ann", "bob"], Weather(1)) }
 
-// Makes the move for whoever's turn it is, and returns the news or the refusal.
+// Types the line for whoever's turn it is, and returns the news or the refusal. A command that
+// isn't a move gets no reply.
 fn Game.enter(edit self, line: Str) -> Text {
-  :ask(:play(order)) = commands.parse(line) else panic("not a move")
+  command = commands.parse(line) catch refused { return refused.why }
+  :ask(:play(order)) = command else return ""
   @play(@picnic.turn() else panic("it's raining"), order) catch refused { refused.why }
+}
+
+// Enters moves that are separated by commas, and expects each to be made.
+fn Game.set_up(edit self, moves: Str) {
+  for line in moves.split(',') { expect @enter(line).starts_with("14:0") }
 }
 
 // The turns go ann, bob, bob, ann, ann, bob and so on.
@@ -16,19 +23,18 @@ test "a thing goes on its owner's base if that has room, and otherwise on a frie
   expect game.enter("lay plate") == "There's no blanket out to use."
   expect game.enter("lay blanket") == "14:00  ann lays the blanket on the grass."
   expect game.enter("lay knife") == "14:00  bob lays the knife on ann's blanket."
-  _ = game.enter("lay blanket")
-  _ = game.enter("lay plate")
+  game.set_up("lay blanket, lay plate")
   expect game.enter("lay cake") == "14:02  ann lays the cake on ann's plate, with bob's knife."
   expect game.enter("lay cake") == "There's no room on ann's plate."
   expect game.enter("lay plate") == "14:02  bob lays the plate on bob's blanket."
   expect game.enter("lay chess on ann") == "14:03  bob lays the chess on ann's blanket."
-  _ = game.enter("lay flask")
+  game.set_up("lay flask")
   expect game.enter("lay cup") == "14:04  ann lays the cup on bob's blanket, with ann's flask."
 }
 
 test "a refusal says what's wrong, and costs no turn" {
   var game = new_game()
-  for line in ["lay blanket", "lay plate", "lay kite", "lay chess"] { _ = game.enter(line) }
+  game.set_up("lay blanket, lay plate, lay kite, lay chess")
   expect game.enter("pack blanket")
     == "You can't pack ann's blanket yet. In the way: bob's plate, ann's chess."
   expect game.enter("pack bob's kite")
@@ -45,14 +51,14 @@ test "a refusal says what's wrong, and costs no turn" {
 test "a bare pack takes the thing that holds up the most" {
   var game = new_game()
   expect game.enter("pack") == "There's nothing that you can pack right now."
-  for line in ["lay kite", "relax 60", "lay blanket", "lay plate"] { _ = game.enter(line) }
+  game.set_up("lay kite, relax 60, lay blanket, lay plate")
   expect game.enter("pack") == "14:03  ann packs ann's plate, until 14:04."
 }
 
 test "packing up needs something out, and can't be taken back" {
   var game = new_game()
   expect game.enter("pack up") == "You have nothing to pack."
-  for line in ["lay blanket", "relax 60", "lay kite"] { _ = game.enter(line) }
+  game.set_up("lay blanket, relax 60, lay kite")
   expect game.enter("pack up") == "14:02  ann starts packing up."
   expect game.enter(each("lay plate", "relax", "pack kite", "pack up")) == "Your hands are full."
   expect game.play_automatically() == "14:02  ann packs ann's blanket, until 14:06."
@@ -60,7 +66,7 @@ test "packing up needs something out, and can't be taken back" {
 
 test "a player whose last thing a friend is packing may pack up, and waits for it in silence" {
   var game = new_game()
-  for line in ["lay blanket", "lay flask", "relax", "pack bob's flask"] { _ = game.enter(line) }
+  game.set_up("lay blanket, lay flask, relax, pack bob's flask")
   expect game.enter("pack up") == "14:02  bob starts packing up."
   expect game.play_automatically() is none
   expect game.play_automatically() == "14:03  bob has packed up."
@@ -70,10 +76,9 @@ test "a player whose last thing a friend is packing may pack up, and waits for i
 // ann lays these on her blanket while bob relaxes, and then starts to pack up. It's bob's turn.
 fn after_ann_packs_up(kinds: [Str]) -> Game {
   var game = new_game()
-  _ = game.enter("lay blanket")
-  _ = game.enter("relax {kinds.size + 1}")
-  for kind in kinds { _ = game.enter("lay {kind}") }
-  if game.picnic.turn() == 1 { _ = game.enter("relax") }
+  game.set_up("lay blanket, relax {kinds.size + 1}")
+  for kind in kinds { game.set_up("lay {kind}") }
+  if game.picnic.turn() == 1 { game.set_up("relax") }
   expect game.enter("pack up").ends_with("ann starts packing up.")
   _ = game.play_automatically()
   game
@@ -95,15 +100,14 @@ test "a lay that has something else wrong with it is refused as ever" {
   expect game.enter("lay plate") == "There's no room on ann's blanket."
   expect game.enter("lay candles") == "There's no cake out to use."
   expect game.enter("lay cup on ann's plate") == "Lay the cup on a blanket that's staying out."
-  _ = game.enter("lay blanket")
-  _ = game.enter("lay plate")
+  game.set_up("lay blanket, lay plate")
   expect game.enter("lay plate on ann") == "You've already taken out your plate."
 }
 
 test "an open need is chosen over the player's own closed one" {
   var game = Game(["ann", "bob", "cat"], Weather(1))
   moves = "lay blanket, lay flask, lay blanket, relax 2, lay flask, lay chess, relax 60, pack up"
-  for line in moves.split(',') { expect game.enter(line).starts_with("14:0") }
+  game.set_up(moves)
   _ = game.play_automatically()
   expect game.enter("lay cup on cat with my flask") == closed("bob's flask")
   expect game.enter("lay cup") == "14:03  bob lays the cup on cat's blanket, with cat's flask."
@@ -115,7 +119,7 @@ test "a closed base with room is what's refused, when the open one is full" {
     lay blanket, lay blanket, lay plate on bob, lay knife, lay knife on bob, lay chess,
     lay flask on bob, pack up
     """
-  for line in moves.split(',') { expect game.enter(line).starts_with("14:0") }
+  game.set_up(moves)
   _ = game.play_automatically()
   expect game.enter("lay plate") == closed("ann's blanket")
 }
@@ -135,7 +139,7 @@ test "while three friends relax, dan is told the time that he needs if they get 
     lay cake on eve with eve, lay cup on eve with dan, lay chess on eve, relax 14,
     lay cup on eve with fay, lay cup on eve with eve
     """
-  for line in moves.split(',') { expect game.enter(line).starts_with("14:0") }
+  game.set_up(moves)
 
   expect estimate.least_packing_time(game.picnic.lawn, 3) == 10
   expect estimate.least_packing_time(game.picnic.lawn, 3, Int.max_value()) == 10
@@ -147,18 +151,12 @@ fn typed_back(news: Str) -> Text? {
   "pack {(try news.cut_text(" packs ").1).cut(',').0}"
 }
 
-// Like `enter`, but for any line.
-fn Game.reply(edit self, line: Str) -> Text {
-  command = commands.parse(line) catch refused { return refused.why }
-  if command is :ask(:play(_)) { @enter(line) } else { "" }
-}
-
 // A game partway through, among friends of whom some have the game's own words for names.
 fn random_game(edit rng: random.Rng) -> Game {
   var game = Game(["ann", "bob", "grass", "on", "up"], storm_at(60))
   for _ in 0..rng.below(300) {
     line = random_line(edit rng)
-    if line != "pack up" and game.picnic.lawn.now < 40 { _ = game.reply(line) }
+    if line != "pack up" and game.picnic.lawn.now < 40 { _ = game.enter(line) }
   }
 
   game
@@ -169,8 +167,8 @@ test "the news of any lay or pack, typed as a command, makes that same move" (se
   game = random_game(edit rng)
   for _ in 0..40 {
     var first = copy game, second = copy game
-    news = first.reply(random_line(edit rng))
-    expect second.reply(typed_back(news) else continue) == news and second == first
+    news = first.enter(random_line(edit rng))
+    expect second.enter(typed_back(news) else continue) == news and second == first
   }
 }
 
@@ -203,7 +201,7 @@ test "\"the\" before any thing, or a comma before \"with\", changes no move and 
     }
 
     var first = copy game, second = copy game
-    expect first.reply(wordy) == second.reply(words.join(" ")) and first == second
+    expect first.enter(wordy) == second.enter(words.join(" ")) and first == second
   }
 }
 
@@ -215,8 +213,8 @@ test "a thing that needs a base is refused on the grass just as it is on a kite"
   wrong_base = "{game.names[kite.owner]}'s kite"
   for kind in Kind.all.filter(kind => kind.base() is not none) {
     for need in ["", " with bob"] {
-      expect game.reply("lay {kind.name} on the grass{need}")
-        == game.reply("lay {kind.name} on {wrong_base}{need}")
+      expect game.enter("lay {kind.name} on the grass{need}")
+        == game.enter("lay {kind.name} on {wrong_base}{need}")
     }
   }
 }
