@@ -282,29 +282,24 @@ test "whoever is relaxing, and for however long, the time is the least possible"
   }
 }
 
-test "four hard full picnics get their least time" {
-  set_time_limit(120s)
-  (players, seed, seat, least) =
-    each((3, 328, 2, 14), (4, 471, 3, 12), (5, 192, 0, 12), (6, 279, 1, 12))
-  grass = full_picnic(seed, players)
-  expect least_packing_time(grass, seat) == least
-  expect can_be_cleared(grass, seat, least) and not can_be_cleared(grass, seat, least - 1)
-}
-
 // Each of the last four is too low at an effort of 100,000, and the last two are even at 250,000.
-test "the hardest picnics get their least time" {
+// The search gives up on some that are harder still, as in `pile_up` and scenes/tangle.tests.
+test "twelve hard picnics get their least time" {
   set_time_limit(120s)
-  (players, seed, seat, least) = each(
-    (3, 3066, 0, 14),
-    (5, 911, 3, 11),
-    (4, 1615, 1, 12),
-    (6, 2536, 3, 10),
-    (3, 3572, 2, 15),
-    (5, 384, 0, 13),
-    (4, 74, 1, 13),
-    (6, 0, 3, 9),
+  (grass, seat, least) = each(
+    (full_picnic(328, 3), 2, 14),
+    (full_picnic(471, 4), 3, 12),
+    (full_picnic(192, 5), 0, 12),
+    (full_picnic(279, 6), 1, 12),
+    (lazy_picnic(3066, 3), 0, 14),
+    (lazy_picnic(911, 5), 3, 11),
+    (lazy_picnic(1615, 4), 1, 12),
+    (lazy_picnic(2536, 6), 3, 10),
+    (lazy_picnic(3572, 3), 2, 15),
+    (lazy_picnic(384, 5), 0, 13),
+    (lazy_picnic(74, 4), 1, 13),
+    (lazy_picnic(0, 6), 3, 9),
   )
-  grass = lazy_picnic(seed, players)
   expect least_packing_time(grass, seat) == least
   expect can_be_cleared(grass, seat, least) and not can_be_cleared(grass, seat, least - 1)
 }
