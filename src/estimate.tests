@@ -66,7 +66,7 @@ test "a player who's relaxing could get up, but one who's packing has to finish"
 }
 
 // A lawn partway through a picnic, reached by random moves.
-fn tangle(seed: Int, players: Size, max_things: Size) -> Lawn {
+fn random_lawn(seed: Int, players: Size, max_things: Size) -> Lawn {
   var rng = random.new(seed), grass = Lawn(players)
   for _ in 0..rng.between(0, 14) {
     for seat in 0..players {
@@ -132,7 +132,7 @@ fn fingerprint(grass: Lawn) -> List<Int> {
 
 test "the estimate is the quickest packing that the rules allow" (seed: Int) {
   (players, max_things) = sim.one_of([(1, 7), (2, 9), (3, 8)])
-  grass = tangle(seed, players, max_things)
+  grass = random_lawn(seed, players, max_things)
   seat = Sim.below(players)
   quickest = quickest_by_trying_everything(grass, seat)
   expect least_packing_time(grass, seat) == quickest
@@ -140,7 +140,7 @@ test "the estimate is the quickest packing that the rules allow" (seed: Int) {
 }
 
 test "the last thing isn't handed to a friend who would finish it late" {
-  grass = tangle(-122949000, 3, 8)
+  grass = random_lawn(-122949000, 3, 8)
   expect least_packing_time(grass, ann) == 5 and quickest_by_trying_everything(grass, ann) == 5
 
   // It would take a minute more if the friends weren't free until their relaxes ended.

@@ -256,7 +256,7 @@ fn minutes_enjoyed(grass: Lawn, thing: Thing) -> Int {
 }
 
 // Whether the thing rests on a friend's, which earns each of the two an extra point a minute.
-fn is_guest(grass: Lawn, thing: Thing) -> Bool {
+fn is_on_a_friends(grass: Lawn, thing: Thing) -> Bool {
   thing.rests_on is some(base) and grass.things[base].owner != thing.owner
 }
 
@@ -266,9 +266,9 @@ pub fn earnings(grass: Lawn, id: ThingId) -> Int {
   claim result >= 0
 
   thing = grass.things[id]
-  joy = thing.kind.joy + if is_guest(grass, thing) { 1 } else { 0 }
-  guests = grass.things.filter(other => other.rests_on == id and is_guest(grass, other))
-  joy * minutes_enjoyed(grass, thing) + guests.sum(guest => minutes_enjoyed(grass, guest))
+  joy = thing.kind.joy + if is_on_a_friends(grass, thing) { 1 } else { 0 }
+  hosted = grass.things.filter(upper => upper.rests_on == id and is_on_a_friends(grass, upper))
+  joy * minutes_enjoyed(grass, thing) + hosted.sum(upper => minutes_enjoyed(grass, upper))
 }
 
 pub fn Picnic.score(self, seat: Seat) -> Int {
