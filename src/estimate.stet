@@ -17,13 +17,18 @@ pub spec fn clears(lawn: Lawn, later: Lawn, seat: Seat) -> Bool {
   }
 }
 
-// Whether the plan, which has a slot for each thing, gets the player's things away by the deadline.
-// It has to cover all that's in their way, with the right packers, in order and one thing at a
-// time. A packer who's relaxing may get up.
-pub spec fn is_timetable(lawn: Lawn, seat: Seat, plan: [Packing], deadline: Int) -> Bool {
-  plan.size == lawn.things.size and every id, thing in lawn.things {
-    (if thing.owner == seat { (thing.packing else plan[id]).until <= deadline })
-      and if is_to_pack(thing, seat) { is_lawful_slot(lawn, seat, plan, id) }
+// Whether the timetable, which has a slot for each thing, gets the player's things away by the
+// deadline. It has to cover all that's in their way, with the right packers, in order and one thing
+// at a time. A packer who's relaxing may get up.
+pub spec fn is_lawful_timetable(
+  lawn: Lawn,
+  seat: Seat,
+  timetable: [Packing],
+  deadline: Int,
+) -> Bool {
+  timetable.size == lawn.things.size and every id, thing in lawn.things {
+    (if thing.owner == seat { (thing.packing else timetable[id]).until <= deadline })
+      and if is_to_pack(thing, seat) { is_lawful_slot(lawn, seat, timetable, id) }
   }
 }
 
@@ -31,13 +36,13 @@ spec fn is_to_pack(thing: Thing, seat: Seat) -> Bool {
   thing.packing is none and thing.packers.has(seat)
 }
 
-spec fn is_lawful_slot(lawn: Lawn, seat: Seat, plan: [Packing], id: ThingId) -> Bool {
-  slot = plan[id]
+spec fn is_lawful_slot(lawn: Lawn, seat: Seat, timetable: [Packing], id: ThingId) -> Bool {
+  slot = timetable[id]
   lawn.things[id].packers.has(slot.packer)
     and slot.from >= first_chance(lawn, slot.packer)
     and slot.until == slot.from + lawn.things[id].kind.packing_time
     and every other_id, other in lawn.things {
-      other_slot = other.packing else plan[other_id]
+      other_slot = other.packing else timetable[other_id]
       (if other.rests_on == id or other.needs == id { other_slot.until <= slot.from })
         and if other_id != id and is_to_pack(other, seat) and other_slot.packer == slot.packer {
           other_slot.until <= slot.from or slot.until <= other_slot.from
@@ -55,7 +60,9 @@ pub fn least_packing_time(lawn: Lawn, seat: Seat, allowed_effort: Int = max_effo
 
   // Unless the search gives up, the friends could finish in that time.
   claim if not gives_up(lawn, seat, allowed_effort) {
-    any plan: [Packing] { is_timetable(lawn, seat, plan, lawn.now + result) }
+    any timetable: [Packing] {
+      is_lawful_timetable(lawn, seat, timetable, lawn.now + result)
+    }
   }
 
   var effort = allowed_effort
@@ -76,7 +83,7 @@ fn earliest_deadline(lawn: Lawn, seat: Seat, edit effort: Int) -> Int {
 
   // Unless the search gave up, the friends could finish by then.
   claim if effort > 0 {
-    any plan: [Packing] { is_timetable(lawn, seat, plan, result) }
+    any timetable: [Packing] { is_lawful_timetable(lawn, seat, timetable, result) }
   }
 
   backlog = backlog_of(lawn, seat)
@@ -90,19 +97,21 @@ fn earliest_deadline(lawn: Lawn, seat: Seat, edit effort: Int) -> Int {
   }
 
   while not schedule.may_finish(lawn.things, backlog, deadline, edit effort) {
-    // Real play that ended by this deadline would be a plan, and the search has ruled those out.
+    // Real play that ended by this deadline would be a timetable, and the search has ruled those
+    // out.
     prove every later: Lawn {
       if clears(lawn, later, seat) { deadline < later.now }
     } by {
-      play_is_a_plan(lawn, later, seat, backlog, deadline)
+      play_is_a_timetable(lawn, later, seat, backlog, deadline)
     }
 
     deadline += 1
   }
 
-  prove every plan: [Packing] {
-    if plan.size == lawn.things.size and schedule.meets(lawn.things, backlog, deadline, plan) {
-      is_timetable(lawn, seat, plan, deadline)
+  prove every timetable: [Packing] {
+    if timetable.size == lawn.things.size
+        and schedule.meets(lawn.things, backlog, deadline, timetable) {
+      is_lawful_timetable(lawn, seat, timetable, deadline)
     }
   }
 

@@ -14,10 +14,10 @@ pub data Backlog { jobs: List<Job>, free_at: List<Int> }
 // Giving the job at `at` to `packer`, who works on it from `start` to `end`.
 data Step { at: Size, packer: Seat, start: Int, end: Int }
 
-// A plan says who packs each thing, and when. This is whether it clears the backlog in time.
-pub spec fn meets(things: [Thing], backlog: Backlog, deadline: Int, plan: [Packing]) -> Bool {
-  are_in_order(things, backlog.jobs, plan) and every job in backlog.jobs {
-    slot = plan[job.id]
+// A timetable says who packs each thing, and when. This is whether it clears the backlog in time.
+pub spec fn meets(things: [Thing], backlog: Backlog, deadline: Int, timetable: [Packing]) -> Bool {
+  are_in_order(things, backlog.jobs, timetable) and every job in backlog.jobs {
+    slot = timetable[job.id]
     things[job.id].packers.has(slot.packer)
       and slot.packer < backlog.free_at.size
       and slot.from >= max(job.ready, backlog.free_at[slot.packer])
@@ -26,16 +26,16 @@ pub spec fn meets(things: [Thing], backlog: Backlog, deadline: Int, plan: [Packi
 }
 
 // Whether each job takes its full time, waits for those in its way, and has its packer to itself.
-pub spec fn are_in_order(things: [Thing], jobs: [Job], plan: [Packing]) -> Bool {
+pub spec fn are_in_order(things: [Thing], jobs: [Job], timetable: [Packing]) -> Bool {
   (every job in jobs {
     job.id < things.size
-      and job.id < plan.size
-      and plan[job.id].until == plan[job.id].from + things[job.id].kind.packing_time
+      and job.id < timetable.size
+      and timetable[job.id].until == timetable[job.id].from + things[job.id].kind.packing_time
   })
     and every i, one in jobs {
       every j, other in jobs {
-        a = plan[one.id]
-        b = plan[other.id]
+        a = timetable[one.id]
+        b = timetable[other.id]
         (if things[one.id].depends_on(other.id) { a.until <= b.from })
           and (if i != j and a.packer == b.packer { a.until <= b.from or b.until <= a.from })
       }
@@ -43,8 +43,8 @@ pub spec fn are_in_order(things: [Thing], jobs: [Job], plan: [Packing]) -> Bool 
 }
 
 pub spec fn can_meet(things: [Thing], backlog: Backlog, deadline: Int) -> Bool {
-  any plan: [Packing] {
-    plan.size == things.size and meets(things, backlog, deadline, plan)
+  any timetable: [Packing] {
+    timetable.size == things.size and meets(things, backlog, deadline, timetable)
   }
 }
 
@@ -58,7 +58,7 @@ pub spec fn are_rising(things: [Thing], jobs: [Job]) -> Bool {
 // Returns false only if the deadline can't be met. A true answer is exact too, unless it leaves
 // `effort` at 0 or below.
 pub fn may_finish(things: [Thing], backlog: Backlog, deadline: Int, edit effort: Int) -> Bool {
-  claim result or every plan: [Packing] { not meets(things, backlog, deadline, plan) }
+  claim result or every timetable: [Packing] { not meets(things, backlog, deadline, timetable) }
   claim if result and effort > 0 and are_rising(things, backlog.jobs) {
     can_meet(things, backlog, deadline)
   }
@@ -77,9 +77,9 @@ pub fn may_finish(things: [Thing], backlog: Backlog, deadline: Int, edit effort:
 
 // The part of the backlog that's at least this urgent.
 fn urgent_part(things: [Thing], backlog: Backlog, least: Int) -> Backlog {
-  claim every plan: [Packing] {
+  claim every timetable: [Packing] {
     every deadline: Int {
-      if meets(things, backlog, deadline, plan) { meets(things, result, deadline, plan) }
+      if meets(things, backlog, deadline, timetable) { meets(things, result, deadline, timetable) }
     }
   }
 
@@ -96,7 +96,7 @@ fn search(
 ) -> Bool {
   proved require are_dead(things, dead_ends, deadline)
   claim are_dead(things, dead_ends, deadline)
-  claim result or every plan: [Packing] { not meets(things, backlog, deadline, plan) }
+  claim result or every timetable: [Packing] { not meets(things, backlog, deadline, timetable) }
   claim if result and effort > 0 and are_rising(things, backlog.jobs) {
     can_meet(things, backlog, deadline)
   }
@@ -123,14 +123,14 @@ fn search(
 
     // allow(may-not-terminate): each level has one job fewer, and a picnic has at most 54.
     if search(things, rest, deadline, edit effort, edit dead_ends) {
-      prove every plan: [Packing] {
+      prove every timetable: [Packing] {
         if are_rising(things, backlog.jobs)
-            and plan.size == things.size
-            and meets(things, rest, deadline, plan) {
+            and timetable.size == things.size
+            and meets(things, rest, deadline, timetable) {
           can_meet(things, backlog, deadline)
         }
       } by {
-        step_extends_plan(things, backlog, deadline, step, rest, plan)
+        step_extends_timetable(things, backlog, deadline, step, rest, timetable)
       }
 
       return true
@@ -145,8 +145,8 @@ fn search(
 // that could end soonest. Its packer loses nothing by taking it, unless they'd begin another job
 // before it ended. So it's enough to try what that one player could begin by then.
 fn first_steps(things: [Thing], backlog: Backlog, deadline: Int) -> List<Step> {
-  claim every plan: [Packing] {
-    if meets(things, backlog, deadline, plan) and backlog.jobs.size > 0 {
+  claim every timetable: [Packing] {
+    if meets(things, backlog, deadline, timetable) and backlog.jobs.size > 0 {
       any step in result { can_open(things, backlog, deadline, step) }
     }
   }
@@ -154,15 +154,15 @@ fn first_steps(things: [Thing], backlog: Backlog, deadline: Int) -> List<Step> {
   claim every step in result { is_possible(things, backlog, deadline, step) }
 
   steps = possible_steps(things, backlog, deadline)
-  prove every plan: [Packing] {
-    if meets(things, backlog, deadline, plan) and backlog.jobs.size > 0 { steps.size > 0 }
+  prove every timetable: [Packing] {
+    if meets(things, backlog, deadline, timetable) and backlog.jobs.size > 0 { steps.size > 0 }
   } by {
-    no_job_ends_sooner(things, backlog, deadline, plan, steps)
+    no_job_ends_sooner(things, backlog, deadline, timetable, steps)
   }
 
   quickest = steps.min_by(step => step.end) else return []
-  prove every plan: [Packing] {
-    if meets(things, backlog, deadline, plan) {
+  prove every timetable: [Packing] {
+    if meets(things, backlog, deadline, timetable) {
       any step in steps {
         step.packer == quickest.packer
           and step.start < quickest.end
@@ -170,7 +170,7 @@ fn first_steps(things: [Thing], backlog: Backlog, deadline: Int) -> List<Step> {
       }
     }
   } by {
-    some_step_opens(things, backlog, deadline, plan, steps, quickest)
+    some_step_opens(things, backlog, deadline, timetable, steps, quickest)
   }
 
   steps
@@ -211,12 +211,12 @@ fn possible_steps(things: [Thing], backlog: Backlog, deadline: Int) -> List<Step
 
 // What's left to do once the step has been taken.
 fn after(things: [Thing], backlog: Backlog, step: Step) -> Backlog {
-  claim every plan: [Packing] {
+  claim every timetable: [Packing] {
     every deadline: Int {
-      if meets(things, backlog, deadline, plan)
+      if meets(things, backlog, deadline, timetable)
           and is_possible(things, backlog, deadline, step)
-          and opens(backlog, plan, step) {
-        meets(things, result, deadline, plan)
+          and opens(backlog, timetable, step) {
+        meets(things, result, deadline, timetable)
       }
     }
   }
@@ -251,7 +251,7 @@ fn first_free(thing: Thing, free_at: [Int]) -> Int {
 // everyone together or for the crew that could do some one job.
 fn is_hopeless(things: [Thing], backlog: Backlog, deadline: Int) -> Bool {
   claim if result {
-    every plan: [Packing] { not meets(things, backlog, deadline, plan) }
+    every timetable: [Packing] { not meets(things, backlog, deadline, timetable) }
   }
 
   if backlog.jobs.any(job => is_late(things[job.id], job, backlog.free_at, deadline)) {
@@ -285,8 +285,8 @@ fn is_late(thing: Thing, job: Job, free_at: [Int], deadline: Int) -> Bool {
 
 // The part of the backlog that nobody outside the crew could do in time.
 fn part_left_to(things: [Thing], backlog: Backlog, deadline: Int, crew: [Seat]) -> Backlog {
-  claim every plan: [Packing] {
-    if meets(things, backlog, deadline, plan) { meets(things, result, deadline, plan) }
+  claim every timetable: [Packing] {
+    if meets(things, backlog, deadline, timetable) { meets(things, result, deadline, timetable) }
   }
 
   jobs = backlog.jobs.filter(job => {
@@ -303,7 +303,7 @@ fn part_left_to(things: [Thing], backlog: Backlog, deadline: Int, crew: [Seat]) 
 // for them. A packer who'd be too late for a job has no time for it.
 fn is_overloaded(things: [Thing], backlog: Backlog, deadline: Int, lead: Int) -> Bool {
   claim if result {
-    every plan: [Packing] { not meets(things, backlog, deadline, plan) }
+    every timetable: [Packing] { not meets(things, backlog, deadline, timetable) }
   }
 
   var work = 0, busy_until = copy backlog.free_at
@@ -320,10 +320,12 @@ fn is_overloaded(things: [Thing], backlog: Backlog, deadline: Int, lead: Int) ->
     }
   }
 
-  prove every plan: [Packing] {
-    if meets(things, backlog, deadline, plan) { work <= busy_until.sum() - backlog.free_at.sum() }
+  prove every timetable: [Packing] {
+    if meets(things, backlog, deadline, timetable) {
+      work <= busy_until.sum() - backlog.free_at.sum()
+    }
   } by {
-    work_fits(things, backlog.jobs, backlog.free_at, busy_until, plan, lead)
+    work_fits(things, backlog.jobs, backlog.free_at, busy_until, timetable, lead)
   }
 
   work > busy_until.sum() - backlog.free_at.sum()

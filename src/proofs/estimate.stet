@@ -1,5 +1,5 @@
-// Why any real play that clears a player's things is one of the plans that the search allows for,
-// and the terms for showing that each of those plans is a timetable that keeps the rules.
+// Why any real play that clears a player's things is one of the timetables that the search allows
+// for, and the terms for showing that each of those timetables keeps the rules.
 part of estimate
 
 // Whether a thing that's still untouched in `lawn` is only ever packed from `ready` on.
@@ -27,16 +27,16 @@ spec fn describes(lawn: Lawn, seat: Seat, backlog: Backlog) -> Bool {
     and every at, minute in backlog.free_at { minute == first_chance(lawn, at) }
 }
 
-proof fn play_is_a_plan(lawn: Lawn, later: Lawn, seat: Seat, backlog: Backlog, deadline: Int) {
+proof fn play_is_a_timetable(lawn: Lawn, later: Lawn, seat: Seat, backlog: Backlog, deadline: Int) {
   require clears(lawn, later, seat), describes(lawn, seat, backlog)
   claim if later.now <= deadline {
-    any plan: [Packing] { schedule.meets(lawn.things, backlog, deadline, plan) }
+    any timetable: [Packing] { schedule.meets(lawn.things, backlog, deadline, timetable) }
   }
 
-  plan = later.things.map(thing => thing.packing else Packing { packer: 0, from: 0, until: 0 })
-  prove every job in backlog.jobs { later.things[job.id].packing == plan[job.id] }
-  prove schedule.are_in_order(lawn.things, backlog.jobs, plan)
-  prove if later.now <= deadline { schedule.meets(lawn.things, backlog, deadline, plan) }
+  timetable = later.things.map(thing => thing.packing else Packing { packer: 0, from: 0, until: 0 })
+  prove every job in backlog.jobs { later.things[job.id].packing == timetable[job.id] }
+  prove schedule.are_in_order(lawn.things, backlog.jobs, timetable)
+  prove if later.now <= deadline { schedule.meets(lawn.things, backlog, deadline, timetable) }
 }
 
 // Whether all the packing that's under way, and in this thing's way, has ended by `ready`.

@@ -1,35 +1,38 @@
-// Why the search never rules out a deadline that some plan meets, and why one that it accepts with
-// effort to spare has a plan.
+// Why the search never rules out a deadline that some timetable meets, and why one that it accepts
+// with effort to spare has a timetable.
 part of schedule
 
-// Whether the plan has the step's packer begin with the step's job, and end it no sooner.
-spec fn opens(backlog: Backlog, plan: [Packing], step: Step) -> Bool {
+// Whether the timetable has the step's packer begin with the step's job, and end it no sooner.
+spec fn opens(backlog: Backlog, timetable: [Packing], step: Step) -> Bool {
   job = backlog.jobs.get(step.at) else return false
-  slot = plan.get(job.id) else return false
+  slot = timetable.get(job.id) else return false
   step.packer == slot.packer and step.end <= slot.until and every other in backlog.jobs {
-    if plan.get(other.id) is some(next) and next.packer == slot.packer { slot.from <= next.from }
+    if timetable.get(other.id) is some(next) and next.packer == slot.packer {
+      slot.from <= next.from
+    }
   }
 }
 
 spec fn can_open(things: [Thing], backlog: Backlog, deadline: Int, step: Step) -> Bool {
-  any plan: [Packing] {
-    meets(things, backlog, deadline, plan) and opens(backlog, plan, step)
+  any timetable: [Packing] {
+    meets(things, backlog, deadline, timetable) and opens(backlog, timetable, step)
   }
 }
 
-spec fn start_of(plan: [Packing], job: Job) -> Int { plan.get(job.id)?.from else 0 }
+spec fn start_of(timetable: [Packing], job: Job) -> Int { timetable.get(job.id)?.from else 0 }
 
-spec fn is_first(jobs: [Job], plan: [Packing], at: Int) -> Bool {
-  0 <= at < jobs.size and every job in jobs { start_of(plan, jobs[at]) <= start_of(plan, job) }
+spec fn is_first(jobs: [Job], timetable: [Packing], at: Int) -> Bool {
+  0 <= at < jobs.size
+    and every job in jobs { start_of(timetable, jobs[at]) <= start_of(timetable, job) }
 }
 
-spec fn first_job(jobs: [Job], plan: [Packing]) -> Int {
-  claim jobs.size == 0 or is_first(jobs, plan, result)
+spec fn first_job(jobs: [Job], timetable: [Packing]) -> Int {
+  claim jobs.size == 0 or is_first(jobs, timetable, result)
 
   if jobs.size <= 1 { return 0 }
   last = jobs.size - 1
-  best = first_job(jobs[..last], plan)
-  if start_of(plan, jobs[last]) < start_of(plan, jobs[best]) { last } else { best }
+  best = first_job(jobs[..last], timetable)
+  if start_of(timetable, jobs[last]) < start_of(timetable, jobs[best]) { last } else { best }
 }
 
 spec fn is_possible(things: [Thing], backlog: Backlog, deadline: Int, step: Step) -> Bool {
@@ -51,20 +54,21 @@ spec fn are_all_possible(things: [Thing], backlog: Backlog, deadline: Int, steps
   }
 }
 
-// If nothing is in a job's way, its packer in the plan could begin with it.
+// If nothing is in a job's way, its packer in the timetable could begin with it.
 proof fn clear_job_is_a_step(
   things: [Thing],
   backlog: Backlog,
   deadline: Int,
-  plan: [Packing],
+  timetable: [Packing],
   steps: [Step],
   at: Size,
 ) {
-  require meets(things, backlog, deadline, plan), are_all_possible(things, backlog, deadline, steps)
+  require meets(things, backlog, deadline, timetable),
+    are_all_possible(things, backlog, deadline, steps)
   require at < backlog.jobs.size
   require every other in backlog.jobs { not things[other.id].depends_on(backlog.jobs[at].id) }
   claim any step in steps {
-    slot = plan[backlog.jobs[at].id]
+    slot = timetable[backlog.jobs[at].id]
     step.at == at
       and step.packer == slot.packer
       and step.start <= slot.from
@@ -72,42 +76,45 @@ proof fn clear_job_is_a_step(
   }
 
   job = backlog.jobs[at]
-  packer = plan[job.id].packer
+  packer = timetable[job.id].packer
   start = max(job.ready, backlog.free_at[packer])
   step = Step { at, packer, start, end: start + things[job.id].kind.packing_time }
   prove is_possible(things, backlog, deadline, step)
 }
 
-// Nothing can be in the way of the job that a plan ends first, so some step ends at least as soon.
+// Nothing can be in the way of the job that a timetable ends first, so some step ends at least as
+// soon.
 proof fn no_job_ends_sooner(
   things: [Thing],
   backlog: Backlog,
   deadline: Int,
-  plan: [Packing],
+  timetable: [Packing],
   steps: [Step],
 ) {
-  require meets(things, backlog, deadline, plan), are_all_possible(things, backlog, deadline, steps)
+  require meets(things, backlog, deadline, timetable),
+    are_all_possible(things, backlog, deadline, steps)
   require backlog.jobs.size > 0
   claim any step in steps {
-    every job in backlog.jobs { step.end <= plan[job.id].until }
+    every job in backlog.jobs { step.end <= timetable[job.id].until }
   }
 
-  if backlog.jobs.find_min_by(job => plan.get(job.id)?.until else 0) is some(at) {
-    clear_job_is_a_step(things, backlog, deadline, plan, steps, at)
+  if backlog.jobs.find_min_by(job => timetable.get(job.id)?.until else 0) is some(at) {
+    clear_job_is_a_step(things, backlog, deadline, timetable, steps, at)
   }
 }
 
-// Either the plan has the quickest step's packer begin something before that step would end, or
-// they're idle until then, and the plan can be changed to begin with that step.
+// Either the timetable has the quickest step's packer begin something before that step would end,
+// or they're idle until then, and the timetable can be changed to begin with that step.
 proof fn some_step_opens(
   things: [Thing],
   backlog: Backlog,
   deadline: Int,
-  plan: [Packing],
+  timetable: [Packing],
   steps: [Step],
   quickest: Step,
 ) {
-  require meets(things, backlog, deadline, plan), are_all_possible(things, backlog, deadline, steps)
+  require meets(things, backlog, deadline, timetable),
+    are_all_possible(things, backlog, deadline, steps)
   require steps.has(quickest), every step in steps { quickest.end <= step.end }
   claim any step in steps {
     step.packer == quickest.packer
@@ -115,23 +122,28 @@ proof fn some_step_opens(
       and can_open(things, backlog, deadline, step)
   }
 
-  no_job_ends_sooner(things, backlog, deadline, plan, steps)
+  no_job_ends_sooner(things, backlog, deadline, timetable, steps)
 
-  at = backlog.jobs.find_min_by(job => start_for(plan, job, quickest)) else return
-  if start_for(plan, backlog.jobs[at], quickest) < quickest.end {
-    clear_job_is_a_step(things, backlog, deadline, plan, steps, at)
+  at = backlog.jobs.find_min_by(job => start_for(timetable, job, quickest)) else return
+  if start_for(timetable, backlog.jobs[at], quickest) < quickest.end {
+    clear_job_is_a_step(things, backlog, deadline, timetable, steps, at)
   } else {
     slot = Packing { packer: quickest.packer, from: quickest.start, until: quickest.end }
-    moved = plan.with_item_at(backlog.jobs[quickest.at].id, slot)
+    moved = timetable.with_item_at(backlog.jobs[quickest.at].id, slot)
 
-    // The job ends no later than it did, so the changed plan is still in time.
+    // The job ends no later than it did, so the changed timetable is still in time.
     prove meets(things, backlog, deadline, moved) and opens(backlog, moved, quickest)
   }
 }
 
-// When the plan begins a job that it gives to this step's packer. Other jobs count as too late.
-spec fn start_for(plan: [Packing], job: Job, step: Step) -> Int {
-  if plan.get(job.id) is some(slot) and slot.packer == step.packer { slot.from } else { step.end }
+// When the timetable begins a job that it gives to this step's packer. Other jobs count as too
+// late.
+spec fn start_for(timetable: [Packing], job: Job, step: Step) -> Int {
+  if timetable.get(job.id) is some(slot) and slot.packer == step.packer {
+    slot.from
+  } else {
+    step.end
+  }
 }
 
 // Whether `rest` has all the other jobs, and has them wait for the step where they must.
@@ -152,31 +164,31 @@ spec fn is_rest(things: [Thing], backlog: Backlog, step: Step, rest: Backlog) ->
     }
 }
 
-// A possible step, followed by a plan for the rest, is a plan for the whole backlog.
-proof fn step_extends_plan(
+// A possible step, followed by a timetable for the rest, is a timetable for the whole backlog.
+proof fn step_extends_timetable(
   things: [Thing],
   backlog: Backlog,
   deadline: Int,
   step: Step,
   rest: Backlog,
-  plan: [Packing],
+  timetable: [Packing],
 ) {
   require are_rising(things, backlog.jobs), is_possible(things, backlog, deadline, step)
   require is_rest(things, backlog, step, rest)
-  require plan.size == things.size, meets(things, rest, deadline, plan)
+  require timetable.size == things.size, meets(things, rest, deadline, timetable)
   claim can_meet(things, backlog, deadline)
 
   slot = Packing { packer: step.packer, from: step.start, until: step.end }
-  whole = plan.with_item_at(backlog.jobs[step.at].id, slot)
+  whole = timetable.with_item_at(backlog.jobs[step.at].id, slot)
 
-  // This is the plan that the claim asks for.
+  // This is the timetable that the claim asks for.
   prove meets(things, backlog, deadline, whole)
 }
 
 spec fn are_dead(things: [Thing], known: DeadEnds, deadline: Int) -> Bool {
   every backlog: Backlog {
-    every plan: [Packing] {
-      if holds(known, backlog) { not meets(things, backlog, deadline, plan) }
+    every timetable: [Packing] {
+      if holds(known, backlog) { not meets(things, backlog, deadline, timetable) }
     }
   }
 }
@@ -229,14 +241,14 @@ proof fn work_fits(
   jobs: [Job],
   free_at: [Int],
   busy_until: [Int],
-  plan: [Packing],
+  timetable: [Packing],
   lead: Int,
 ) {
-  require are_in_order(things, jobs, plan)
+  require are_in_order(things, jobs, timetable)
   require never_earlier(free_at, busy_until)
   require every job in jobs {
     if load(things, job, lead) != 0 {
-      slot = plan[job.id]
+      slot = timetable[job.id]
       slot.packer < free_at.size
         and free_at[slot.packer] <= slot.from
         and slot.until <= busy_until[slot.packer]
@@ -247,13 +259,13 @@ proof fn work_fits(
   decreases jobs.size
 
   if jobs.size > 0 {
-    at = first_job(jobs, plan)
-    slot = plan[jobs[at].id]
+    at = first_job(jobs, timetable)
+    slot = timetable[jobs[at].id]
     if load(things, jobs[at], lead) == 0 {
-      work_fits(things, jobs.without(at), free_at, busy_until, plan, lead)
+      work_fits(things, jobs.without(at), free_at, busy_until, timetable, lead)
     } else {
       later = free_at.with_item_at(slot.packer, slot.until)
-      work_fits(things, jobs.without(at), later, busy_until, plan, lead)
+      work_fits(things, jobs.without(at), later, busy_until, timetable, lead)
     }
   }
 }
