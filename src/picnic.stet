@@ -1,7 +1,7 @@
 // One game: whose turn it is, how the clock runs on to the storm, and who scores what.
 import ./estimate
 import ./kinds { Kind }
-import ./lawn { Lawn, Refusal, Seat, Thing, ThingId }
+import ./lawn { Lawn, Refusal, Seat, Thing, ThingId, follows, is_in_long_relax, is_out }
 import ./promise { keeps_promises }
 import ./weather { Weather }
 
@@ -24,7 +24,7 @@ pub type Picnic { weather: Weather, pub readonly lawn: Lawn }
 
   // No play changes the storm's hour, or any reading of the barometer.
   claim every method { identical(@weather, old @weather) }
-  claim every method { lawn.follows(old @lawn, @lawn) }
+  claim every method { follows(old @lawn, @lawn) }
 
   // No play makes a player who's packing up miss their "on your own" time.
   claim every method { keeps_promises(old @lawn, @lawn) }
@@ -98,20 +98,20 @@ pub fn Picnic.turn(self) -> Seat? {
 }
 
 // How many players come before this one in the current minute, if everyone is free.
-spec fn place_in_line(grass: Lawn, seat: Seat) -> Int {
-  players = grass.free_at.size
-  first = grass.now % max(players, 1)
+spec fn place_in_line(lawn: Lawn, seat: Seat) -> Int {
+  players = lawn.free_at.size
+  first = lawn.now % max(players, 1)
   if seat >= first { seat - first } else { seat + players - first }
 }
 
-pub fn first_free_seat(grass: Lawn) -> Seat? {
-  first = grass.now % grass.free_at.size
-  for seat in first..grass.free_at.size {
-    if grass.is_free(seat) { return seat }
+pub fn first_free_seat(lawn: Lawn) -> Seat? {
+  first = lawn.now % lawn.free_at.size
+  for seat in first..lawn.free_at.size {
+    if lawn.is_free(seat) { return seat }
   }
 
   for seat in 0..first {
-    if grass.is_free(seat) { return seat }
+    if lawn.is_free(seat) { return seat }
   }
 
   none
@@ -155,7 +155,7 @@ pub fn Picnic.play(edit self, seat: Seat, move: Move) {
 
 // Cuts the player's relax short. This isn't a move, and happens during someone else's turn.
 pub fn Picnic.get_up(edit self, seat: Seat) {
-  claim succeeds == lawn.is_in_long_relax(old @lawn, seat)
+  claim succeeds == is_in_long_relax(old @lawn, seat)
   claim if fails { identical(self, old self) }
 
   // The player's next turn is in the next minute, and nobody else's is moved or taken.
@@ -176,34 +176,34 @@ pub fn Picnic.get_up(edit self, seat: Seat) {
   @lawn.get_up(seat)
 }
 
-fn make_move(edit grass: Lawn, seat: Seat, move: Move) {
-  claim lawn.follows(old grass, grass) and grass.now == old grass.now
-  claim if fails { identical(grass, old grass) }
-  claim if succeeds { promise.is_fair_move(old grass, grass) }
+fn make_move(edit lawn: Lawn, seat: Seat, move: Move) {
+  claim follows(old lawn, lawn) and lawn.now == old lawn.now
+  claim if fails { identical(lawn, old lawn) }
+  claim if succeeds { promise.is_fair_move(old lawn, lawn) }
 
   // Packing up can't be taken back.
-  if grass.packing_up.has(seat) and move != automatic_move(grass, seat) { fail Refusal.busy }
+  if lawn.packing_up.has(seat) and move != automatic_move(lawn, seat) { fail Refusal.busy }
 
   match move {
-    :lay(kind, rests_on, needs) => grass.lay(seat, kind, rests_on, needs)
-    :pack(id) => grass.pack(seat, id)
-    :relax(minutes) => grass.relax(seat, minutes)
-    :start_packing_up => grass.start_packing_up(seat)
-    :finish_packing_up => grass.finish_packing_up(seat)
+    :lay(kind, rests_on, needs) => lawn.lay(seat, kind, rests_on, needs)
+    :pack(id) => lawn.pack(seat, id)
+    :relax(minutes) => lawn.relax(seat, minutes)
+    :start_packing_up => lawn.start_packing_up(seat)
+    :finish_packing_up => lawn.finish_packing_up(seat)
   }
 }
 
 // The move that's made for a player who's packing up, dozing or absent.
-pub fn automatic_move(grass: Lawn, seat: Seat) -> Move {
-  if grass.packing_up.has(seat) and not grass.has_things_out(seat) { return :finish_packing_up }
-  if estimate.most_urgent(grass, seat) is some(id) { :pack(id) } else { :relax(1) }
+pub fn automatic_move(lawn: Lawn, seat: Seat) -> Move {
+  if lawn.packing_up.has(seat) and not lawn.has_things_out(seat) { return :finish_packing_up }
+  if estimate.most_urgent(lawn, seat) is some(id) { :pack(id) } else { :relax(1) }
 }
 
 type Outcome = made(Lawn) | refused(Refusal)
 
 // This is for claims, which can't call a function that edits.
-fn outcome(grass: Lawn, seat: Seat, move: Move) -> Outcome {
-  var next = copy grass
+fn outcome(lawn: Lawn, seat: Seat, move: Move) -> Outcome {
+  var next = copy lawn
   make_move(edit next, seat, move) catch refusal { return :refused(refusal) }
   :made(next)
 }
@@ -243,7 +243,7 @@ spec fn worth(picnic: Picnic, seat: Seat, id: Int) -> Int {
   now = picnic.lawn.now
   thing = picnic.lawn.things.get(id) else return 0
   if thing.owner != seat { return 0 }
-  if now == picnic.weather.storm and lawn.is_out(thing, now) { return -5 }
+  if now == picnic.weather.storm and is_out(thing, now) { return -5 }
   earned(picnic.lawn.things, id, now)
 }
 
@@ -251,24 +251,24 @@ spec fn score_of(picnic: Picnic, seat: Seat) -> Int {
   range_list(0, picnic.lawn.things.size).sum(id => worth(picnic, seat, id))
 }
 
-fn minutes_enjoyed(grass: Lawn, thing: Thing) -> Int {
-  (thing.packing?.from else grass.now) - thing.laid_at
+fn minutes_enjoyed(lawn: Lawn, thing: Thing) -> Int {
+  (thing.packing?.from else lawn.now) - thing.laid_at
 }
 
 // Whether the thing rests on a friend's, which earns each of the two an extra point a minute.
-fn is_on_a_friends(grass: Lawn, thing: Thing) -> Bool {
-  thing.rests_on is some(base) and grass.things[base].owner != thing.owner
+fn is_on_a_friends(lawn: Lawn, thing: Thing) -> Bool {
+  thing.rests_on is some(base) and lawn.things[base].owner != thing.owner
 }
 
 // The points that a thing has earned so far, whether or not it has been soaked.
-pub fn earnings(grass: Lawn, id: ThingId) -> Int {
-  claim result == earned(grass.things, id, grass.now)
+pub fn earnings(lawn: Lawn, id: ThingId) -> Int {
+  claim result == earned(lawn.things, id, lawn.now)
   claim result >= 0
 
-  thing = grass.things[id]
-  joy = thing.kind.joy + if is_on_a_friends(grass, thing) { 1 } else { 0 }
-  hosted = grass.things.filter(upper => upper.rests_on == id and is_on_a_friends(grass, upper))
-  joy * minutes_enjoyed(grass, thing) + hosted.sum(upper => minutes_enjoyed(grass, upper))
+  thing = lawn.things[id]
+  joy = thing.kind.joy + if is_on_a_friends(lawn, thing) { 1 } else { 0 }
+  hosted = lawn.things.filter(upper => upper.rests_on == id and is_on_a_friends(lawn, upper))
+  joy * minutes_enjoyed(lawn, thing) + hosted.sum(upper => minutes_enjoyed(lawn, upper))
 }
 
 pub fn Picnic.score(self, seat: Seat) -> Int {
@@ -276,7 +276,7 @@ pub fn Picnic.score(self, seat: Seat) -> Int {
 
   // Nobody is in debt before the rain, or after it if they packed everything in time.
   claim if @lawn.now < @weather.storm or every thing in @lawn.things {
-    if thing.owner == seat { not lawn.is_out(thing, @lawn.now) }
+    if thing.owner == seat { not is_out(thing, @lawn.now) }
   } {
     result >= 0
   }

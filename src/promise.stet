@@ -4,19 +4,19 @@
 // - `time_is_kept` shows that when the time comes, a player who's on track has nothing out.
 part proofs/promise
 
-import ./lawn { Lawn, Seat }
+import ./lawn { Lawn, Seat, follows }
 
 // Whether the player could be done by the deadline with no help. Packing that has begun has to end
 // by then. And any batch of what's left has to fit between the deadline and the minute until which
 // that whole batch is held up.
-pub spec fn is_on_track(grass: Lawn, seat: Seat, deadline: Int) -> Bool {
-  seat < grass.free_at.size
-    and (every thing in grass.things {
+pub spec fn is_on_track(lawn: Lawn, seat: Seat, deadline: Int) -> Bool {
+  seat < lawn.free_at.size
+    and (every thing in lawn.things {
       if thing.packers.has(seat) and thing.packing is some(packing) { packing.until <= deadline }
     })
     and every batch: [Int] {
       every minute: Int {
-        if is_held_up(grass, seat, batch, minute) { minute + batch.sum() <= deadline }
+        if is_held_up(lawn, seat, batch, minute) { minute + batch.sum() <= deadline }
       }
     }
 }
@@ -31,13 +31,13 @@ pub spec fn keeps_promises(before: Lawn, later: Lawn) -> Bool {
     }
 }
 
-pub proof fn time_is_kept(grass: Lawn, seat: Seat, deadline: Int) {
-  require is_on_track(grass, seat, deadline), grass.now >= deadline
-  claim not grass.has_things_out(seat)
+pub proof fn time_is_kept(lawn: Lawn, seat: Seat, deadline: Int) {
+  require is_on_track(lawn, seat, deadline), lawn.now >= deadline
+  claim not lawn.has_things_out(seat)
 
-  prove every id, thing in grass.things {
+  prove every id, thing in lawn.things {
     if thing.packers.has(seat) { thing.packing is not none }
   } by {
-    one_thing_fits(grass, seat, deadline, id)
+    one_thing_fits(lawn, seat, deadline, id)
   }
 }

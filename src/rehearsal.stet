@@ -1,7 +1,7 @@
 // Plays packing up through on a copy of the lawn, to tell a player how it would go. This never sees
 // the weather, so it doesn't stop at the storm.
 import ./estimate { most_urgent }
-import ./lawn { Lawn, Seat, ThingId }
+import ./lawn { Lawn, Seat, ThingId, follows }
 import ./picnic { first_free_seat }
 import ./promise { is_on_track }
 
@@ -19,46 +19,44 @@ pub fn rehearse(start: Lawn, seat: Seat, crew: Crew) -> Rehearsal {
   claim estimate.clears(start, result.lawn, seat)
   claim if crew is :alone { is_on_track(start, seat, result.lawn.now) }
 
-  var grass = copy start, packed = List<ThingId>()
-  while grass.has_things_out(seat) {
-    invariant lawn.follows(start, grass)
+  var lawn = copy start, packed = List<ThingId>()
+  while lawn.has_things_out(seat) {
+    invariant follows(start, lawn)
     invariant every deadline: Int {
-      if crew is :alone and is_on_track(grass, seat, deadline) {
-        is_on_track(start, seat, deadline)
-      }
+      if crew is :alone and is_on_track(lawn, seat, deadline) { is_on_track(start, seat, deadline) }
     }
 
-    spec before = grass
-    if advance(edit grass, seat, crew) is some(id) and grass.things[id].packers.has(seat) {
+    spec before = lawn
+    if advance(edit lawn, seat, crew) is some(id) and lawn.things[id].packers.has(seat) {
       packed.push(id)
     }
 
     prove every deadline: Int {
-      if crew is :alone and is_on_track(grass, seat, deadline) {
+      if crew is :alone and is_on_track(lawn, seat, deadline) {
         is_on_track(before, seat, deadline)
       }
     } by {
-      promise.lone_step_gains_nothing(before, grass, seat, deadline)
+      promise.lone_step_gains_nothing(before, lawn, seat, deadline)
     }
   }
 
-  proof promise.done_is_on_track(grass, seat)
-  Rehearsal { lawn: grass, packed }
+  proof promise.done_is_on_track(lawn, seat)
+  Rehearsal { lawn, packed }
 }
 
 // Makes the next move, or runs the clock on. Returns the thing whose packing began, if any did.
-fn advance(edit grass: Lawn, seat: Seat, crew: Crew) -> ThingId? {
-  claim lawn.follows(old grass, grass)
-  claim if crew is :alone { promise.is_lone_step(old grass, grass, seat) }
+fn advance(edit lawn: Lawn, seat: Seat, crew: Crew) -> ThingId? {
+  claim follows(old lawn, lawn)
+  claim if crew is :alone { promise.is_lone_step(old lawn, lawn, seat) }
 
-  mover = first_free_seat(grass) else {
-    grass.tick()
+  mover = first_free_seat(lawn) else {
+    lawn.tick()
     return none
   }
 
-  chosen = if crew is :everyone or mover == seat { most_urgent(grass, mover) } else { none }
+  chosen = if crew is :everyone or mover == seat { most_urgent(lawn, mover) } else { none }
   {
-    if chosen is some(id) { grass.pack(mover, id) } else { grass.relax(mover, 1) }
+    if chosen is some(id) { lawn.pack(mover, id) } else { lawn.relax(mover, 1) }
   } catch _ {
     panic("a free player's move was refused")
   }

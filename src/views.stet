@@ -103,10 +103,10 @@ fn describe(
 
 // Adds a row for each thing that rests on `base`, with what rests on that indented below it.
 fn add_pile(edit rows: List<List<Text>>, scene: Scene, base: ThingId?, indent: Str) {
-  grass = scene.lawn
-  for id, thing in grass.things {
-    if thing.rests_on != base or thing.is_away(grass.now) { continue }
-    points = earnings(grass, id).with_noun("point", "points")
+  lawn = scene.lawn
+  for id, thing in lawn.things {
+    if thing.rests_on != base or thing.is_away(lawn.now) { continue }
+    points = earnings(lawn, id).with_noun("point", "points")
     rows.push(["{indent}{scene.label(id)}", points, remarks(scene, id).join(", ")])
 
     // allow(may-not-terminate): a thing rests only on an earlier one, in piles at most four deep.
@@ -115,18 +115,18 @@ fn add_pile(edit rows: List<List<Text>>, scene: Scene, base: ThingId?, indent: S
 }
 
 fn remarks(scene: Scene, id: ThingId) -> List<Text> {
-  grass = scene.lawn
-  thing = grass.things[id]
+  lawn = scene.lawn
+  thing = lawn.things[id]
   if thing.packing is some(packing) {
     return ["{scene.names[packing.packer]} is packing it until {clock(packing.until)}"]
   }
 
   var notes: List<Text> = ["{thing.kind.packing_time} min to pack"]
   if thing.needs is some(needed) { notes.push("needs {scene.label(needed)}") }
-  if grass.closed_for(id) is not none {
+  if lawn.closed_for(id) is not none {
     notes.push("closed")
-  } else if grass.room_on(id) > 0 {
-    notes.push("room for {grass.room_on(id)}")
+  } else if lawn.room_on(id) > 0 {
+    notes.push("room for {lawn.room_on(id)}")
   }
 
   notes
@@ -138,10 +138,10 @@ fn who_is_packing_up(scene: Scene) -> Text {
 }
 
 fn obstacles(scene: Scene, seat: Seat) -> Text {
-  grass = scene.lawn
+  lawn = scene.lawn
   var labels = List<Text>()
-  for id, thing in grass.things {
-    if thing.owner != seat and thing.packers.has(seat) and not thing.is_away(grass.now) {
+  for id, thing in lawn.things {
+    if thing.owner != seat and thing.packers.has(seat) and not thing.is_away(lawn.now) {
       labels.push(scene.label(id))
     }
   }

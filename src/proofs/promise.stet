@@ -5,23 +5,23 @@ part of promise
 // A batch gives, for each thing, some of the minutes that the player has yet to spend on it. This
 // is whether none of that can begin before `minute`, since the player is busy, or since each thing
 // waits for another in the batch or for packing that has begun.
-spec fn is_held_up(grass: Lawn, seat: Seat, batch: [Int], minute: Int) -> Bool {
-  seat < grass.free_at.size
-    and batch.size == grass.things.size
+spec fn is_held_up(lawn: Lawn, seat: Seat, batch: [Int], minute: Int) -> Bool {
+  seat < lawn.free_at.size
+    and batch.size == lawn.things.size
     and batch.sum() > 0
-    and (every id, minutes in batch { 0 <= minutes <= work_on(grass, seat, id) })
-    and (minute <= max(grass.now, grass.free_at[seat]) or every id, minutes in batch {
-      if minutes > 0 { is_covered(grass, batch, minute, id) }
+    and (every id, minutes in batch { 0 <= minutes <= work_on(lawn, seat, id) })
+    and (minute <= max(lawn.now, lawn.free_at[seat]) or every id, minutes in batch {
+      if minutes > 0 { is_covered(lawn, batch, minute, id) }
     })
 }
 
-spec fn work_on(grass: Lawn, seat: Seat, id: Int) -> Int {
-  thing = grass.things.get(id) else return 0
+spec fn work_on(lawn: Lawn, seat: Seat, id: Int) -> Int {
+  thing = lawn.things.get(id) else return 0
   if thing.packing is none and thing.packers.has(seat) { thing.kind.packing_time } else { 0 }
 }
 
-spec fn is_covered(grass: Lawn, batch: [Int], minute: Int, id: Int) -> Bool {
-  any at, upper in grass.things {
+spec fn is_covered(lawn: Lawn, batch: [Int], minute: Int, id: Int) -> Bool {
+  any at, upper in lawn.things {
     (upper.rests_on == id or upper.needs == id) and match upper.packing {
       some(packing) => packing.until >= minute
       none => at < batch.size and batch[at] > 0
@@ -30,16 +30,16 @@ spec fn is_covered(grass: Lawn, batch: [Int], minute: Int, id: Int) -> Bool {
 }
 
 // Whether nothing that's left is ready to pack.
-spec fn is_stuck(grass: Lawn, seat: Seat) -> Bool {
-  every id, thing in grass.things {
-    if thing.packing is none and thing.packers.has(seat) { grass.is_blocked(id) }
+spec fn is_stuck(lawn: Lawn, seat: Seat) -> Bool {
+  every id, thing in lawn.things {
+    if thing.packing is none and thing.packers.has(seat) { lawn.is_blocked(id) }
   }
 }
 
 // Whether the things are the same, but that this one has begun to be packed.
 spec fn begins(before: Lawn, later: Lawn, id: Int) -> Bool {
   0 <= id < before.things.size
-    and lawn.follows(before, later)
+    and follows(before, later)
     and later.things.size == before.things.size
     and before.things[id].packing is none
     and later.things[id].packing is some(packing)
@@ -51,7 +51,7 @@ spec fn begins(before: Lawn, later: Lawn, id: Int) -> Bool {
 
 // Whether no packing has begun, and nothing new is in the player's way.
 spec fn adds_no_work(before: Lawn, later: Lawn, seat: Seat) -> Bool {
-  lawn.follows(before, later)
+  follows(before, later)
     and later.things.size <= before.things.size + 1
     and every id, thing in later.things {
       if id < before.things.size {
@@ -63,7 +63,7 @@ spec fn adds_no_work(before: Lawn, later: Lawn, seat: Seat) -> Bool {
 }
 
 // When the player can next begin something.
-spec fn next_turn(grass: Lawn, seat: Seat) -> Int { max(grass.now, grass.free_at.get(seat) else 0) }
+spec fn next_turn(lawn: Lawn, seat: Seat) -> Int { max(lawn.now, lawn.free_at.get(seat) else 0) }
 
 // What one move can do to a player who's packing up.
 spec fn is_fair_step(before: Lawn, later: Lawn, seat: Seat) -> Bool {
@@ -98,12 +98,12 @@ pub proof fn clock_keeps_promises(before: Lawn, moved: Lawn, later: Lawn) {
   }
 }
 
-proof fn one_thing_fits(grass: Lawn, seat: Seat, deadline: Int, id: Int) {
-  require is_on_track(grass, seat, deadline), 0 <= id < grass.things.size
-  claim if work_on(grass, seat, id) > 0 { grass.now + work_on(grass, seat, id) <= deadline }
+proof fn one_thing_fits(lawn: Lawn, seat: Seat, deadline: Int, id: Int) {
+  require is_on_track(lawn, seat, deadline), 0 <= id < lawn.things.size
+  claim if work_on(lawn, seat, id) > 0 { lawn.now + work_on(lawn, seat, id) <= deadline }
 
-  batch = grass.things.map(_ => 0).with_item_at(id, work_on(grass, seat, id))
-  prove if work_on(grass, seat, id) > 0 { is_held_up(grass, seat, batch, grass.now) }
+  batch = lawn.things.map(_ => 0).with_item_at(id, work_on(lawn, seat, id))
+  prove if work_on(lawn, seat, id) > 0 { is_held_up(lawn, seat, batch, lawn.now) }
 }
 
 proof fn fair_step_stays_on_track(before: Lawn, later: Lawn, seat: Seat, deadline: Int) {
@@ -183,29 +183,29 @@ proof fn batch_fits_after_packing(
 }
 
 // A thing is in a player's way only until the thing under it is away.
-proof fn way_is_clear(grass: Lawn, seat: Seat, id: Int) {
-  require not grass.has_things_out(seat), 0 <= id < grass.things.size
-  claim if grass.things[id].packers.has(seat) { grass.things[id].is_away(grass.now) }
+proof fn way_is_clear(lawn: Lawn, seat: Seat, id: Int) {
+  require not lawn.has_things_out(seat), 0 <= id < lawn.things.size
+  claim if lawn.things[id].packers.has(seat) { lawn.things[id].is_away(lawn.now) }
   decreases id
 
-  if grass.things[id].rests_on is some(base) { way_is_clear(grass, seat, base) }
-  if grass.things[id].needs is some(needed) { way_is_clear(grass, seat, needed) }
+  if lawn.things[id].rests_on is some(base) { way_is_clear(lawn, seat, base) }
+  if lawn.things[id].needs is some(needed) { way_is_clear(lawn, seat, needed) }
 }
 
-pub proof fn done_is_on_track(grass: Lawn, seat: Seat) {
-  require not grass.has_things_out(seat), seat < grass.free_at.size
-  claim is_on_track(grass, seat, grass.now)
+pub proof fn done_is_on_track(lawn: Lawn, seat: Seat) {
+  require not lawn.has_things_out(seat), seat < lawn.free_at.size
+  claim is_on_track(lawn, seat, lawn.now)
 
-  prove every id, thing in grass.things {
-    if thing.packers.has(seat) { thing.is_away(grass.now) }
+  prove every id, thing in lawn.things {
+    if thing.packers.has(seat) { thing.is_away(lawn.now) }
   } by {
-    way_is_clear(grass, seat, id)
+    way_is_clear(lawn, seat, id)
   }
 }
 
 // Whether time has passed, or the player has begun something, with no help from anyone.
 pub spec fn is_lone_step(before: Lawn, later: Lawn, seat: Seat) -> Bool {
-  (lawn.follows(before, later)
+  (follows(before, later)
       and identical(later.things, before.things)
       and next_turn(later, seat) >= next_turn(before, seat))
     or any id in 0..before.things.size { begins_alone(before, later, seat, id) }
