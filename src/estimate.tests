@@ -10,94 +10,94 @@ const cat = 2
 
 // Lays the things out a minute apart. Each is (owner, kind, what it rests on, what it needs).
 fn spread(players: Size, things: [(Seat, Kind, ThingId?, ThingId?)]) -> Lawn {
-  var grass = Lawn(players)
+  var lawn = Lawn(players)
   for (owner, kind, rests_on, needs) in things {
-    grass.lay(owner, kind, rests_on, needs)
-    grass.tick()
+    lawn.lay(owner, kind, rests_on, needs)
+    lawn.tick()
   }
 
-  grass
+  lawn
 }
 
 expect least_packing_time(Lawn(2), ann) == 0
 
 test "a friend's thing counts if it's in the way, and not otherwise" {
-  grass = spread(2, [(ann, :blanket, none, none), (bob, :chess, 0, none), (bob, :kite, none, none)])
-  expect least_packing_time(grass, ann) == 4 + 4
-  expect least_packing_time(grass, bob) == 4  // Ann could pack the chess while he packs the kite.
+  lawn = spread(2, [(ann, :blanket, none, none), (bob, :chess, 0, none), (bob, :kite, none, none)])
+  expect least_packing_time(lawn, ann) == 4 + 4
+  expect least_packing_time(lawn, bob) == 4  // Ann could pack the chess while he packs the kite.
 }
 
 test "a cake that holds up both a plate and a knife counts once" {
-  grass = spread(1, [
+  lawn = spread(1, [
     (ann, :blanket, none, none),
     (ann, :plate, 0, none),
     (ann, :knife, 0, none),
     (ann, :cake, 1, 2),
   ])
-  expect least_packing_time(grass, ann) == 3 + 1 + 1 + 4
+  expect least_packing_time(lawn, ann) == 3 + 1 + 1 + 4
 }
 
 test "packing that's under way counts for what's left of it" {
-  var grass = spread(2, [(ann, :blanket, none, none), (bob, :chess, 0, none)])
-  grass.pack(bob, 1)
-  grass.tick()
-  expect least_packing_time(grass, ann) == 3 + 4
-  expect least_packing_time(grass, bob) == 3
+  var lawn = spread(2, [(ann, :blanket, none, none), (bob, :chess, 0, none)])
+  lawn.pack(bob, 1)
+  lawn.tick()
+  expect least_packing_time(lawn, ann) == 3 + 4
+  expect least_packing_time(lawn, bob) == 3
 }
 
 test "a friend who's relaxing could get up, and help from the next minute" {
-  var grass =
+  var lawn =
     spread(3, [(ann, :blanket, none, none), (bob, :chess, 0, none), (cat, :chess, 0, none)])
-  expect least_packing_time(grass, ann) == 4 + 4
-  grass.relax(bob, 2)
-  grass.relax(cat, 30)
-  expect least_packing_time(grass, ann) == 1 + 4 + 4
+  expect least_packing_time(lawn, ann) == 4 + 4
+  lawn.relax(bob, 2)
+  lawn.relax(cat, 30)
+  expect least_packing_time(lawn, ann) == 1 + 4 + 4
 }
 
 test "a player who's relaxing could get up, but one who's packing has to finish" {
-  var grass = spread(2, [(ann, :blanket, none, none), (bob, :kite, none, none)])
-  grass.relax(ann, 20)
-  expect least_packing_time(grass, ann) == 1 + 4
+  var lawn = spread(2, [(ann, :blanket, none, none), (bob, :kite, none, none)])
+  lawn.relax(ann, 20)
+  expect least_packing_time(lawn, ann) == 1 + 4
 
-  grass = spread(2, [(ann, :blanket, none, none), (bob, :chess, 0, none), (bob, :kite, none, none)])
-  grass.pack(bob, 2)
-  grass.relax(ann, 20)
-  expect least_packing_time(grass, bob) == 1 + 4
+  lawn = spread(2, [(ann, :blanket, none, none), (bob, :chess, 0, none), (bob, :kite, none, none)])
+  lawn.pack(bob, 2)
+  lawn.relax(ann, 20)
+  expect least_packing_time(lawn, bob) == 1 + 4
 }
 
 // A lawn partway through a picnic, reached by random moves.
 fn random_lawn(seed: Int, players: Size, max_things: Size) -> Lawn {
-  var rng = random.new(seed), grass = Lawn(players)
+  var rng = random.new(seed), lawn = Lawn(players)
   for _ in 0..rng.between(0, 14) {
     for seat in 0..players {
       for _ in 0..200 {
-        if not grass.is_free(seat) { break }
+        if not lawn.is_free(seat) { break }
         kind = Kind.all[rng.below(Kind.all.size)]
-        ids = List.filled_by(grass.things.size, id => Size(id))
+        ids = List.filled_by(lawn.things.size, id => Size(id))
         rests_on = if kind.base() is none { none } else { rng.choice(ids) }
         needs = if kind.need() is none { none } else { rng.choice(ids) }
         match rng.below(200) {
-          0 => grass.relax(seat, rng.between(1, 4)) catch _ {}
-          1 if rng.choice(ids) is some(id) => grass.pack(seat, id) catch _ {}
-          _ if ids.size < max_things => grass.lay(seat, kind, rests_on, needs) catch _ {}
+          0 => lawn.relax(seat, rng.between(1, 4)) catch _ {}
+          1 if rng.choice(ids) is some(id) => lawn.pack(seat, id) catch _ {}
+          _ if ids.size < max_things => lawn.lay(seat, kind, rests_on, needs) catch _ {}
           else => {}
         }
       }
     }
 
-    grass.tick()
+    lawn.tick()
   }
 
-  grass
+  lawn
 }
 
 // The model. It plays out every way that everyone could pack, wait or get up, a minute at a time.
 // It knows only which moves the lawn accepts, and shares no code with the estimate.
 fn quickest_by_trying_everything(start: Lawn, owner: Seat) -> Int {
   var lawns: List<Lawn> = [start], minutes = 0
-  while not lawns.any(grass => grass.things.all(t => t.owner != owner or t.is_away(grass.now))) {
+  while not lawns.any(lawn => lawn.things.all(t => t.owner != owner or t.is_away(lawn.now))) {
     for seat in 0..start.free_at.size { lawns = with_each_choice(lawns, seat) }
-    for edit grass in lawns { grass.tick() }
+    for edit lawn in lawns { lawn.tick() }
     minutes += 1
   }
 
@@ -106,14 +106,14 @@ fn quickest_by_trying_everything(start: Lawn, owner: Seat) -> Int {
 
 fn with_each_choice(lawns: [Lawn], seat: Seat) -> List<Lawn> {
   var distinct_lawns = Map<List<Int>, Lawn>()
-  for grass in lawns {
-    distinct_lawns[fingerprint(grass)] = grass
-    var risen = copy grass
+  for lawn in lawns {
+    distinct_lawns[fingerprint(lawn)] = lawn
+    var risen = copy lawn
     risen.get_up(seat) catch _ {}
     distinct_lawns[fingerprint(risen)] = risen
-    for id in 0..grass.things.size {
-      if grass.packing_refusal(seat, id) is not none { continue }
-      var next = copy grass
+    for id in 0..lawn.things.size {
+      if lawn.packing_refusal(seat, id) is not none { continue }
+      var next = copy lawn
       next.pack(seat, id)
       distinct_lawns[fingerprint(next)] = next
     }
@@ -123,54 +123,54 @@ fn with_each_choice(lawns: [Lawn], seat: Seat) -> List<Lawn> {
 }
 
 // Lawns that differ only in their past have the same fingerprint.
-fn fingerprint(grass: Lawn) -> List<Int> {
-  under_way = grass.things.filter_map(thing => thing.packing).filter(each => each.until > grass.now)
-  grass.free_at.map(minute => max(minute, grass.now))
+fn fingerprint(lawn: Lawn) -> List<Int> {
+  under_way = lawn.things.filter_map(thing => thing.packing).filter(each => each.until > lawn.now)
+  lawn.free_at.map(minute => max(minute, lawn.now))
     + under_way.map(each => Int(each.packer)).sorted()
-    + grass.things.map(thing => thing.packing.map(packing => max(packing.until, grass.now)) else -1)
+    + lawn.things.map(thing => thing.packing.map(packing => max(packing.until, lawn.now)) else -1)
 }
 
 test "the estimate is the quickest packing that the rules allow" (seed: Int) {
   (players, max_things) = sim.one_of([(1, 7), (2, 9), (3, 8)])
-  grass = random_lawn(seed, players, max_things)
+  lawn = random_lawn(seed, players, max_things)
   seat = Sim.below(players)
-  quickest = quickest_by_trying_everything(grass, seat)
-  expect least_packing_time(grass, seat) == quickest
-  expect least_packing_time(grass, seat, allowed_effort: Sim.below(30)) <= quickest
+  quickest = quickest_by_trying_everything(lawn, seat)
+  expect least_packing_time(lawn, seat) == quickest
+  expect least_packing_time(lawn, seat, allowed_effort: Sim.below(30)) <= quickest
 }
 
 test "the last thing isn't handed to a friend who would finish it late" {
-  grass = random_lawn(-122949000, 3, 8)
-  expect least_packing_time(grass, ann) == 5 and quickest_by_trying_everything(grass, ann) == 5
+  lawn = random_lawn(-122949000, 3, 8)
+  expect least_packing_time(lawn, ann) == 5 and quickest_by_trying_everything(lawn, ann) == 5
 
   // It would take a minute more if the friends weren't free until their relaxes ended.
   var effort = max_effort
-  backlog = Backlog { ..backlog_of(grass, ann), free_at: grass.free_at }
-  expect not schedule.may_finish(grass.things, backlog, grass.now + 5, edit effort)
-  expect schedule.may_finish(grass.things, backlog, grass.now + 6, edit effort)
+  backlog = Backlog { ..backlog_of(lawn, ann), free_at: lawn.free_at }
+  expect not schedule.may_finish(lawn.things, backlog, lawn.now + 5, edit effort)
+  expect schedule.may_finish(lawn.things, backlog, lawn.now + 6, edit effort)
 }
 
 // A thing of the wanted kind to use. It's the player's own if that will do and they aren't sharing.
 fn pick_support(
-  grass: Lawn,
+  lawn: Lawn,
   edit rng: random.Rng,
   seat: Seat,
   wanted: Kind?,
   is_sharing: Bool,
 ) -> ThingId? {
   kind = try wanted
-  usable = List.filled_by(grass.things.size, id => Size(id)).filter(id => {
-    grass.things[id].kind == kind and (kind.room == 0 or grass.room_on(id) > 0)
+  usable = List.filled_by(lawn.things.size, id => Size(id)).filter(id => {
+    lawn.things[id].kind == kind and (kind.room == 0 or lawn.room_on(id) > 0)
   })
 
-  own = usable.filter(id => grass.things[id].owner == seat)
+  own = usable.filter(id => lawn.things[id].owner == seat)
   rng.choice(if is_sharing or own.is_empty() { usable } else { own })
 }
 
 // A picnic as friends would really lay it, with most of each hamper out. The seed also decides how
 // readily they use each other's things, and whether they've begun to pack and to relax.
 fn full_picnic(seed: Int, players: Size) -> Lawn {
-  var rng = random.new(seed), grass = Lawn(players)
+  var rng = random.new(seed), lawn = Lawn(players)
   sharing_percent = rng.between(0, 100)
   for _ in 0..rng.between(7, 10) {
     for seat in 0..players {
@@ -178,63 +178,63 @@ fn full_picnic(seed: Int, players: Size) -> Lawn {
       rng.shuffle(edit kinds)
       for kind in kinds {
         is_sharing = rng.below(100) < sharing_percent
-        rests_on = pick_support(grass, edit rng, seat, kind.base(), is_sharing)
-        needs = pick_support(grass, edit rng, seat, kind.need(), is_sharing)
-        grass.lay(seat, kind, rests_on, needs) catch _ { continue }
+        rests_on = pick_support(lawn, edit rng, seat, kind.base(), is_sharing)
+        needs = pick_support(lawn, edit rng, seat, kind.need(), is_sharing)
+        lawn.lay(seat, kind, rests_on, needs) catch _ { continue }
         break
       }
     }
 
-    grass.tick()
+    lawn.tick()
   }
 
   for _ in 0..max(rng.between(-3, 5), 0) {
     for seat in 0..players {
-      if not grass.is_free(seat) { continue }
-      if rng.below(2) == 0 and most_urgent(grass, seat) is some(id) {
-        grass.pack(seat, id)
+      if not lawn.is_free(seat) { continue }
+      if rng.below(2) == 0 and most_urgent(lawn, seat) is some(id) {
+        lawn.pack(seat, id)
       } else {
-        grass.relax(seat, rng.between(1, 8))
+        lawn.relax(seat, rng.between(1, 8))
       }
     }
 
-    grass.tick()
+    lawn.tick()
   }
 
-  grass
+  lawn
 }
 
 // Whether the friends really can clear the owner's things in that time. The search suggests the
 // moves, but the lawn has to accept each one, so a wrong suggestion can't make this true. No play
 // beats the estimate, which is proved, so an estimate that can be met is the least possible.
 fn can_be_cleared(start: Lawn, owner: Seat, minutes: Int) -> Bool {
-  var grass = copy start
-  deadline = grass.now + minutes
-  while grass.now < deadline {
-    for seat in 0..grass.free_at.size {
-      grass.get_up(seat) catch _ {}
-      if grass.is_free(seat) { help(edit grass, seat, owner, deadline) }
+  var lawn = copy start
+  deadline = lawn.now + minutes
+  while lawn.now < deadline {
+    for seat in 0..lawn.free_at.size {
+      lawn.get_up(seat) catch _ {}
+      if lawn.is_free(seat) { help(edit lawn, seat, owner, deadline) }
     }
 
-    grass.tick()
+    lawn.tick()
   }
 
-  grass.things.all(thing => thing.owner != owner or thing.is_away(deadline))
+  lawn.things.all(thing => thing.owner != owner or thing.is_away(deadline))
 }
 
 // Packs something that keeps the deadline in reach, or else waits for a minute.
-fn help(edit grass: Lawn, seat: Seat, owner: Seat, deadline: Int) {
-  for job in backlog_of(grass, owner).jobs.sorted_by(job => -job.lead) {
-    var next = copy grass, effort = Int.max_value()
+fn help(edit lawn: Lawn, seat: Seat, owner: Seat, deadline: Int) {
+  for job in backlog_of(lawn, owner).jobs.sorted_by(job => -job.lead) {
+    var next = copy lawn, effort = Int.max_value()
     next.pack(seat, job.id) catch _ { continue }
     if next.free_at[seat] + job.lead <= deadline
         and schedule.may_finish(next.things, backlog_of(next, owner), deadline, edit effort) {
-      grass = next
+      lawn = next
       return
     }
   }
 
-  grass.relax(seat, 1)
+  lawn.relax(seat, 1)
 }
 
 // These seeds are fixed because the search still gives up on a rare position (README.md).
@@ -242,10 +242,10 @@ test "with most of their hampers out, friends can pack in just the time that the
   set_time_limit(120s)
   players = each(2..=6)
   for seed in 0..40 {
-    grass = full_picnic(seed, players)
-    expect grass.things.size >= 5 * players
+    lawn = full_picnic(seed, players)
+    expect lawn.things.size >= 5 * players
     for seat in 0..players {
-      expect can_be_cleared(grass, seat, least_packing_time(grass, seat))
+      expect can_be_cleared(lawn, seat, least_packing_time(lawn, seat))
     }
   }
 }
@@ -253,21 +253,21 @@ test "with most of their hampers out, friends can pack in just the time that the
 test "whenever the search doesn't give up, the friends can really finish by then" (seed: Int) {
   set_time_limit(120s)
   players = 2 + Sim.below(5)
-  grass = full_picnic(seed, players)
+  lawn = full_picnic(seed, players)
   seat = Sim.below(players)
   var effort = max_effort
-  deadline = earliest_deadline(grass, seat, edit effort)
-  if effort > 0 { expect can_be_cleared(grass, seat, deadline - grass.now) }
+  deadline = earliest_deadline(lawn, seat, edit effort)
+  if effort > 0 { expect can_be_cleared(lawn, seat, deadline - lawn.now) }
 }
 
 // A full picnic in which about half of the friends have just lain back, some for a long time.
 fn lazy_picnic(seed: Int, players: Size) -> Lawn {
-  var rng = random.new(-seed), grass = full_picnic(seed, players)
+  var rng = random.new(-seed), lawn = full_picnic(seed, players)
   for seat in 0..players {
-    if grass.is_free(seat) and rng.below(2) == 0 { grass.relax(seat, rng.between(1, 15)) }
+    if lawn.is_free(seat) and rng.below(2) == 0 { lawn.relax(seat, rng.between(1, 15)) }
   }
 
-  grass
+  lawn
 }
 
 // With no limit on its effort, the search is proved to find the least time.
@@ -275,9 +275,9 @@ test "whoever is relaxing, and for however long, the time is the least possible"
   set_time_limit(120s)
   players = each(2..=6)
   for seed in 0..200 {
-    grass = lazy_picnic(seed, players)
+    lawn = lazy_picnic(seed, players)
     for seat in 0..players {
-      expect least_packing_time(grass, seat) == least_packing_time(grass, seat, Int.max_value())
+      expect least_packing_time(lawn, seat) == least_packing_time(lawn, seat, Int.max_value())
     }
   }
 }
@@ -286,7 +286,7 @@ test "whoever is relaxing, and for however long, the time is the least possible"
 // The search gives up on some that are harder still, as in `pile_up` and scenes/tangle.tests.
 test "twelve hard picnics get their least time" {
   set_time_limit(120s)
-  (grass, seat, least) = each(
+  (lawn, seat, least) = each(
     (full_picnic(328, 3), 2, 14),
     (full_picnic(471, 4), 3, 12),
     (full_picnic(192, 5), 0, 12),
@@ -300,33 +300,33 @@ test "twelve hard picnics get their least time" {
     (lazy_picnic(74, 4), 1, 13),
     (lazy_picnic(0, 6), 3, 9),
   )
-  expect least_packing_time(grass, seat) == least
-  expect can_be_cleared(grass, seat, least) and not can_be_cleared(grass, seat, least - 1)
+  expect least_packing_time(lawn, seat) == least
+  expect can_be_cleared(lawn, seat, least) and not can_be_cleared(lawn, seat, least - 1)
 }
 
 // Six friends lay their things in the same order, each on and with the first that will do. That
 // leaves many ways to pack that are equally good, so the search often gives up.
 fn pile_up(seed: Int) -> Lawn {
-  var rng = random.new(seed), grass = Lawn(6), kinds = copy Kind.all[..]
+  var rng = random.new(seed), lawn = Lawn(6), kinds = copy Kind.all[..]
   rng.shuffle(edit kinds)
   for _ in 0..9 {
     for seat in 0..6 {
       for kind in kinds {
-        rests_on = first_support(grass, kind.base())
-        grass.lay(seat, kind, rests_on, first_support(grass, kind.need())) catch _ { continue }
+        rests_on = first_support(lawn, kind.base())
+        lawn.lay(seat, kind, rests_on, first_support(lawn, kind.need())) catch _ { continue }
         break
       }
     }
 
-    grass.tick()
+    lawn.tick()
   }
 
-  grass
+  lawn
 }
 
-fn first_support(grass: Lawn, wanted: Kind?) -> ThingId? {
-  for id, thing in grass.things {
-    if thing.kind == wanted and (thing.kind.room == 0 or grass.room_on(id) > 0) { return id }
+fn first_support(lawn: Lawn, wanted: Kind?) -> ThingId? {
+  for id, thing in lawn.things {
+    if thing.kind == wanted and (thing.kind.room == 0 or lawn.room_on(id) > 0) { return id }
   }
 
   none
@@ -334,15 +334,15 @@ fn first_support(grass: Lawn, wanted: Kind?) -> ThingId? {
 
 test "however hard the picnic, the search leaves a connection memory to spare" (seed: Int) {
   set_time_limit(120s)
-  grass = pile_up(seed)
+  lawn = pile_up(seed)
   limits = tasks.Limits { memory: talk.options.limits.memory / 2 }
   for seat in 0..6 {
-    expect tasks.isolated(limits: limits, () => least_packing_time(grass, seat)) > 0
+    expect tasks.isolated(limits: limits, () => least_packing_time(lawn, seat)) > 0
   }
 }
 
 test "a cake on a plate is more urgent than a cup that needs a flask" {
-  grass = spread(1, [
+  lawn = spread(1, [
     (ann, :blanket, none, none),
     (ann, :plate, 0, none),
     (ann, :knife, 0, none),
@@ -350,5 +350,5 @@ test "a cake on a plate is more urgent than a cup that needs a flask" {
     (ann, :cup, 0, 3),
     (ann, :cake, 1, 2),
   ])
-  expect most_urgent(grass, ann) == 5
+  expect most_urgent(lawn, ann) == 5
 }

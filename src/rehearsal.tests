@@ -4,19 +4,19 @@ const cat = 2
 
 // It's 14:02, and ann's blanket holds her chess, and bob's chess and flask.
 fn crowded_blanket(players: Size) -> Lawn {
-  var grass = Lawn(players)
-  grass.lay(ann, :blanket, none, none)
-  grass.lay(bob, :chess, 0, none)
-  grass.tick()
-  grass.lay(bob, :flask, 0, none)
-  grass.lay(ann, :chess, 0, none)
-  grass.tick()
-  grass
+  var lawn = Lawn(players)
+  lawn.lay(ann, :blanket, none, none)
+  lawn.lay(bob, :chess, 0, none)
+  lawn.tick()
+  lawn.lay(bob, :flask, 0, none)
+  lawn.lay(ann, :chess, 0, none)
+  lawn.tick()
+  lawn
 }
 
 // When the player's things would be away if all packed up, and on their own.
-fn times(grass: Lawn, seat: Seat) -> (Int, Int) {
-  (rehearse(grass, seat, :everyone).lawn.now, rehearse(grass, seat, :alone).lawn.now)
+fn times(lawn: Lawn, seat: Seat) -> (Int, Int) {
+  (rehearse(lawn, seat, :everyone).lawn.now, rehearse(lawn, seat, :alone).lawn.now)
 }
 
 expect times(Lawn(2), ann) == (0, 0)
@@ -28,31 +28,31 @@ test "of two equally urgent things, the earlier laid is packed first" {
 }
 
 test "the friend whose turn comes first in the minute has first pick" {
-  var grass = crowded_blanket(2)
-  expect rehearse(grass, bob, :everyone).lawn.things[1].packing?.packer == ann
-  grass.tick()
-  expect rehearse(grass, bob, :everyone).lawn.things[1].packing?.packer == bob
+  var lawn = crowded_blanket(2)
+  expect rehearse(lawn, bob, :everyone).lawn.things[1].packing?.packer == ann
+  lawn.tick()
+  expect rehearse(lawn, bob, :everyone).lawn.things[1].packing?.packer == bob
 }
 
 test "packing that has begun runs its course, and isn't listed" {
-  var grass = crowded_blanket(2)
-  grass.pack(ann, 1)
-  expect times(grass, bob) == (6, 6)
-  expect rehearse(grass, bob, :everyone).packed == [2]
+  var lawn = crowded_blanket(2)
+  lawn.pack(ann, 1)
+  expect times(lawn, bob) == (6, 6)
+  expect rehearse(lawn, bob, :everyone).packed == [2]
 }
 
 test "a relax runs its course, even past the latest storm" {
-  var grass = crowded_blanket(2)
-  grass.relax(ann, 60)
-  expect times(grass, ann) == (70, 76)
-  expect times(grass, bob) == (8, 8)
+  var lawn = crowded_blanket(2)
+  lawn.relax(ann, 60)
+  expect times(lawn, ann) == (70, 76)
+  expect times(lawn, bob) == (8, 8)
 }
 
 test "a thing that isn't in the player's way isn't listed, and isn't waited for" {
-  var grass = crowded_blanket(3)
-  grass.lay(cat, :kite, none, none)
-  grass.tick()
-  grass.relax(cat, each(1, 40))
-  expect rehearse(grass, ann, :everyone).packed.sorted() == [0, 1, 2, 3]
-  expect times(grass, ann) == (15, 17)
+  var lawn = crowded_blanket(3)
+  lawn.lay(cat, :kite, none, none)
+  lawn.tick()
+  lawn.relax(cat, each(1, 40))
+  expect rehearse(lawn, ann, :everyone).packed.sorted() == [0, 1, 2, 3]
+  expect times(lawn, ann) == (15, 17)
 }
