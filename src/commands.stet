@@ -92,11 +92,10 @@ fn parse_minutes(word: Str) -> Minutes {
   fail Refused { why: "You can relax for 1 to {weather.latest_storm} minutes." }
 }
 
-// Leaves out a comma before "with", and "the" before a thing's name, both of which the news has.
-fn without_filler(typed: [Str]) -> List<Text> {
-  text = "{typed.join(" ")} ".replace(", with ", " with ").replace(",with ", " with ")
-  var words = List<Text>()
-  for word in text.words() {
+// The news has "the" before a thing's name and a comma before "with". Neither changes a move.
+fn without_filler(typed: [Str]) -> List<Str> {
+  var words = List<Str>()
+  for word in without_commas(typed) {
     if words.last() == "the" and Kind.from_name(word) is not none { _ = words.pop() }
     words.push(word)
   }
@@ -104,8 +103,23 @@ fn without_filler(typed: [Str]) -> List<Text> {
   words
 }
 
+// Leaves out a comma before "with", which may have a space on either side, both or neither.
+fn without_commas(typed: [Str]) -> List<Str> {
+  var words = List<Str>()
+  for at, whole in typed {
+    word = if typed.get(at + 1) == "with" { whole.trim_suffix(",") } else { whole }
+    if word.strip_suffix(",with") is some(before) {
+      words.extend([before, "with"])
+    } else {
+      words.push(word)
+    }
+  }
+
+  words.filter(word => word != "")
+}
+
 // Reads what follows "lay" in "lay cake on bob's plate with ann's knife".
-fn parse_lay(words: [Text]) -> Order {
+fn parse_lay(words: [Str]) -> Order {
   kind = parse_kind(words.first() else fail Refused { why: lay_usage })
   split = words.find_where(word => word == "with") else words.size
   place = words[1..split]
@@ -126,7 +140,7 @@ fn parse_lay(words: [Text]) -> Order {
 }
 
 // A phrase that's left out stands for anyone's thing of the implied kind.
-fn parse_phrase(words: [Text], preposition: Str, implied: Kind?) -> Mention? {
+fn parse_phrase(words: [Str], preposition: Str, implied: Kind?) -> Mention? {
   first = words.first() else return implied.map(kind => Mention { owner: none, kind })
   if first != preposition { fail Refused { why: lay_usage } }
 
@@ -134,7 +148,7 @@ fn parse_phrase(words: [Text], preposition: Str, implied: Kind?) -> Mention? {
 }
 
 // Reads "plate", "my plate" or "bob's plate", or just "bob" where the kind is implied.
-fn parse_mention(words: [Text], implied: Kind?) -> Mention {
+fn parse_mention(words: [Str], implied: Kind?) -> Mention {
   match words {
     [word] if implied is some(kind) and Kind.from_name(word) is none => Mention {
       owner: parse_owner(word),
