@@ -118,33 +118,58 @@ fn without_commas(typed: [Str]) -> List<Str> {
   words.filter(word => word != "")
 }
 
+// What a lay says of where its thing goes. `on` has the words that name a base.
+type Place = unsaid | grass | on([Str]) | garbled
+
+fn place_of(words: [Str]) -> Place {
+  match words {
+    [] => :unsaid
+    ["on", "the", "grass"] => :grass
+    ["on", ..] => :on(words[1..])
+    else => :garbled
+  }
+}
+
 // Reads what follows "lay" in "lay cake on bob's plate with ann's knife".
 fn parse_lay(words: [Str]) -> Order {
   kind = parse_kind(words.first() else fail Refused { why: lay_usage })
-  split = words.find_where(word => word == "with") else words.size
-  place = words[1..split]
-  is_on_grass = place is ["on", "the", "grass"]
-  if kind.base() is none and place.first() == "on" and not is_on_grass {
-    fail Refused { why: "The {kind.name} goes on the grass. Type: lay {kind.name}" }
+  with_at = words.find("with")
+  place = place_of(words[1..with_at else words.size])
+  if place is :on(_) and kind.base() is none { fail Refused { why: wrong_base(kind) } }
+  if with_at is not none and kind.need() is none { fail Refused { why: wrong_need(kind) } }
+
+  base: Mention? = match place {
+    :unsaid => anyones(kind.base())
+    :grass => none
+    :on(named) => parse_mention(named, kind.base())
+    :garbled => fail Refused { why: lay_usage }
   }
 
-  if kind.need() is none and words.has("with") {
-    fail Refused { why: "You need nothing to go with the {kind.name}. Type: lay {kind.name}" }
+  need: Mention? = match with_at {
+    none => anyones(kind.need())
+    some(at) => parse_mention(words[at + 1..], kind.need())
   }
 
-  :lay(
-    kind,
-    if is_on_grass { none } else { parse_phrase(place, "on", kind.base()) },
-    parse_phrase(words[split..], "with", kind.need()),
-  )
+  :lay(kind, base, need)
 }
 
-// A phrase that's left out stands for anyone's thing of the implied kind.
-fn parse_phrase(words: [Str], preposition: Str, implied: Kind?) -> Mention? {
-  first = words.first() else return implied.map(kind => Mention { owner: none, kind })
-  if first != preposition { fail Refused { why: lay_usage } }
+// A base or a need that's left out may be anyone's thing of the right kind.
+fn anyones(wanted: Kind?) -> Mention? { wanted.map(kind => Mention { owner: none, kind }) }
 
-  parse_mention(words[1..], implied)
+// Why a thing can't be laid on what was named, whether the words or the lawn show that.
+pub fn wrong_base(kind: Kind) -> Text {
+  match kind.base() {
+    some(base) => "Lay the {kind.name} on a {base.name} that's staying out."
+    none => "The {kind.name} goes on the grass. Type: lay {kind.name}"
+  }
+}
+
+// Why a thing can't be laid with what was named.
+pub fn wrong_need(kind: Kind) -> Text {
+  match kind.need() {
+    some(need) => "Lay the {kind.name} with a {need.name} that's staying out."
+    none => "You need nothing to go with the {kind.name}. Type: lay {kind.name}"
+  }
 }
 
 // Reads "plate", "my plate" or "bob's plate", or just "bob" where the kind is implied.

@@ -64,6 +64,16 @@ test "a kite that's laid on a friend is refused because it goes on the grass" {
   }
 }
 
+test "of several things that are wrong with a lay, a base or a need that isn't taken is named" {
+  (line, why) = each(
+    ("lay kite on with bob", "The kite goes on the grass. Type: lay kite"),
+    ("lay kite on the grass with bob", "You need nothing to go with the kite. Type: lay kite"),
+    ("lay plate under bob with", "You need nothing to go with the plate. Type: lay plate"),
+    ("lay cake under bob with", lay_usage),
+  )
+  expect parse(line) fails Refused(refused) and refused.why == why
+}
+
 test "naming a base or a need that a thing doesn't take is refused with a line that works" {
   kind = each(Kind.all)
   (preposition, taken) = each(("on", kind.base()), ("with", kind.need()))

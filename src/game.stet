@@ -132,14 +132,8 @@ fn Scene.explain(self, refusal: Refusal) -> Text {
   match refusal {
     :busy => "Your hands are full."
     :already_out(kind) => "You've already taken out your {kind.name}."
-    :lacks_base(kind) => match kind.base() {
-      some(base) => "Lay the {kind.name} on a {base.name} that's staying out."
-      none => "Lay the {kind.name} on the grass."
-    }
-    :lacks_need(kind) => match kind.need() {
-      some(need) => "Lay the {kind.name} with a {need.name} that's staying out."
-      none => "You need nothing to go with the {kind.name}."
-    }
+    :lacks_base(kind) => commands.wrong_base(kind)
+    :lacks_need(kind) => commands.wrong_need(kind)
     :no_room(id) => "There's no room on {@label(id)}."
     :being_packed(id) => "Someone is already packing {@label(id)}."
     :not_in_your_way(id) => "You can't pack {@label(id)}, which isn't in the way of your things."
