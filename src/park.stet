@@ -19,28 +19,38 @@ pub data Outbox { text: Text = "", is_last: Bool = false }
 
 data Client { outbox: Outbox = Outbox {}, picnic: Name? = none }
 
+// A picnic that's kept after its last guest dropped, and when that was.
+data EmptyPicnic { party: Party, since: MonotonicTime }
+
 pub shared port Shared = SharedState<Park>
 
 pub type Park {
   clients: Table<ClientId, Client> = Table(),
-  parties: Table<Name, Party> = Table(),
-  emptied_at: Table<Name, MonotonicTime> = Table(),  // for each party that's kept with no guests
+  parties: Table<Name, Party> = Table(),  // the picnics that have guests
+  empty_picnics: Table<Name, EmptyPicnic> = Table(),
   arrivals: Int = 0,
   seed: Int?,  // If it's set, every picnic has the same weather.
 }
+  // A picnic is in one table or the other, and never in both.
+  claim every name: Name { not (@parties.has(name) and @empty_picnics.has(name)) }
+
   // No command, disconnection or timeout changes the weather of any game that's on.
   claim every method except [visit_tables] {
     every name: Name {
-      if (old @parties).get(name) is some(was) and @parties.get(name) is some(current) {
+      if party_at(old self, name) is some(was) and party_at(self, name) is some(current) {
         keeps_weather(was, current)
       }
     }
   }
 
+spec fn party_at(park: Park, name: Name) -> Party? {
+  if park.empty_picnics.get(name) is some(empty) { empty.party } else { park.parties.get(name) }
+}
+
 fn Park.visit_tables(edit self, edit visitor: Visitor) {
   @clients.visit(edit visitor)
   @parties.visit(edit visitor)
-  @emptied_at.visit(edit visitor)
+  @empty_picnics.visit(edit visitor)
 }
 
 pub fn new(seed: Int?) -> SharedState<Park> { shared_state.new(Park { seed }, Park.visit_tables) }
@@ -55,9 +65,8 @@ pub fn Park.connect(edit self) -> ClientId {
   client
 }
 
-// A client who's still at a picnic has dropped, since `leave` and `quit` both leave it first.
 pub fn Park.disconnect(edit self, edit tx: Tx, client: ClientId) {
-  @leave(edit tx, client, has_dropped: true)
+  @drop(edit tx, client)
   @clients.remove(client)
 }
 
@@ -68,11 +77,11 @@ pub fn Park.run(edit self, edit tx: Tx, client: ClientId, command: Command) {
     :help => @tell(edit tx, client, help.rules())
     :hamper => @tell(edit tx, client, help.hamper())
     :leave => {
-      @leave(edit tx, client, has_dropped: false)
+      @leave(edit tx, client)
       @tell(edit tx, client, "You're at the park gate. Type: join PICNIC NAME")
     }
     :quit => {
-      @leave(edit tx, client, has_dropped: false)
+      @leave(edit tx, client)
       @tell(edit tx, client, "Goodbye.")
       @clients.at_to_edit(client).outbox.is_last = true
     }
@@ -81,24 +90,41 @@ pub fn Park.run(edit self, edit tx: Tx, client: ClientId, command: Command) {
 
 fn Park.join(edit self, edit tx: Tx, client: ClientId, picnic: Name, name: Name) {
   if @clients.at(client).picnic is not none { fail Refused { why: "You're already at a picnic." } }
+  @bring_back(picnic)
   @parties.get_or_insert(picnic, Party()).join(client, name)
-  @emptied_at.remove(picnic)
   @clients.at_to_edit(client).picnic = picnic
   @deliver(edit tx, picnic)
 }
 
-fn Park.leave(edit self, edit tx: Tx, client: ClientId, has_dropped: Bool) {
+fn Park.leave(edit self, edit tx: Tx, client: ClientId) {
   picnic = @clients.at_to_edit(client).picnic.take() else return
-  edit left = @parties.at_to_edit(picnic)
-  if has_dropped { left.drop(client) } else { left.leave(client) }
+  @parties.at_to_edit(picnic).leave(client)
   @deliver(edit tx, picnic)
-  if not @parties.at(picnic).is_empty() { return }
+  if @parties.at(picnic).is_empty() { @parties.remove(picnic) }
+}
 
-  if has_dropped and @parties.at(picnic).is_playing() and @emptied_at.size() < max_empty_picnics {
-    @emptied_at.put(picnic, Clock.monotonic())
-  } else {
-    @parties.remove(picnic)
+// This does nothing after `leave` or `quit`, since the client is then at no picnic.
+fn Park.drop(edit self, edit tx: Tx, client: ClientId) {
+  picnic = @clients.at_to_edit(client).picnic.take() else return
+  @parties.at_to_edit(picnic).drop(client)
+  @deliver(edit tx, picnic)
+  if @parties.at(picnic).is_empty() { @set_aside_or_end(picnic) }
+}
+
+fn Park.set_aside_or_end(edit self, picnic: Name) {
+  left = @parties.at(picnic)
+  if left.is_playing() and @empty_picnics.size() < max_empty_picnics {
+    @empty_picnics.put(picnic, EmptyPicnic { party: left, since: Clock.monotonic() })
   }
+
+  @parties.remove(picnic)
+}
+
+// Undoes the setting aside of this picnic, if it's being kept empty.
+fn Park.bring_back(edit self, picnic: Name) {
+  empty = @empty_picnics.get(picnic) else return
+  @parties.put(picnic, empty.party)
+  @empty_picnics.remove(picnic)
 }
 
 fn Park.ask(edit self, edit tx: Tx, client: ClientId, request: Request) {
@@ -132,12 +158,7 @@ pub fn keep_time(turn_time: Duration) {
 
 fn Park.end_empty_picnics(edit self, turn_time: Duration) {
   now = Clock.monotonic()
-  for picnic in @emptied_at.keys_where(
-    (_, since) => now - since >= turn_time * empty_picnic_turns
-  ) {
-    @emptied_at.remove(picnic)
-    @parties.remove(picnic)
-  }
+  @empty_picnics.retain((_, empty) => now - empty.since < turn_time * empty_picnic_turns)
 }
 
 fn Park.end_overdue_wait(edit self, edit tx: Tx, picnic: Name, turn_time: Duration) {

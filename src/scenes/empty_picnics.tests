@@ -1,7 +1,7 @@
 // How long a picnic is kept after its last guest drops.
 import random
 import server/scenarios { close, wait }
-import ../main { receive, send, with_server }
+import ../main { gather, play, receive, send, with_server }
 import ./setups { ann_packs_blanket, ann_plays_alone, anns_prompt_at_1401, not_started }
 
 test "a lone player who drops finds her picnic as she left it" with scenarios {
@@ -26,6 +26,20 @@ test "an empty picnic ends after ten minutes" with scenarios {
     close("ann")
     wait(away)
     expect send("ann", "join hill ann").ends_with(not_started)
+  })
+}
+
+test "a refused join neither ends an empty picnic nor keeps it longer" with scenarios {
+  (later, is_over) = each((0m, false), (2m, true))
+  with_server(() => {
+    six = ["ann", "bob", "cat", "dan", "eve", "fay"]
+    gather("hill", six)
+    play([("ann", "start")])
+    for name in six { close(name) }
+    wait(9m)
+    expect send("wes", "join hill wes").ends_with("Sorry. That picnic is full.\n")
+    wait(later)
+    expect send("ann", "join hill ann").ends_with(not_started) == is_over
   })
 }
 
