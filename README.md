@@ -1,25 +1,99 @@
 # Before the Rain
 
-A push-your-luck picnic for one to six friends, played over TCP. Everything that you lay out earns
-points each minute, but it can't be packed while anything rests on it or needs it, and your friends
-will put their cake on your plate. The storm's hour is fixed before the first move, and the
-barometer is only roughly right. Whatever isn't packed by then loses all that it earned, and 5
-points more.
+Before the Rain is a push-your-luck game for one to six friends. This program is its server, and
+players reach it over TCP with any line-by-line client.
 
-## Running it
+You're at a picnic, and a storm is coming. Everything that you lay out earns points each minute, but
+it can't be packed while anything rests on it or needs it, and your friends will put their cake on
+your plate. The storm's hour is fixed before the first move, and the barometer is only roughly
+right. Whatever isn't packed by then loses all that it earned, and 5 points more.
+
+## A whole picnic
+Build the server and start it. With `--seed 2`, your weather will be the same as it is here.
 
     stet build
-    tmp/main --listen 127.0.0.1:9000
+    tmp/main --listen 127.0.0.1:9000 --seed 2
 
-`--turn-time 30s` changes how long a player may keep the others waiting, which is two minutes by
-default. `--seed 2` gives every picnic the same weather. Nothing is saved.
+It prints `listening on 127.0.0.1:9000`. Now run `nc 127.0.0.1 9000` in two more terminals, one for
+ann and one for bob. Where a line below begins with `ann>` or `bob>`, type the rest of it in that
+player's terminal, within two minutes of their turn's start. The other lines are all that ann sees.
 
-The server is meant for people who trust each other. There are no passwords: anyone who knows a
-picnic's name can join it, and can take the place of a player who has left by using their name.
+    Before the Rain. Type: join PICNIC NAME (or: help)
+    ann> join hill ann
+    Welcome, ann. Here now: ann.
+    When everyone's here, type: start
+    bob> join hill bob
+    bob arrives.
+    ann> start
+    The picnic begins, with ann, bob.
+    14:00  Barometer: 1007 hPa, Fair. Rain at about 14:27, give or take 8 minutes.
+    14:00  Your turn, ann. You have 0 points. You have nothing to pack.
+    ann> lay blanket
+    14:00  ann lays the blanket on the grass.
+    14:00  It's bob's turn.
+    bob> lay chess on ann
+    14:00  bob lays the chess on ann's blanket.
+    14:01  It's bob's turn.
+    bob> lay flask on ann
+    14:01  bob lays the flask on ann's blanket.
+    14:01  Your turn, ann. You have 2 points. Packing takes at least 8 min, to 14:09. If all pack up: 14:09. On your own: 14:11.
+    ann> lay chess
+    14:01  ann lays the chess on ann's blanket.
+    14:02  Your turn, ann. You have 9 points. Packing takes at least 10 min, to 14:12. If all pack up: 14:14. On your own: 14:16.
+    ann> plan
+    If all pack up now:
+      14:02  ann packs bob's chess, until 14:06.
+      14:02  bob packs bob's flask, until 14:04.
+      14:06  ann packs ann's chess, until 14:10.
+      14:10  ann packs ann's blanket, until 14:14.
+    Packing takes at least 10 min, to 14:12. If all pack up: 14:14. On your own: 14:16.
+    ann> pack blanket
+    Sorry. You can't pack ann's blanket yet. In the way: bob's chess, bob's flask, ann's chess.
+    ann> relax 16
+    14:02  ann relaxes until 14:18.
+    14:02  It's bob's turn.
+    bob> relax 20
+    14:02  bob relaxes until 14:22.
+    14:05  Barometer: 1007 hPa, Fair. Rain at about 14:32, give or take 8 minutes.
+    14:10  Barometer: 1002 hPa, Fair. Rain at about 14:32, give or take 8 minutes.
+    14:15  Barometer: 993 hPa, Change. Rain at about 14:28, give or take 8 minutes.
+    14:18  Your turn, ann. You have 121 points. Packing takes at least 10 min, to 14:28. If all pack up: 14:30. On your own: 14:32.
+    ann> pack up
+    14:18  ann starts packing up.
+    14:18  ann packs bob's chess, until 14:22.
+    14:20  Barometer: 991 hPa, Rain. Rain at about 14:31, give or take 8 minutes.
+    14:22  ann packs ann's chess, until 14:26.
+    14:22  It's bob's turn.
+    bob> pack
+    14:22  bob packs bob's flask, until 14:24.
+    14:24  It's bob's turn.
+    bob> relax 60
+    14:24  bob relaxes until 15:24.
+    14:25  Barometer: 982 hPa, Stormy. Rain at about 14:27, give or take 8 minutes.
+    14:26  ann packs ann's blanket, until 14:30.
+    14:28  The storm breaks!
+    Soaked:
+      ann's blanket, which loses its 65 points and 5 more
+    Scores:
+      1. bob, 132 points
+      2. ann, 79 points
+    For another picnic, type: start
+
+ann relaxed for too long. At 14:18 she could only count on being packed by 14:32, and the storm came
+at 14:28.
+
+## Running the server
+Leave out `--seed` for a real game, and each picnic gets its own weather. The *turn time* is how
+long a player may keep the others waiting. It's two minutes, unless you give an option such as
+`--turn-time 30s`. One server holds many picnics at once, and it saves nothing.
+
+The server is meant for people who trust each other. There are no passwords, so anyone who knows a
+picnic's name can join it, start it, or take the place of a player who has left by using their name.
 
 ## Playing
-Connect with any line-by-line client, such as `nc 127.0.0.1 9000`. Friends join the same picnic, and
-any of them types `start`.
+Friends join the same picnic, and any of them types `start`. Everyone who's there is a *guest*, and
+a picnic has places for six. A guest who arrives after the start is a *watcher* until the rain.
+After that, anyone can start another picnic with those who are present.
 
 | Type | To |
 |-|-|
@@ -38,19 +112,14 @@ any of them types `start`.
 You can also use the words of the news, as in `lay the cake on bob's plate, with ann's knife`,
 `lay the kite on the grass` or `pack the kite`.
 
-The picnic's clock moves only as people play. In each minute, everyone whose hands are free gets a
-turn. Here ann is alone, with `--seed 2`, and `>` marks what she types after `start`:
+The picnic's clock starts at 14:00, and moves only as people play. In each minute, everyone whose
+hands are free gets a turn. The players sit in a circle in the order that they joined, and each
+minute's turns begin one seat further around it. The storm comes at some minute from 14:25 to 15:00,
+and everyone gets the same reading of the barometer every five minutes.
 
-    14:00  Barometer: 1007 hPa, Fair. Rain at about 14:27, give or take 8 minutes.
-    14:00  Your turn, ann. You have 0 points. You have nothing to pack.
-    > lay blanket
-    14:00  ann lays the blanket on the grass.
-    14:01  Your turn, ann. You have 1 point. Packing takes at least 4 min, to 14:05.
-    > lay chess
-    14:01  ann lays the chess on ann's blanket.
-    14:02  Your turn, ann. You have 6 points. Packing takes at least 8 min, to 14:10.
-    > pack blanket
-    Sorry. You can't pack ann's blanket yet. In the way: ann's chess.
+A thing earns from the minute that it's laid until someone starts to pack it. It stays in the way,
+and can be soaked, until that packing ends. When a thing rests directly on a friend's, each of the
+two earns an extra point a minute. A packed thing keeps its points, and may be laid out again.
 
 ## Getting up
 `get up` ends your relax at the end of the current minute, and everyone is told. Type it during
@@ -85,13 +154,6 @@ begun to pack.
 or those in their way, apart from packing that has begun. So it tells what would happen if nobody
 got up. Only you see it, and it costs no turn. It works out of turn, while you doze and in a pause.
 
-    If all pack up now:
-      14:02  ann packs bob's chess, until 14:06.
-      14:02  bob packs bob's flask, until 14:04.
-      14:06  ann packs ann's chess, until 14:10.
-      14:10  ann packs ann's blanket, until 14:14.
-    Packing takes at least 10 min, to 14:12. If all pack up: 14:14. On your own: 14:16.
-
 ## Stepping away
 If you let a whole turn time go by while anyone else is there, even a watcher, you doze off. You
 then pack in your sleep until you type `wake`. If you leave, you pack in the same way, and get your
@@ -103,6 +165,10 @@ up, your next turn waits for you, or the current one if it's yours. The others a
 `Waiting for ann to reconnect.` Join under the same name within one turn time of that turn's start,
 and it's yours to play. Dropping and rejoining buy no more time. If you're too late, that move and
 your later ones are made for you, as if you'd left.
+
+Your name stays taken until the server notices that your old connection has ended. That can take a
+while if your network has changed or gone down. Until then, you're told
+`Someone at that picnic is already called ann.`, and your turns are timed as if you were there.
 
 When no player is both present and awake, the picnic pauses at once. The clock stands still, and
 nobody packs, earns or gets a reading, though guests can still join, leave, talk and look. It goes

@@ -41,6 +41,29 @@ pub fn play(moves: [(Str, Str)]) {
   for (name, line) in moves { expect not send(name, line).contains("Sorry.") }
 }
 
+const readme: [u8] = embed "../README.md"
+
+test "the picnic in README.md runs exactly as it's shown" with scenarios {
+  lines = readme.utf8_lossy().lines().map(line => Text(line))
+  first = lines.find_where(line => line.starts_with("    Before the Rain.")) else panic("no picnic")
+  last = lines.find("    For another picnic, type: start") else panic("no end")
+  with_server(() => {
+    var seen = receive("ann"), shown = ""
+    for indented in lines[first..=last] {
+      line = indented.trim_prefix("    ")
+      if line.cut_text("> ") is (name, some(typed)) {
+        expect seen == shown
+        reply = send(name, typed)
+        seen += if name == "ann" { reply } else { receive("ann") }
+      } else {
+        shown += "{line}\n"
+      }
+    }
+
+    expect seen == shown and shown.contains("Scores:")
+  })
+}
+
 test "a whole picnic, in which clearing a friend's game costs ann her blanket" with scenarios {
   with_server(() => {
     gather("hill", ["ann", "bob"])
