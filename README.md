@@ -184,9 +184,9 @@ picnics are kept, and while that many are, any other ends at once. So does one w
 types `leave` or `quit`, paused or not.
 
 ## What's proved
-These proofs are about the rules of play and the numbers that they give. It's only tested that a
-typed command reaches the right rule, for the right player and thing, and isn't refused on the way.
-It's also only tested that each time and score is printed in the right place.
+`stet prove` shows that each of these holds for every input, in any call that doesn't panic. They're
+about the rules of play and the numbers that those give. The code that connects the rules to the
+players is in the next section.
 
 **Laying and packing** (src/lawn.stet)
 - Nobody starts to pack a thing until all that rested on it or needed it is fully away.
@@ -203,13 +203,11 @@ It's also only tested that each time and score is printed in the right place.
 - The server searches for that time, and gives up if the search is too long. Unless it gives up, some
   timetable meets the time and keeps the rules of packing. That timetable may need every friend's
   help, and may have them get up at once.
-- The search keeps at most 4 MB of dead ends, counting 64 bytes extra for each. That this is about
-  their real size, and that the whole search fits in a connection's 8 MB, are only tested.
+- The search keeps at most 4 MB of dead ends by its own count, which adds 64 bytes for each.
 
 **Packing up** (src/promise.stet, rehearsal.stet and picnic.stet)
 - Once you're packing up, your things are all away when the clock reaches the "on your own" time of
-  the turn on which you began, whatever anyone does. Packing up doesn't end until they're away. It's
-  only tested that `pack up` starts this, and that the server then makes your moves for you.
+  the turn on which you began, whatever anyone does. Packing up doesn't end until they're away.
 - Neither "if all pack up" nor "on your own" is ever sooner than the least time.
 
 **Turns and scores** (src/picnic.stet)
@@ -220,65 +218,80 @@ It's also only tested that each time and score is printed in the right place.
   soaked thing. It's never below 0 unless something of yours is soaked.
 
 **Getting up** (src/picnic.stet and lawn.stet)
-- A player can get up exactly when they aren't packing, and their next turn is more than a minute
-  off. That turn is then in the next minute. Nobody else's is moved, and the current turn stays with
-  its player. That a watcher or a dozing player is refused, that nobody is called again, and that
-  the turn's timer runs on, are only tested.
+- The rules of play let a player get up exactly when they aren't packing, and their next turn is
+  more than a minute off. That turn is then in the next minute. Nobody else's is moved, and the
+  current turn stays with its player.
 - Laying and packing are never cut short. A player who has laid, packed or relaxed in a minute can't
   move again in it.
 - Getting up changes nobody's things or points, and doesn't move the clock.
 
-**Pauses** (src/party.stet)
+**Pauses** (src/party.stet and party/timers.stet)
 - While a picnic has guests but no player who's present and awake, its clock, things, scores and
   weather don't change. Nor does the leaving or dozing off that begins the pause change them.
-- The one exception is a pause that has kept a watcher waiting for five turn times. That game ends
-  when the server next checks. It's only tested that the wait is counted from the right moment, and
-  that the server does check.
+- The one exception is a watched pause whose timer has reached five turn times. If the server checks
+  the time then, that game ends.
 
-**Drops** (src/party.stet)
+**Drops** (src/party.stet and party/timers.stet)
 - If you drop while awake and not packing up, the game doesn't change. If you have a turn to come
   before the rain, no command, arrival, leaving or drop then makes a move for you while you're away,
-  and nor does your own return. Only the server's check of the time does, once your turn or a
-  watched pause has run out.
-- It's only tested that a connection's ending counts as a drop, that the time is counted from the
-  right moment, and that the wait does end.
+  and nor does your own return. Only the server's check of the time does, once the timer of your
+  turn or of a watched pause has run out.
 
 **The storm** (src/weather.stet, picnic.stet, party.stet, park.stet and secrecy.stet)
 - While a picnic is on, no command, disconnection or timeout changes its storm's hour or its
   forecasts. The clock never passes the storm, and no forecast is out by more than 8 minutes.
-- Until the rain, these tell you no more about the storm's hour than the barometer's readings so far:
-  a look, a plan, a prompt, and the news or refusal of getting up or of any move. The proof doesn't
-  cover which messages go to whom, the other replies, or how long a reply takes. That the readings
-  are noisy enough to hide the hour is only tested.
-
-The proofs say nothing of a call that panics. The rule that no forecast is read before its minute is
-checked on every call, and breaking it would be such a panic.
+- Until the rain, the text of a look, a plan or a prompt tells you no more about the storm's hour
+  than the barometer's readings so far. Nor does the news or refusal of getting up or of any move.
 
 ## What's only tested
-- That the search seldom gives up, and that real moves can meet its time. On small picnics it's
-  compared with trying every move. On 200 full ones, of two to six players, and on twelve chosen
-  ones, the friends have to pack in just the time that they were told. On 1,000 in which friends
-  relax, it's compared with a search that never gives up.
-- How far too low the time is when the search does give up. In 600,000 times on full picnics of
-  four to six players, about 1 in 7,000 was lower than a search with 80 times the effort found,
-  each by one minute. When six friends all pile on one host, the host's was a minute low in 34 of
-  600 picnics.
-- That `plan` is just what happens if all pack up and nobody gets up, and that "on your own" is just
-  when you finish if nobody helps. Both are compared with what players are then told, on random
-  picnics of one to six.
-- That nothing else sent before the rain depends on the storm's hour. Random parties, and one scene
-  on the whole server, are run twice with different storms and the same readings.
-- That a picnic ends only when its storm breaks or it has no guests, and how long an empty one is
-  kept. Random comings, goings and drops on the whole server are compared with a model.
-- That a pause is announced, and ends when a player wakes or comes back. That a friend who leaves,
-  drops or falls silent holds up an awake player for one turn time at most, and a pause holds up a
-  watcher for five. Both limits are checked on random comings and goings, and in scenes on the whole
-  server.
-- That no move, look or plan costs anyone their connection. A tangled picnic is played on the whole
-  server, and the search is run on drawn ones with half of a connection's memory.
-- That the news of any lay or pack, typed as a command, makes that same move.
-- The numbers in the hamper, reading commands, choosing whose base to use and which thing to pack
-  next, and the text that players are sent. The points and the soaked list in that text are compared
-  with a minute-by-minute ledger, and the room that a look offers with the lays that are accepted.
-- The server: joining, leaving, dozing off, players who act at once, slow and flooding clients, and
+The proofs say nothing of the following, which tests check on chosen and random cases.
+
+**From the keyboard to the rules, and back**
+- Tests check how commands are read, and that a typed command reaches the right rule, for the right
+  player and thing, and isn't refused on the way. The news of any lay or pack, typed as a command,
+  has to make that same move.
+- They check the numbers in the hamper, whose base is chosen and which thing is packed next.
+- They check the text that players are sent, and that each time and score is in the right place. The
+  points and the soaked list are compared with a minute-by-minute ledger, and the room that a look
+  offers is compared with the lays that are accepted. The picnic above is played line by line.
+
+**The least packing time**
+- The search seldom gives up, and real moves can meet its time. On small picnics it's compared with
+  trying every move. On 200 full ones, of two to six players, and on twelve chosen ones, the friends
+  have to pack in just the time that they were told. On 1,000 in which friends relax, it's compared
+  with a search that never gives up.
+- How far too low the time is when the search does give up was measured by hand. In 600,000 times on
+  full picnics of four to six players, about 1 in 7,000 was lower than a search with 80 times the
+  effort found, each by one minute. When six friends all pile on one host, the host's time was a
+  minute low in 34 of 600 picnics.
+- The search's count of its dead ends is close to their real size, and the whole search fits in a
+  connection's 8 MB, so no move, look or plan costs anyone their connection. A tangled picnic is
+  played on the whole server, and the search is run on random ones with half of that memory.
+
+**Packing up and getting up**
+- Typing `pack up` starts your packing up, and the server then makes your moves for you.
+- `plan` is just what happens if all pack up and nobody gets up, and "on your own" is just when you
+  finish if nobody helps. Both are compared with what players are then told, on random picnics of
+  one to six.
+- A watcher or a dozing player can't get up. When a player does, nobody is called again, and the
+  turn's timer runs on.
+
+**Pauses, drops and timers**
+- A pause is announced, and ends when a player wakes or comes back.
+- A connection's ending counts as a drop.
+- Each timer starts at the right moment, and the server does check it. So a friend who leaves, drops
+  or falls silent holds up an awake player for one turn time at most, and a pause holds up a watcher
+  for five. Both limits are checked on random comings and goings, and on the whole server.
+- A picnic ends only when its storm breaks or it has no guests, and an empty one is kept for the
+  right time. Random comings, goings and drops on the whole server are compared with a model.
+
+**The storm**
+- The readings are noisy enough to hide the storm's hour.
+- The other replies, and which messages go to whom, don't depend on that hour before the rain.
+  Random parties, and one scene on the whole server, are run twice with different storms and the
+  same readings. Nothing checks whether the time that a reply takes depends on it.
+- No forecast is read before its minute. The server checks that on every call, and would panic.
+
+**The server**
+- Tests cover joining, leaving, dozing off, players who act at once, slow and flooding clients, and
   50 full picnics at a time.
