@@ -295,3 +295,30 @@ The proofs say nothing of the following, which tests check on chosen and random 
 **The server**
 - Tests cover joining, leaving, dozing off, players who act at once, slow and flooding clients, and
   50 full picnics at a time.
+
+## How the code fits together
+Five types hold the state, and each is inside the one before it. Each is in the file of its name in
+src/.
+
+1. The `Park` is the whole server. It has every connection's outbox, and a `Party` for each picnic
+   that friends have joined.
+2. A `Party` is the guests who have gathered under one name. It decides who's told what, calls the
+   players in turn (party/turns.stet) and keeps the timers (party/timers.stet). From `start` until
+   the rain, it has a `Game`.
+3. A `Game` gives the seats their players' names. It turns a typed order into a move for its
+   `Picnic`, and the move into news.
+4. A `Picnic` has the rules of turns and scores, and knows players only by their seats. It keeps the
+   `Weather` to itself, and runs the clock of its `Lawn` on to the storm.
+5. A `Lawn` has the things that are laid out, what depends on what, and whose hands are busy. It
+   knows nothing of the weather, so the packing times that come from it can't give the storm away.
+
+So what players call a picnic is a `Party` when they join it, and a `Picnic` when they play it.
+
+A typed line is received in talk.stet, is read in commands.stet, and then goes down that list as far
+as it needs to. views.stet words the looks, prompts and results. The least packing time comes from
+estimate.stet, which has schedule.stet search for a *timetable*. The other two times, and `plan`,
+come from rehearsal.stet. The longer proofs keep their terms and lemmas in src/proofs/.
+
+Each module's tests are beside it. Those that go through the network are in src/scenes/, with a file
+for each subject, and src/main.tests has the helpers that drive them. Before you commit, run
+`stet prove --thorough` and `stet test --thorough --scripts`.

@@ -1,4 +1,5 @@
-// The terms that Party's claims are stated in. They share no code with the methods that they check.
+// The terms that Party's claims are stated in. They call none of its methods, so that a slip in one
+// can't change the claim too.
 part of party
 
 // Whether a game that was on, and still is, has the weather that it had.
