@@ -157,7 +157,7 @@ test "each reading is announced once, and none from the storm's own minute on" {
 
 type Phase = idle | alone | timed | waiting | paused | watched_pause
 
-// This follows the rules in NOTES.md, and uses none of Party's own methods. `owed` has the players
+// This follows README.md and NOTES.md, and uses none of Party's own methods. `owed` has the players
 // who have dropped, and haven't had a turn or come back since.
 fn phase_of(played: Game?, guests: [Guest], owed: Set<Text>) -> Phase {
   current = played else return :idle

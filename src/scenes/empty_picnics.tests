@@ -58,7 +58,7 @@ test "a newcomer to an empty picnic watches it, and it plays out ten minutes lat
   })
 }
 
-// The model of whether one picnic is on. It follows the rules in NOTES.md, and knows only what its
+// The model of whether one picnic is on. It follows README.md and NOTES.md, and knows only what its
 // guests are told.
 type Register {
   picnic: Text,
